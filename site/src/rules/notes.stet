@@ -8,24 +8,21 @@ pub const steps_per_bar = 16
 pub data Note { start: Int, length: Int, pitch: Int }
 
 pub fn shifted(notes: [Note], semitones: Int) -> List<Note> {
-  claim result.size == notes.size
-  claim every i, note in notes {
-    result[i].pitch == note.pitch + semitones
-      and result[i].start == note.start
-      and result[i].length == note.length
-  }
+  claim is_shift_of(notes, result, semitones)
 
   notes.map(note => Note { ..note, pitch: note.pitch + semitones })
 }
 
+// Whether `b` is `a`, note for note, moved by this many semitones.
+pub spec fn is_shift_of(a: [Note], b: [Note], semitones: Int) -> Bool {
+  a.size == b.size and every i in 0..a.size {
+    b[i].start == a[i].start and b[i].length == a[i].length and b[i].pitch == a[i].pitch + semitones
+  }
+}
+
 // Whether two bars have the same rhythm and the same rises and falls, in whatever key.
 pub fn sound_alike(a: [Note], b: [Note]) -> Bool {
-  claim result
-    == (a.size == b.size and every i in 0..a.size {
-      a[i].start == b[i].start
-        and a[i].length == b[i].length
-        and a[i].pitch - a[0].pitch == b[i].pitch - b[0].pitch
-    })
+  claim result == any semitones: Int { is_shift_of(a, b, semitones) }
 
   if a.is_empty() or b.is_empty() { return a.size == b.size }
   shifted(a, b[0].pitch - a[0].pitch) == b
