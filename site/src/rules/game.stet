@@ -1,0 +1,133 @@
+// One game, from the gust until every page is pegged to its owner's stand.
+import random
+import ./blend { Tone }
+import ./composer
+import ./instrument { Instrument }
+import ./march { Bar, March }
+import ./stands { Stands }
+import ./wind { Wind }
+
+pub const smallest_group = 3
+pub const points_per_miss = 2
+pub const march_count = 999
+
+pub type MarchNumber = Int where 1 <= it <= march_count
+
+pub data Cue { bar: Bar, seats: List<Int>, tones: List<Tone> }
+
+// A swap finds one page or two for their owners, or else it's a miss. Reversing a miss is free.
+pub type Outcome = found(seats: List<Int>) | missed | reversed
+pub data Swap { a: Int, b: Int, outcome: Outcome }
+pub type Turn = cue(Cue) | swap(Swap)
+
+pub type Refusal = not_a_group | not_two_loose_pages | finished
+
+pub type Game {
+  pub readonly wind: Wind,
+  pub readonly number: MarchNumber,
+  pub readonly march: March,
+  pub readonly stands: Stands,
+  pub readonly turns: List<Turn>,
+}
+  // There's a stand for every musician.
+  claim @stands.pages.size == @march.parts.size
+  // Nobody has ever been cued in a group of fewer than three.
+  claim every turn in @turns {
+    if turn is :cue(cue) { are_three_or_more(cue.seats) }
+  }
+
+// A group lists its seats in order, so nobody is counted twice.
+spec fn are_three_or_more(seats: [Int]) -> Bool {
+  seats.size >= 3 and every i in 1..seats.size { seats[i - 1] < seats[i] }
+}
+
+// The same wind and number always give the same march, scattered in the same way.
+pub fn Game.new(wind: Wind, number: MarchNumber) -> Game {
+  claim every seat, page in result.stands.pages { page != seat }
+
+  var rng = random.stream(number, Int(wind))
+  march = composer.compose(wind, edit rng)
+  stands = Stands.scattered(march.parts.size, edit rng)
+  Game { wind, number, march, stands, turns: [] }
+}
+
+pub fn Game.size(self) -> Size { @march.parts.size }
+
+pub fn Game.instrument(self, seat: Int) -> Instrument { @march.parts[seat].instrument }
+
+pub fn Game.is_loose(self, seat: Int) -> Bool { 0 <= seat < @size() and not @stands.is_home(seat) }
+
+pub fn Game.is_finished(self) -> Bool {
+  claim result == every seat, page in @stands.pages { page == seat }
+
+  for seat in 0..@size() {
+    if @is_loose(seat) { return false }
+  }
+
+  true
+}
+
+pub fn Game.is_group(self, seats: [Int]) -> Bool {
+  claim result == (are_three_or_more(seats) and every seat in seats { 0 <= seat < @size() })
+
+  for i in 1..seats.size {
+    if seats[i - 1] >= seats[i] { return false }
+  }
+
+  seats.size >= smallest_group and seats.all(seat => 0 <= seat < @size())
+}
+
+pub fn Game.cue(edit self, seats: [Int], bar: Bar) {
+  claim succeeds == (old @is_group(seats) and not old @is_finished())
+  claim if fails { identical(self, old self) } else { identical(@stands, old @stands) }
+
+  if @is_finished() { fail Refusal.finished }
+  if not @is_group(seats) { fail Refusal.not_a_group }
+  @turns.push(:cue(Cue { bar, seats, tones: blend.heard(seats, bar, @march, @stands) }))
+}
+
+pub fn Game.swap(edit self, a: Int, b: Int) {
+  claim succeeds == (a != b and old @is_loose(a) and old @is_loose(b))
+  claim if fails { identical(self, old self) }
+  claim if succeeds {
+    @stands.pages[a] == old @stands.pages[b] and @stands.pages[b] == old @stands.pages[a]
+  }
+
+  // No swap undoes what has been restored.
+  claim every seat in 0..@size() {
+    if (old @stands).is_home(seat) { @stands.is_home(seat) }
+  }
+
+  if a == b or not @is_loose(a) or not @is_loose(b) { fail Refusal.not_two_loose_pages }
+  is_reversal = @last_miss() is some(miss) and (miss.a, miss.b) == (min(a, b), max(a, b))
+  @stands.swap(a, b)
+  found = [min(a, b), max(a, b)].filter(seat => @stands.is_home(seat))
+  outcome: Outcome = if not found.is_empty() {
+    :found(found)
+  } else if is_reversal {
+    :reversed
+  } else {
+    :missed
+  }
+
+  @turns.push(:swap(Swap { a: min(a, b), b: max(a, b), outcome }))
+}
+
+// The latest swap, if it was a miss.
+pub fn Game.last_miss(self) -> Swap? {
+  :swap(swap) = try @turns.last_where(turn => turn is :swap(_)) else return none
+  if swap.outcome == :missed { swap } else { none }
+}
+
+pub fn Game.cue_count(self) -> Int { @turns.count(turn => turn is :cue(_)) }
+
+pub fn Game.miss_count(self) -> Int {
+  @turns.count(turn => turn is :swap(swap) and swap.outcome == :missed)
+}
+
+// As in golf, fewer is better.
+pub fn Game.points(self) -> Int { @cue_count() + points_per_miss * @miss_count() }
+
+pub fn stars(points: Int, wind: Wind) -> Int {
+  if points <= wind.par { 3 } else if points <= 2 * wind.par { 2 } else { 1 }
+}

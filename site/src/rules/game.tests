@@ -1,0 +1,71 @@
+// The flute holds the cornet's page, the cornet the horn's, the horn the tuba's, and the tuba the
+// flute's.
+fn quartet() -> Game { Game(:breeze, 4) }
+
+fn last_heard(game: Game) -> List<Tone> {
+  some(:cue(cue)) = game.turns.last() else panic("the last turn wasn't a cue")
+  cue.tones
+}
+
+test "a cue sounds each held page in its reader's key, with nobody's voice" {
+  var game = quartet()
+  expect game.stands.pages == [1, 2, 3, 0]
+  expect game.march.parts.map(part => part.bars[7][0].pitch) == [72, 67, 72, 74]
+
+  game.cue([1, 2, 3], 7)
+  expect last_heard(game).map(tone => tone.note.pitch)
+    == [72 - 21, 74 - 7, 72 - 2, 72 - 21, 74 - 7, 72 - 2]
+  expect last_heard(game).all(tone => tone.voice is none)
+}
+
+test "a musician who has the right page plays the score in their own voice" {
+  var game = quartet()
+  game.swap(0, 1)
+  game.cue([1, 2, 3], 0)
+  expect last_heard(game).filter(tone => tone.voice is not none) == blend.scored([1], 0, game.march)
+}
+
+test "a cue needs three different musicians of the band" {
+  var game = quartet()
+  groups: List<List<Int>> = [[], [0, 1], [0, 1, 1], [1, 0, 1], [0, 1, 4], [-1, 0, 1]]
+  for seats in groups { expect game.cue(seats, 0) fails :not_a_group }
+  expect game.points() == 0
+}
+
+test "a pegged page stays where it is" {
+  var game = quartet()
+  game.swap(1, 0)
+  expect game.swap(1, 2) fails :not_two_loose_pages
+  expect game.swap(2, 2) fails :not_two_loose_pages
+  expect game.stands.pages == [2, 1, 3, 0]
+}
+
+test "the last swap finds two pages and ends the game" {
+  var game = quartet()
+  for seat in 1..4 { game.swap(0, seat) }
+  expect game.turns.last() == Turn.swap(Swap { a: 0, b: 3, outcome: :found([0, 3]) })
+  expect game.is_finished() and game.points() == 0
+  expect game.cue([0, 1, 2], 0) fails :finished
+}
+
+test "a cue costs one point and a miss two, but reversing a miss is free" {
+  var game = quartet()
+  game.swap(0, 2)
+  game.cue([0, 1, 2], 0)
+  game.swap(2, 0)
+  expect (game.cue_count(), game.miss_count(), game.points()) == (1, 1, 3)
+  game.swap(0, 2)
+  expect game.points() == 5
+}
+
+expect [0, 3, 4, 6, 7].map(points => stars(points, :gust)) == [3, 3, 2, 2, 1]
+
+// Nothing proves that the composer's rewrites or the gust's reshuffles end, so this tries them all.
+test "every march that the page can offer gets written and scattered" {
+  set_time_limit(5m)
+  wind = Wind.all[each(0..4)]
+  for number in 1..=march_count {
+    game = Game(wind, number)
+    expect game.size() == wind.band().size and game.stands.home_seats().is_empty()
+  }
+}
