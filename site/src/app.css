@@ -1,0 +1,11 @@
+main {
+  display: grid;
+  grid-template-columns: minmax(0, 1fr);
+  gap: 0.55rem;
+  max-width: 1320px;
+  margin: 0 auto;
+  padding: 0.5rem clamp(0.5rem, 2vw, 1.25rem) 1rem;
+}
+
+header { display: flex; flex-wrap: wrap; align-items: center; gap: 0.25rem 1rem }
+h1 { font-size: 1.6rem; font-style: italic }

@@ -1,0 +1,69 @@
+// The band, whose musicians can be chosen for a cue and whose pages can be swapped.
+import ../session
+import ../words
+import ./figures { Figure }
+import ./park { Park }
+
+pub view Bandstand() {
+  <section class="bandstand" aria-label="The band">
+    <Park is_windy={not session.game.is_finished()}/>
+    <div class="seats" style.--seats={session.game.size()}>
+      for seat in 0..session.game.size() {
+        <div class="seat {session.game.instrument(seat).name}">
+          <Musician seat={seat}/>
+          <Stand seat={seat}/>
+        </div>
+      }
+    </div>
+  </section>
+}
+
+view Musician(seat: Int) {
+  live instrument = session.game.instrument(seat)
+  live is_chosen = session.group.has(seat)
+
+  <button
+    class="plain musician"
+    aria-label="{@instrument.label} {words.signed(@instrument.shift)}"
+    aria-pressed={@is_chosen}
+    on.click={session.toggle_musician(seat)}
+  >
+    <span class="figure">
+      <Figure
+        instrument={@instrument}
+        is_ready={@is_chosen}
+        is_content={session.game.stands.is_home(seat)}
+      />
+    </span>
+    <span class="plate">"{@instrument.label} "<b>{words.signed(@instrument.shift)}</b></span>
+  </button>
+}
+
+view Stand(seat: Int) {
+  live is_pegged = session.game.stands.is_home(seat)
+  live name = session.game.instrument(seat).label
+
+  <button
+    class="plain stand"
+    aria-label={if @is_pegged { "{@name}'s page, pegged" } else { "Page on {@name}'s stand" }}
+    aria-pressed={session.lifted == seat}
+    disabled={@is_pegged}
+    on.click={session.touch_page(seat)}
+  >
+    // A new key makes a new element, which flies in from where the page last was.
+    <span
+      class="sheet"
+      class.pegged={@is_pegged}
+      key={session.game.stands.pages[seat]}
+      style.--from={flight(seat)}
+    >
+      if @is_pegged { "♪" } else { "?" }
+    </span>
+  </button>
+}
+
+// How many seats away this seat's page came from. The gust brings them all from off to the left.
+fn flight(seat: Int) -> Int {
+  some(:swap(swap)) = session.game.turns.last() else return -seat - 2
+  if seat == swap.a { swap.b - seat } else { swap.a - seat }
+}
