@@ -1,5 +1,7 @@
 // The game that's being played, and what the player has picked out in it.
-import ./rules/game { Game }
+import ./rules/blend { Tone }
+import ./rules/game { Cue, Game }
+import ./rules/march { Bar }
 
 pub var game = Game(:breeze, 4)
 
@@ -8,6 +10,44 @@ pub var group: List<Int> = []
 
 // The seat whose page has been picked up, to be swapped.
 pub var lifted: Int? = none
+
+pub var bar: Bar = 0
+
+// The turn whose cue is on show.
+pub var shown_turn: Int? = none
+
+pub live shown_cue: Cue? = if @shown_turn is some(turn)
+    and @game.turns.get(turn) is some(:cue(cue)) {
+  cue
+} else {
+  none
+}
+
+pub live can_cue = @game.is_group(@group) and not @game.is_finished()
+
+pub live heard: List<Tone> = @shown_cue?.tones else []
+
+// The seats whose parts are on show, to compare with what's heard.
+pub live compared: List<Int> = if @shown_cue is some(cue) {
+  cue.seats
+} else if @group.is_empty() {
+  @game.seats()
+} else {
+  @group
+}
+
+// A bar opens at its latest cue.
+pub fn choose_bar(chosen: Bar) {
+  @bar = chosen
+  @shown_turn = @game.turns.find_last_where(turn => turn is :cue(cue) and cue.bar == chosen)
+}
+
+// A cue that could only repeat an earlier one is shown again for nothing.
+pub fn give_cue() {
+  if not @can_cue { return }
+  if @game.find_cue(@group, @bar) is none { @game.cue(@group, @bar) }
+  @shown_turn = @game.find_cue(@group, @bar)
+}
 
 pub fn toggle_musician(seat: Int) {
   if @group.has(seat) {

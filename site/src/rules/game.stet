@@ -53,6 +53,8 @@ pub fn Game.new(wind: Wind, number: MarchNumber) -> Game {
 
 pub fn Game.size(self) -> Size { @march.parts.size }
 
+pub fn Game.seats(self) -> List<Int> { List.filled_by(@size(), seat => seat) }
+
 pub fn Game.instrument(self, seat: Int) -> Instrument { @march.parts[seat].instrument }
 
 pub fn Game.is_loose(self, seat: Int) -> Bool { 0 <= seat < @size() and not @stands.is_home(seat) }
@@ -117,6 +119,21 @@ pub fn Game.swap(edit self, a: Int, b: Int) {
 pub fn Game.last_miss(self) -> Swap? {
   :swap(swap) = try @turns.last_where(turn => turn is :swap(_)) else return none
   if swap.outcome == :missed { swap } else { none }
+}
+
+// Whether any of these seats has swapped a page since this turn.
+pub fn Game.has_moved_since(self, turn: Int, seats: [Int]) -> Bool {
+  @turns[turn..].any(later => later is :swap(swap) and (seats.has(swap.a) or seats.has(swap.b)))
+}
+
+// The turn at which these seats played this bar from the pages that they still hold.
+pub fn Game.find_cue(self, seats: [Int], bar: Bar) -> Int? {
+  for at, turn in reverse @turns {
+    :cue(cue) = turn else continue
+    if cue.bar == bar and cue.seats == seats and not @has_moved_since(at, seats) { return at }
+  }
+
+  none
 }
 
 pub fn Game.cue_count(self) -> Int { @turns.count(turn => turn is :cue(_)) }

@@ -52,3 +52,10 @@ pub fn March.add(edit self, part: Part) -> Bool {
   @parts.push(part)
   true
 }
+
+// The lowest and highest pitches that anyone in the band could sound from any page.
+pub fn March.pitch_range(self) -> (Int, Int) {
+  written = @parts.flat_map(part => part.bars.flat_map(bar => bar.map(note => note.pitch)))
+  shifts = @parts.map(part => part.instrument.shift)
+  ((written.min() else 0) + (shifts.min() else 0), (written.max() else 0) + (shifts.max() else 0))
+}

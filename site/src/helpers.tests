@@ -1,0 +1,20 @@
+// Steps that the page tests share.
+import test_tabs { BrowserTab, css, open_tab }
+
+// In this march the flute holds the cornet's page, the cornet the horn's, the horn the tuba's, and
+// the tuba the flute's.
+pub fn open_quartet() -> BrowserTab { open_tab("/") }
+
+pub fn choose(tab: BrowserTab, names: [Str]) {
+  for name in names { tab.click(css(".plate", showing: name)) }
+}
+
+pub fn cue_bar(tab: BrowserTab, number: Int) {
+  tab.click(css("[role=tab]", text: "Bar {number}"))
+  tab.click("Cue bar {number}")
+}
+
+pub fn swap_pages(tab: BrowserTab, a: Str, b: Str) {
+  tab.click("Page on {a}'s stand")
+  tab.click("Page on {b}'s stand")
+}

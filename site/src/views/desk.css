@@ -1,0 +1,33 @@
+.desk { grid-area: desk; padding-top: 0.5rem }
+
+.bars { display: grid; grid-template-columns: repeat(8, minmax(0, 1fr)); gap: 2px; margin: 0; border: 0; box-shadow: none; overflow: visible }
+
+.bars :global([role="tab"]) {
+  display: grid;
+  grid-template-columns: minmax(0, 1fr);
+  gap: 0;
+  height: auto;
+  min-width: 0;
+  margin: 0;
+  padding: 1px 2px 2px;
+  border: 2px solid transparent;
+  border-radius: 8px;
+  box-shadow: none;
+}
+
+.bars :global([role="tab"]:hover) { background: var(--ground) }
+.bars :global([role="tab"][aria-selected="true"]) { border-color: var(--gold); background: color-mix(in srgb, var(--gold) 14%, transparent) }
+.bar-name { font-size: 0.72rem; line-height: 1.2 }
+.thumbnail { width: 100%; height: 34px; stroke: var(--rule); stroke-width: 2 }
+.restored { stroke: var(--part); transition: stroke 1s }
+.bar { margin: 0; padding: 0.5rem 0 0 }
+
+.legend { display: flex; flex-wrap: wrap; align-items: center; gap: 0.3rem 0.4rem; margin-top: 0.5rem }
+.caption { flex: 1 1 12rem; font-size: 0.82rem; line-height: 1.2 }
+.legend i { display: inline-block; width: 22px; border-radius: 6px }
+.key-heard { height: 5px; background: var(--ink) }
+.key-scored { height: 11px; background: linear-gradient(90deg, #1f7fc4, #d03a34, #cf7a0a); opacity: 0.5 }
+
+@media (max-width: 500px) {
+  .word { font-size: 0 }
+}

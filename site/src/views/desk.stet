@@ -1,0 +1,51 @@
+// The listener's desk: a tab for each bar of the march, and the picture of the chosen one.
+import widgets/tabs
+import ../rules/march { Bar }
+import ../session
+import ../words
+import ./plot { Scale, Tail }
+import ./roll { Roll }
+
+const bars: List<Bar> = [0, 1, 2, 3, 4, 5, 6, 7]
+
+// Every part as it's scored fits in this.
+const thumbnail_scale = Scale { lowest: 35, highest: 93 }
+
+pub view Desk() {
+  <section class="panel desk" aria-label="The march">
+    <tabs.Tabs
+      id="bars"
+      class="bars"
+      aria-label="Bars"
+      items={bars}
+      selected={session.bar}
+      on.select={session.choose_bar(value)}
+    >
+      view label(bar) { <Thumbnail bar={bar}/> }
+    </tabs.Tabs>
+    <tabs.Panel id="bars" class="bar">
+      <Roll/>
+      <Legend/>
+    </tabs.Panel>
+  </section>
+}
+
+// Side by side, these show the whole march, with the parts that have been restored in color.
+view Thumbnail(bar: Bar) {
+  <span class="bar-name"><span class="word">"Bar "</span>"{bar + 1}"</span>
+  <svg class="thumbnail" aria-hidden="true">
+    for seat, part in session.game.march.parts key seat {
+      <g class={part.instrument.name} class.restored={session.game.stands.is_home(seat)}>
+        for i, note in part.as_scored(bar) key i { <Tail note={note} scale={thumbnail_scale}/> }
+      </g>
+    }
+  </svg>
+}
+
+view Legend() {
+  <div class="legend">
+    <p class="caption">"Bar {session.bar + 1}: {words.players(session.game, session.compared)}"</p>
+    if session.shown_cue is not none { <span><i class="key-heard"></i>"What you heard"</span> }
+    <span><i class="key-scored"></i>"The score"</span>
+  </div>
+}

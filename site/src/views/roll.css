@@ -1,0 +1,20 @@
+.frame { padding-left: 22px }
+
+.roll {
+  display: block;
+  width: 100%;
+  height: clamp(300px, 100svh - 462px, 560px);
+  overflow: visible;
+  user-select: none;
+  --part: var(--ink);
+}
+
+text { font-size: 11px; font-weight: bold; fill: var(--part); stroke: var(--paper); stroke-width: 3; paint-order: stroke }
+.octave { font-weight: normal; fill: var(--muted-foreground); text-anchor: end; dominant-baseline: central }
+.rule { stroke: var(--rule); opacity: 0.28; shape-rendering: crispEdges }
+.rule.strong { opacity: 1 }
+
+.band { stroke: var(--part); stroke-width: 12; opacity: 0.6 }
+.has-blend .band { opacity: 0.27 }
+.tail { stroke: var(--part); stroke-width: 4; opacity: 0.65 }
+.head { fill: var(--part); stroke: var(--paper) }

@@ -1,0 +1,70 @@
+import test_tabs { BrowserTab, css }
+import ../helpers { choose, cue_bar, open_quartet, swap_pages }
+
+with test_tabs
+
+fn percent_at(tab: BrowserTab, target: Str, name: Str) -> F64 {
+  (tab.attribute(target, name) else "").replace("%", "").to_float() else panic("not a percentage")
+}
+
+// Reads a line's pitch off the picture as a person would, by the labels down its side.
+fn pitch_of(tab: BrowserTab, selector: Str) -> F64 {
+  c3 = percent_at(tab, css(".octave", text: "C3"), "y")
+  c4 = percent_at(tab, css(".octave", text: "C4"), "y")
+  (48.0 + 12.0 * (c3 - percent_at(tab, css(selector), "y1")) / (c3 - c4)).round()
+}
+
+test "a cue waits for three musicians" {
+  tab = open_quartet()
+  choose(tab, ["Flute", "Horn"])
+  expect tab.is_disabled("Cue bar 1")
+  choose(tab, ["Tuba"])
+  expect tab.is_enabled("Cue bar 1")
+}
+
+// In the last bar, the flute's page has 72, the cornet's 67, the horn's 72 and the tuba's 74.
+test "the picture has each stray page in its reader's key, over the score" {
+  tab = open_quartet()
+  choose(tab, ["Cornet", "Horn", "Tuba"])
+  cue_bar(tab, 8)
+  expect tab.texts(css(".caption")) == ["Bar 8: Cornet, Horn and Tuba"]
+  expect tab.name_of(css(".roll"))
+    == "Heard: E♭3 on beat 1, G4 on beat 1, B♭4 on beat 1, "
+      + "E♭3 on beat 4, G4 on beat 4, B♭4 on beat 4"
+
+  tails = [1, 2, 3, 4].map(n => ".roll > :nth-child({n} of .heard) .tail")
+  expect tails.map(tail => pitch_of(tab, tail))
+    == [72.0 - 21.0, 74.0 - 7.0, 72.0 - 2.0, 72.0 - 21.0]
+  expect tails.map(tail => (percent_at(tab, css(tail), "x1") * 0.16).round())
+    == [0.0, 0.0, 0.0, 12.0]
+  expect tails.map(tail => (percent_at(tab, css(tail), "x2") * 0.16).round())
+    == [8.0, 8.0, 8.0, 14.0]
+
+  expect tab.texts(css(".scored text")) == ["Cornet", "Horn", "Tuba"]
+  expect ["cornet", "horn", "tuba"].map(name => pitch_of(tab, ".scored.{name} :first-child"))
+    == [67.0 - 2.0, 72.0 - 7.0, 74.0 - 21.0]
+}
+
+test "a bar that hasn't been cued shows only the score, and a cued one remembers" {
+  tab = open_quartet()
+  choose(tab, ["Cornet", "Horn", "Tuba"])
+  cue_bar(tab, 8)
+  tab.click("Bar 2")
+  expect tab.count(css(".heard")) == 0
+  tab.click("Bar 8")
+  expect tab.count(css(".heard")) == 6
+}
+
+test "a restored part is colored in every bar and in the blend, where a unison is counted" {
+  tab = open_quartet()
+  expect tab.count(css(".restored")) == 0
+  swap_pages(tab, "Flute", "Cornet")
+  swap_pages(tab, "Flute", "Horn")
+  expect tab.count(css(".thumbnail:has(.restored.cornet):has(.restored.horn)")) == 8
+  expect tab.count(css(".thumbnail:has(.restored.flute, .restored.tuba)")) == 0
+
+  choose(tab, ["Cornet", "Horn", "Tuba"])
+  cue_bar(tab, 8)
+  expect tab.count(css(".heard .cornet")) == 2 and tab.count(css(".heard .tuba")) == 0
+  expect tab.texts(css(".heard text")) == ["×2", "×2", "×2", "×2"]
+}
