@@ -1,0 +1,47 @@
+import ../rules/notes { Note }
+
+fn tone(pitch: Int, start: Int = 0, voice: Instrument? = none) -> Tone {
+  Tone { note: Note { start, length: 4, pitch }, voice }
+}
+
+// How much of one frequency there is in the samples.
+fn strength(samples: [F32], hertz: F64) -> F64 {
+  var along = 0.0, across = 0.0
+  for i, sample in samples {
+    angle = tau * hertz * F64(i) / F64(sample_rate)
+    along += F64(sample) * angle.cos()
+    across += F64(sample) * angle.sin()
+  }
+
+  (along * along + across * across).sqrt() / F64(samples.size)
+}
+
+// Whether a frequency stands out from the semitones beside it, and from the octave below.
+fn sounds(samples: [F32], hertz: F64) -> Bool {
+  level = strength(samples, hertz)
+  level > 0.01 and [0.5, 0.944, 1.059].all(ratio => strength(samples, hertz * ratio) < level / 4.0)
+}
+
+test "every voice plays in tune, low and high" {
+  voice = Instrument.all.get(each(0..11))  // The last is none, which is the blend's.
+  for (pitch, hertz) in [(45, 110.0), (69, 440.0), (93, 1760.0)] {
+    expect sounds(render([tone(pitch, voice: voice)], 0.125), hertz)
+  }
+}
+
+test "a chord has each of its notes, and a later note waits its turn" {
+  samples = render([tone(60), tone(64), tone(69, start: 8)], 0.125)
+  expect [261.63, 329.63, 440.0].map(hertz => sounds(samples[..16_000], hertz))
+    == [true, true, false]
+  expect samples[16_000..32_000].all(sample => sample == 0.0)
+  expect [261.63, 329.63, 440.0].map(hertz => sounds(samples[32_000..], hertz))
+    == [false, false, true]
+}
+
+test "the whole band in unison doesn't distort, and ends without a click" {
+  samples = render(Instrument.all.map(voice => tone(60, voice: voice)), 0.13)
+  expect samples.all(sample => sample.abs() < 0.61)
+  expect samples[samples.size - 5..].all(sample => sample.abs() < 0.01)
+}
+
+expect render([], 0.13) == [0.0]
