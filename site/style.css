@@ -38,5 +38,5 @@ p { margin: 0 }
 }
 
 @media (prefers-reduced-motion: reduce) {
-  *:not(.playhead), ::before, ::after { animation: none !important; transition: none !important }
+  *, ::before, ::after { animation: none !important; transition: none !important }
 }

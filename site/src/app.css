@@ -9,3 +9,4 @@ main {
 
 header { display: flex; flex-wrap: wrap; align-items: center; gap: 0.25rem 1rem }
 h1 { font-size: 1.6rem; font-style: italic }
+.tools { display: flex; gap: 0.15rem; margin-left: auto }

@@ -1,15 +1,40 @@
 // Whose Page Is That: a puzzle in which you give a band its scattered pages back.
+import icons { Icon }
+import widgets/tooltips
+import ./playback
+import ./sound/speaker { Speaker, WebAudio }
 import ./views/bandstand { Bandstand }
 import ./views/desk { Desk }
 import ./views/podium { Podium }
 
+with Speaker = WebAudio {}
+
 view Page() {
   <main>
-    <header><h1>"Whose Page Is That"</h1></header>
+    <Header/>
     <Bandstand/>
     <Podium/>
     <div class="workspace">
       <Desk/>
     </div>
+    <tooltips.Tooltips/>
   </main>
+}
+
+view Header() {
+  live sound_label = if playback.is_muted { "Turn the sound on" } else { "Turn the sound off" }
+
+  <header>
+    <h1>"Whose Page Is That"</h1>
+    <div class="tools">
+      <button
+        class="ghost icon"
+        aria-label={@sound_label}
+        data-tip={@sound_label}
+        on.click={playback.toggle_sound()}
+      >
+        <Icon name={if playback.is_muted { icons.volume_x } else { icons.volume_2 }}/>
+      </button>
+    </div>
+  </header>
 }

@@ -1,5 +1,14 @@
 // Steps that the page tests share.
 import test_tabs { BrowserTab, css, open_tab }
+import ./rules/blend { Tone }
+import ./sound/speaker { Speaker }
+
+pub data QuietSpeaker {}
+
+pub QuietSpeaker is Speaker {
+  fn play(self, _tones: List<Tone>, _step_seconds: F64) -> Speaker.play { :started }
+  fn stop(self) {}
+}
 
 // In this march the flute holds the cornet's page, the cornet the horn's, the horn the tuba's, and
 // the tuba the flute's.

@@ -1,4 +1,5 @@
 // The game that's being played, and what the player has picked out in it.
+import ./playback
 import ./rules/blend { Tone }
 import ./rules/game { Cue, Game }
 import ./rules/march { Bar }
@@ -38,6 +39,7 @@ pub live compared: List<Int> = if @shown_cue is some(cue) {
 
 // A bar opens at its latest cue.
 pub fn choose_bar(chosen: Bar) {
+  playback.stop()
   @bar = chosen
   @shown_turn = @game.turns.find_last_where(turn => turn is :cue(cue) and cue.bar == chosen)
 }
@@ -47,9 +49,20 @@ pub fn give_cue() {
   if not @can_cue { return }
   if @game.find_cue(@group, @bar) is none { @game.cue(@group, @bar) }
   @shown_turn = @game.find_cue(@group, @bar)
+  replay_cue()
+}
+
+pub fn replay_cue() {
+  if @shown_cue is some(cue) { playback.play(:cue, cue.tones) }
+}
+
+pub fn play_score() {
+  playback.play(:score, blend.scored(@compared, @bar, @game.march))
 }
 
 pub fn toggle_musician(seat: Int) {
+  // The score that's on show may follow the group, and nothing may play on unseen.
+  if @shown_cue is none { playback.stop() }
   if @group.has(seat) {
     @group.retain(other => other != seat)
   } else {

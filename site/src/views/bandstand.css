@@ -49,7 +49,8 @@
 }
 
 .musician[aria-pressed="true"] { background: radial-gradient(closest-side, #fff6c2 35%, #fff6c200) }
-.figure { width: var(--figure-width); margin-left: 8%; transform-origin: 45% 100%; transition: scale 0.2s }
+.figure { width: var(--figure-width); margin-left: 8%; transform-origin: 45% 100%; transition: scale 0.2s, transform 0.25s }
+.bobbing { transform: rotate(-3deg) scaleY(0.96) }
 .musician:hover .figure, .musician[aria-pressed="true"] .figure { scale: 1.05 }
 
 .plate {

@@ -1,4 +1,5 @@
 // The band, whose musicians can be chosen for a cue and whose pages can be swapped.
+import ../playback
 import ../session
 import ../words
 import ./figures { Figure }
@@ -22,16 +23,20 @@ view Musician(seat: Int) {
   live instrument = session.game.instrument(seat)
   live is_chosen = session.group.has(seat)
 
+  // Players bob to the beat and not to their own notes, which would give their pages away.
+  live is_playing = playback.piece == :cue and session.compared.has(seat)
+  live is_bobbing = @is_playing and playback.position is some(now) and now.step % 4 < 2
+
   <button
     class="plain musician"
     aria-label="{@instrument.label} {words.signed(@instrument.shift)}"
     aria-pressed={@is_chosen}
     on.click={session.toggle_musician(seat)}
   >
-    <span class="figure">
+    <span class="figure" class.bobbing={@is_bobbing}>
       <Figure
         instrument={@instrument}
-        is_ready={@is_chosen}
+        is_ready={@is_chosen or @is_playing}
         is_content={session.game.stands.is_home(seat)}
       />
     </span>

@@ -45,7 +45,11 @@ view Thumbnail(bar: Bar) {
 view Legend() {
   <div class="legend">
     <p class="caption">"Bar {session.bar + 1}: {words.players(session.game, session.compared)}"</p>
-    if session.shown_cue is not none { <span><i class="key-heard"></i>"What you heard"</span> }
-    <span><i class="key-scored"></i>"The score"</span>
+    <button class="small" disabled={session.shown_cue is none} on.click={session.replay_cue()}>
+      <i class="key-heard"></i>"Hear the cue"
+    </button>
+    <button class="small" on.click={session.play_score()}>
+      <i class="key-scored"></i>"Hear the score"
+    </button>
   </div>
 }

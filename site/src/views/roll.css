@@ -18,3 +18,8 @@ text { font-size: 11px; font-weight: bold; fill: var(--part); stroke: var(--pape
 .has-blend .band { opacity: 0.27 }
 .tail { stroke: var(--part); stroke-width: 4; opacity: 0.65 }
 .head { fill: var(--part); stroke: var(--paper) }
+
+.playhead { fill: var(--gold); opacity: 0.2; pointer-events: none }
+.sounding .band { opacity: 1 }
+.sounding .tail { stroke-width: 7; opacity: 1 }
+.sounding .head { stroke: var(--gold); stroke-width: 7; paint-order: stroke }

@@ -1,4 +1,5 @@
 // The picture of one bar, with what was heard laid over what the score asks for.
+import ../playback
 import ../rules/blend { Tone }
 import ../rules/notes { pitch_name, steps_per_bar, steps_per_beat }
 import ../session
@@ -26,6 +27,9 @@ pub view Roll() {
       <Grid/>
       for seat in session.compared { <ScoredPart seat={seat}/> }
       for i, tone in session.heard key i { <HeardTone tone={tone}/> }
+      if playback.position is some(now) {
+        <rect class="playhead" x={plot.x(F64(now.step))} width={plot.x(1.0)} height="100%"/>
+      }
     </svg>
   </div>
 }
@@ -54,7 +58,11 @@ view ScoredPart(seat: Int) {
   live line = @part.as_scored(session.bar)
 
   <g class="scored {@part.instrument.name}">
-    for i, note in @line key i { <Tail class="band" note={note} scale={@scale}/> }
+    for i, note in @line key i {
+      <g class.sounding={playback.piece == :score and playback.is_sounding(note)}>
+        <Tail class="band" note={note} scale={@scale}/>
+      </g>
+    }
     if @line.first() is some(first) {
       <text x={plot.head_x(first)} y={@scale.y(first.pitch)} dx="-4" dy="-10">
         {@part.instrument.label}
@@ -68,7 +76,7 @@ view HeardTone(tone: Tone) {
   live unison =
     session.heard.count(other => (other.note.start, other.note.pitch) == (@note.start, @note.pitch))
 
-  <g class="heard">
+  <g class="heard" class.sounding={playback.piece != :score and playback.is_sounding(@note)}>
     <title>{words.note_label(@note)}</title>
     <g class={tone.voice?.name}>
       <Tail class="tail" note={@note} scale={@scale}/>

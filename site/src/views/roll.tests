@@ -1,7 +1,8 @@
 import test_tabs { BrowserTab, css }
-import ../helpers { choose, cue_bar, open_quartet, swap_pages }
+import ../helpers { QuietSpeaker, choose, cue_bar, open_quartet, swap_pages }
+import ../sound/speaker { Speaker }
 
-with test_tabs
+with test_tabs, Speaker = QuietSpeaker {}
 
 fn percent_at(tab: BrowserTab, target: Str, name: Str) -> F64 {
   (tab.attribute(target, name) else "").replace("%", "").to_float() else panic("not a percentage")
@@ -41,8 +42,9 @@ test "the picture has each stray page in its reader's key, over the score" {
     == [8.0, 8.0, 8.0, 14.0]
 
   expect tab.texts(css(".scored text")) == ["Cornet", "Horn", "Tuba"]
-  expect ["cornet", "horn", "tuba"].map(name => pitch_of(tab, ".scored.{name} :first-child"))
-    == [67.0 - 2.0, 72.0 - 7.0, 74.0 - 21.0]
+  expect ["cornet", "horn", "tuba"].map(
+    name => pitch_of(tab, ".scored.{name} > :first-child .band")
+  ) == [67.0 - 2.0, 72.0 - 7.0, 74.0 - 21.0]
 }
 
 test "a bar that hasn't been cued shows only the score, and a cued one remembers" {

@@ -1,0 +1,55 @@
+// What's being played, and how far it has got. It runs just the same with the sound off.
+import storage
+import ./rules/blend { Tone }
+import ./rules/notes { Note, steps_per_bar }
+import ./sound/speaker { Speaker }
+
+// Single bars are taken at a slow, rehearsal pace.
+pub table Piece | bars: Int | step_ms: Int {
+  cue           | 1         | 180
+  score         | 1         | 180
+}
+
+pub data Position { piece: Piece, bar: Int, step: Int }
+
+pub var position: Position? = none
+pub live piece = @position?.piece
+
+live muting = storage.slot("muted", false, shows_notice: false)
+pub live is_muted = @muting.value
+
+pub action play(what: Piece, tones: List<Tone>) {
+  restart if running
+
+  fall_silent()
+  if not @is_muted { _ = await Speaker.play(tones, F64(what.step_ms) / 1000.0) }
+
+  // Each step is timed from the start, so that late timers can't add up.
+  started = Clock.monotonic()
+  for step in 0..what.bars * steps_per_bar {
+    @position = Position { piece: what, bar: step / steps_per_bar, step: step % steps_per_bar }
+    remaining = started + Duration.from_ms(what.step_ms * (step + 1)) - Clock.monotonic()
+    if remaining > 0s { await sleep(remaining) }
+  }
+
+  @position = none
+}
+
+pub fn stop() {
+  play.stop()
+  fall_silent()
+}
+
+fn fall_silent() {
+  Speaker.stop()
+  @position = none
+}
+
+pub fn toggle_sound() {
+  stop()
+  @muting.set(not @is_muted)
+}
+
+pub fn is_sounding(note: Note) -> Bool {
+  @position is some(now) and note.start <= now.step < note.start + note.length
+}

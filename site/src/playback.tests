@@ -1,0 +1,61 @@
+import test_tabs { BrowserTab, css, wait }
+import ./helpers { QuietSpeaker, choose, cue_bar, open_quartet }
+import ./words
+
+with test_tabs, Speaker = QuietSpeaker {}
+
+fn last_played() -> List<Tone> { Speaker.play.calls[Speaker.play.calls.size - 1].args.tones }
+
+fn cue_last_bar(tab: BrowserTab) {
+  choose(tab, ["Cornet", "Horn", "Tuba"])
+  cue_bar(tab, 8)
+}
+
+test "in every bar, the speaker gets just the notes that are drawn" {
+  tab = open_quartet()
+  choose(tab, ["Flute", "Horn", "Tuba"])
+  for number in 1..=8 {
+    cue_bar(tab, number)
+    labels = last_played().map(tone => words.note_label(tone.note))
+    expect tab.name_of(css(".roll")) == "Heard: {labels.join(", ")}"
+    expect tab.count(css(".heard")) == labels.size
+    expect last_played().all(tone => tone.voice is none)
+  }
+}
+
+test "the cue and the score can each be heard again, and light up as they sound" {
+  tab = open_quartet()
+  cue_last_bar(tab)
+  tab.click("Hear the score")
+  expect last_played().map(tone => tone.note.pitch) == [65, 65, 65, 65, 53, 53]
+  expect tab.count(css(".scored .sounding")) == 3 and tab.count(css(".heard.sounding")) == 0
+
+  tab.click("Hear the cue")
+  expect last_played().map(tone => tone.note.pitch) == [51, 67, 70, 51, 67, 70]
+  expect tab.count(css(".scored .sounding")) == 0 and tab.count(css(".heard.sounding")) == 3
+
+  // The third beat is a rest.
+  wait(1500ms)
+  expect tab.attribute(css(".playhead"), "x") == "50.00%" and tab.count(css(".sounding")) == 0
+  wait(1500ms)
+  expect tab.count(css(".playhead")) == 0
+}
+
+test "turning to another bar stops the sound" {
+  tab = open_quartet()
+  cue_last_bar(tab)
+  stops = Speaker.stop.calls.size
+  tab.click("Bar 2")
+  expect Speaker.stop.calls.size > stops and tab.count(css(".playhead")) == 0
+}
+
+test "with the sound off, even after a reload, a cue is still played to the eye" {
+  tab = open_quartet()
+  tab.click("Turn the sound off")
+  tab.reload()
+  cue_last_bar(tab)
+  expect Speaker.play.calls.is_empty() and tab.count(css(".heard.sounding")) == 3
+  tab.click("Turn the sound on")
+  tab.click("Hear the cue")
+  expect Speaker.play.calls.size == 1
+}

@@ -1,0 +1,92 @@
+// The one way that sound leaves the page.
+import browser
+import random
+import worker
+import ../rules/blend { Tone }
+import ./synth
+
+pub port Speaker {
+  // Answers once the sound has started, or with `silent` if this browser can't make any.
+  play(tones: List<Tone>, step_seconds: F64) within 5s -> started | silent
+  stop()
+}
+
+pub data WebAudio {}
+
+pub WebAudio is Speaker {
+  fn play(self, tones: List<Tone>, step_seconds: F64) -> Speaker.play {
+    opened = ready_output() else return :silent
+    samples = await worker.run(() => synth.render(tones, step_seconds)) else return :silent
+    start(samples, opened)
+    :started
+  }
+
+  fn stop(self) { fade_out() }
+}
+
+data Output { context: AudioContext, input: GainNode }
+
+// A browser allows sound only after a click or a key press, so this is made for the first note.
+var output: Output? = none
+
+// The volume control of what's playing.
+var fader: GainNode? = none
+
+fn ready_output() -> Output? {
+  if @output is none and window.supports("AudioContext") { @output = open_output() }
+  wake((try @output).context)
+  @output
+}
+
+fn start(samples: [F32], to: Output) {
+  buffer = AudioBuffer(length: samples.size, sample_rate: synth.sample_rate)
+  buffer.copy_to_channel(samples, 0)
+  source = AudioBufferSourceNode(to.context, buffer: buffer)
+  volume = GainNode(to.context)
+  source.connect(volume)
+  volume.connect(to.input)
+  source.start()
+  @fader = volume
+}
+
+// A sound that was just cut off would click.
+fn fade_out() {
+  volume = @fader.take() else return
+  volume.gain.set_target_at_time(0, volume.context.current_time, 0.015)
+}
+
+// A phone suspends a page's sound during a call, and doesn't bring it back.
+action wake(context: AudioContext) {
+  overlap if running
+
+  await context.resume() catch _ { return }
+}
+
+fn open_output() -> Output {
+  context = AudioContext()
+  input = GainNode(context)
+  roof = ConvolverNode(context, buffer: roof_echo(context.sample_rate))
+  echo = GainNode(context, gain: 0.35)
+  input.connect(context.destination)
+  input.connect(roof)
+  roof.connect(echo)
+  echo.connect(context.destination)
+  Output { context, input }
+}
+
+// A short burst of fading noise stands in for the ring of the bandstand's roof.
+fn roof_echo(sample_rate: F64) -> AudioBuffer {
+  length = 36_000
+  buffer = AudioBuffer(length: length, number_of_channels: 2, sample_rate: sample_rate)
+  var rng = random.new(1)
+  for channel in 0..2 {
+    var noise = List<F32>()
+    for i in 0..length {
+      noise.push(F32((rng.float() - 0.5) * (1.0 - F64(i) / F64(length)).pow(4.0)))
+    }
+
+    buffer.copy_to_channel(noise, channel)
+  }
+
+  buffer
+}
