@@ -5,10 +5,10 @@
 :root {
   --font-heading: "Iowan Old Style", "Palatino Linotype", Palatino, Georgia, serif;
   --radius: 10px;
-  --ground: light-dark(#f4ecda, #171a26);
-  --paper: light-dark(#fffcf4, #222738);
-  --ink: light-dark(#25304a, #f3ecda);
-  --rule: light-dark(#e0d5bc, #3a4159);
+  --ground: #f4ecda;
+  --paper: #fffcf4;
+  --ink: #25304a;
+  --rule: #e0d5bc;
   --gold: #e8b23a;
 }
 
@@ -18,16 +18,30 @@ h2 { font-size: 1.15rem }
 p { margin: 0 }
 
 /* Each instrument has one color, for its player's jacket, its page and its notes. */
-.piccolo { --part: light-dark(#b5449c, #e07fcb) }
-.flute { --part: light-dark(#1f7fc4, #5db2ef) }
-.clarinet { --part: light-dark(#6f52c7, #a68ff2) }
-.cornet { --part: light-dark(#d03a34, #f4736b) }
-.horn { --part: light-dark(#cf7a0a, #f2a73d) }
-.alto_sax { --part: light-dark(#0f8f8f, #3fc7c2) }
-.tenor_sax { --part: light-dark(#85871a, #c0c24c) }
-.trombone { --part: light-dark(#94552f, #cf9068) }
-.euphonium { --part: light-dark(#41559c, #93a3dc) }
-.tuba { --part: light-dark(#2f8a45, #66c47b) }
+.piccolo { --part: #b5449c }
+.flute { --part: #1f7fc4 }
+.clarinet { --part: #6f52c7 }
+.cornet { --part: #d03a34 }
+.horn { --part: #cf7a0a }
+.alto_sax { --part: #0f8f8f }
+.tenor_sax { --part: #85871a }
+.trombone { --part: #94552f }
+.euphonium { --part: #41559c }
+.tuba { --part: #2f8a45 }
+
+@media (prefers-color-scheme: dark) {
+  :root { --ground: #171a26; --paper: #222738; --ink: #f3ecda; --rule: #3a4159 }
+  .piccolo { --part: #e07fcb }
+  .flute { --part: #5db2ef }
+  .clarinet { --part: #a68ff2 }
+  .cornet { --part: #f4736b }
+  .horn { --part: #f2a73d }
+  .alto_sax { --part: #3fc7c2 }
+  .tenor_sax { --part: #c0c24c }
+  .trombone { --part: #cf9068 }
+  .euphonium { --part: #93a3dc }
+  .tuba { --part: #66c47b }
+}
 
 .panel {
   background: var(--paper);
