@@ -6,8 +6,8 @@ import ./instrument { Instrument }
 pub table Wind | label: Str | doubling: F64 | par: Int | blurb: Str {
   breeze       | "Breeze"   | 0.0           | 2        | "Four players, each with a shift of their own."
   gust         | "Gust"     | 0.25          | 3        | "Six players. Two of them share a shift."
-  squall       | "Squall"   | 0.5           | 5        | "Eight players, and parts that double each other."
-  gale         | "Gale"     | 0.7           | 7        | "All ten. Some parts differ for only a bar or two."
+  squall       | "Squall"   | 0.5           | 4        | "Eight players, and parts that double each other."
+  gale         | "Gale"     | 0.7           | 6        | "All ten. Some parts differ for only a bar or two."
 }
 
 // Who plays, in the order in which they sit.

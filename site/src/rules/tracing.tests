@@ -1,0 +1,93 @@
+import ./game { Game, MarchNumber }
+import ./wind { Wind }
+
+fn fits(game: Game, page: Int, seat: Int, bar: Bar, tones: [Tone]) -> Bool {
+  tracing = Tracing { page, shift: game.instrument(seat).shift }
+  tracing.notes(bar, game.march).all(note => is_in_blend(note, tones))
+}
+
+test "a page always fits at the shift of whoever played it" (
+  wind: Wind,
+  number: MarchNumber,
+  bar: Bar,
+) {
+  game = Game(wind, number)
+  tones = blend.heard(game.seats(), bar, game.march, game.stands)
+  for seat, page in game.stands.pages { expect fits(game, page, seat, bar, tones) }
+
+  (lowest, highest) = game.march.pitch_range()
+  expect tones.all(tone => lowest <= tone.note.pitch <= highest)
+}
+
+test "a tracing stops at the band's highest and lowest shifts" {
+  piece = Game(:gust, 1).march
+  var tracing = Tracing.of(2, piece)
+  expect tracing.readers([0, 1, 2, 3], piece) == [1, 2]
+  tracing.slide_to(40, piece)
+  expect tracing.shift == 0
+  tracing.slide_to(-40, piece)
+  expect tracing.shift == -21
+}
+
+// The bar in which the fewest of these pages are alike.
+fn clearest_bar(piece: March, pages: [Int]) -> Bar {
+  bars: List<Bar> = [0, 1, 2, 3, 4, 5, 6, 7]
+  bars.min_by(
+    bar => pages.sum(
+      a => pages.count(b => notes.sound_alike(piece.parts[a].bars[bar], piece.parts[b].bars[bar]))
+    )
+  ) else 0
+}
+
+// Three musicians for the next cue: those most in doubt, with different shifts.
+fn next_group(game: Game, suspects: [List<Int>]) -> List<Int> {
+  var group = List<Int>()
+  for seat in game.seats()
+      .sorted_by(seat => (-suspects[seat].size, (seat + game.cue_count()) % game.size())) {
+    if group.all(other => game.instrument(other).shift != game.instrument(seat).shift) {
+      group.push(seat)
+    }
+  }
+
+  group[..3].sorted()
+}
+
+// Plays as a careful person could, with groups of three and the tracing paper, and never guesses.
+fn play_by_ear(edit game: Game) {
+  var suspects = game.seats().map(seat => game.seats().filter(page => page != seat))
+  while suspects.any(pages => pages.size > 1) and game.cue_count() < 30 {
+    group = next_group(game, suspects)
+    clearest = clearest_bar(game.march, group.flat_map(seat => suspects[seat]))
+    bar = if game.find_cue(group, clearest) is none { clearest } else { game.cue_count() % 7 }
+    game.cue(group, bar)
+    some(:cue(cue)) = game.turns.last() else panic("a cue was just given")
+    for seat in group {
+      suspects[seat].retain(page => fits(game, page, seat, bar, cue.tones))
+    }
+
+    for _ in game.seats() {
+      known = suspects.filter(pages => pages.size == 1).map(pages => pages[0])
+      for edit pages in suspects {
+        if pages.size > 1 { pages.retain(page => not known.has(page)) }
+      }
+    }
+  }
+
+  for seat in game.seats() {
+    holder = suspects.find([seat]) else return
+    if holder == seat { continue }
+    game.swap(seat, holder)
+    suspects.swap(seat, holder)
+  }
+}
+
+test "every march can be solved without a guess, and within par" {
+  set_time_limit(5m)
+  wind = Wind.all[each(0..4)]
+  for number in 1..=game.march_count {
+    var played = Game(wind, number)
+    play_by_ear(edit played)
+    expect played.is_finished() and played.miss_count() == 0
+    expect played.points() <= wind.par
+  }
+}
