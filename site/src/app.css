@@ -10,3 +10,18 @@ main {
 header { display: flex; flex-wrap: wrap; align-items: center; gap: 0.25rem 1rem }
 h1 { font-size: 1.6rem; font-style: italic }
 .tools { display: flex; gap: 0.15rem; margin-left: auto }
+
+.workspace {
+  display: grid;
+  grid-template: "score desk tracer" auto "score desk notebook" 1fr / 236px minmax(0, 1fr) 290px;
+  gap: 0.55rem;
+}
+
+@media (max-width: 1020px) {
+  .workspace { grid-template: "desk desk" "score tracer" "score notebook" 1fr / 1fr 1fr }
+}
+
+@media (max-width: 640px) {
+  h1 { font-size: 1.2rem }
+  .workspace { grid-template: "desk" "score" "tracer" "notebook" / minmax(0, 1fr) }
+}

@@ -6,6 +6,8 @@ import ./sound/speaker { Speaker, WebAudio }
 import ./views/bandstand { Bandstand }
 import ./views/desk { Desk }
 import ./views/podium { Podium }
+import ./views/score { Score }
+import ./views/tracer { Tracer }
 
 with Speaker = WebAudio {}
 
@@ -15,7 +17,9 @@ view Page() {
     <Bandstand/>
     <Podium/>
     <div class="workspace">
+      <Score/>
       <Desk/>
+      <Tracer/>
     </div>
     <tooltips.Tooltips/>
   </main>

@@ -3,6 +3,7 @@ import ./playback
 import ./rules/blend { Tone }
 import ./rules/game { Cue, Game }
 import ./rules/march { Bar }
+import ./rules/tracing { Tracing }
 
 pub var game = Game(:breeze, 4)
 
@@ -16,6 +17,8 @@ pub var bar: Bar = 0
 
 // The turn whose cue is on show.
 pub var shown_turn: Int? = none
+
+pub var tracing: Tracing? = none
 
 pub live shown_cue: Cue? = if @shown_turn is some(turn)
     and @game.turns.get(turn) is some(:cue(cue)) {
@@ -83,4 +86,13 @@ pub fn put_page_down() { @lifted = none }
 pub fn swap(a: Int, b: Int) {
   put_page_down()
   @game.swap(a, b) catch :not_two_loose_pages { return }
+  if @tracing is some(traced) and not @game.is_loose(traced.page) { @tracing = none }
+}
+
+pub fn toggle_tracing(page: Int) {
+  @tracing = if @tracing?.page == page { none } else { Tracing.of(page, @game.march) }
+}
+
+pub fn slide_tracing(shift: Int) {
+  if edit @tracing is some(traced) { traced.slide_to(shift, @game.march) }
 }

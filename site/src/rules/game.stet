@@ -121,9 +121,20 @@ pub fn Game.last_miss(self) -> Swap? {
   if swap.outcome == :missed { swap } else { none }
 }
 
-// Whether any of these seats has swapped a page since this turn.
+// Where the page that this seat held at an earlier turn is now. Anyone who has watched the swaps
+// knows this, without knowing whose page it is.
+pub fn Game.follow_page(self, seat: Int, since_turn: Int) -> Int {
+  var holder = seat
+  for turn in @turns[since_turn..] {
+    :swap(swap) = turn else continue
+    if holder == swap.a { holder = swap.b } else if holder == swap.b { holder = swap.a }
+  }
+
+  holder
+}
+
 pub fn Game.has_moved_since(self, turn: Int, seats: [Int]) -> Bool {
-  @turns[turn..].any(later => later is :swap(swap) and (seats.has(swap.a) or seats.has(swap.b)))
+  seats.any(seat => @follow_page(seat, turn) != seat)
 }
 
 // The turn at which these seats played this bar from the pages that they still hold.

@@ -69,3 +69,16 @@ test "every march that the page can offer gets written and scattered" {
     expect game.size() == wind.band().size and game.stands.home_seats().is_empty()
   }
 }
+
+test "a cue is only found again while its players hold the same pages" {
+  var game = quartet()
+  game.cue([0, 1, 3], 2)
+  expect game.find_cue([0, 1, 3], 2) == 0
+  expect game.find_cue([0, 1, 3], 3) is none and game.find_cue([0, 1, 2], 2) is none
+
+  game.swap(0, 2)
+  expect game.seats().map(seat => game.follow_page(seat, 0)) == [2, 1, 0, 3]
+  expect game.find_cue([0, 1, 3], 2) is none
+  game.swap(0, 2)
+  expect game.find_cue([0, 1, 3], 2) == 0
+}

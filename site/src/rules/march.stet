@@ -56,6 +56,11 @@ pub fn March.add(edit self, part: Part) -> Bool {
 // The lowest and highest pitches that anyone in the band could sound from any page.
 pub fn March.pitch_range(self) -> (Int, Int) {
   written = @parts.flat_map(part => part.bars.flat_map(bar => bar.map(note => note.pitch)))
+  (down, up) = @shift_range()
+  ((written.min() else 0) + down, (written.max() else 0) + up)
+}
+
+pub fn March.shift_range(self) -> (Int, Int) {
   shifts = @parts.map(part => part.instrument.shift)
-  ((written.min() else 0) + (shifts.min() else 0), (written.max() else 0) + (shifts.max() else 0))
+  (shifts.min() else 0, shifts.max() else 0)
 }

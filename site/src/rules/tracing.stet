@@ -14,8 +14,8 @@ pub fn Tracing.of(page: Int, march: March) -> Tracing {
 
 // It can't go further than any instrument in the band could take it.
 pub fn Tracing.slide_to(edit self, shift: Int, march: March) {
-  shifts = march.parts.map(part => part.instrument.shift)
-  @shift = shift.clamp(shifts.min() else 0, shifts.max() else 0)
+  (lowest, highest) = march.shift_range()
+  @shift = shift.clamp(lowest, highest)
 }
 
 pub fn Tracing.notes(self, bar: Bar, march: March) -> List<Note> {

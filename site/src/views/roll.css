@@ -23,3 +23,9 @@ text { font-size: 11px; font-weight: bold; fill: var(--part); stroke: var(--pape
 .sounding .band { opacity: 1 }
 .sounding .tail { stroke-width: 7; opacity: 1 }
 .sounding .head { stroke: var(--gold); stroke-width: 7; paint-order: stroke }
+
+.has-tracing { cursor: ns-resize; touch-action: none }
+.has-tracing .scored { opacity: 0.5 }
+.traced { fill: var(--part); stroke: var(--part); stroke-width: 2 }
+.gap { fill: var(--paper); stroke: none }
+.fit { stroke: var(--gold); stroke-width: 15; stroke-opacity: 0.5 }

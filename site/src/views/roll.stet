@@ -2,15 +2,25 @@
 import ../playback
 import ../rules/blend { Tone }
 import ../rules/notes { pitch_name, steps_per_bar, steps_per_beat }
+import ../rules/tracing { Tracing, is_in_blend }
 import ../session
 import ../words
-import ./plot { Head, Scale, Tail }
+import ./plot { Contour, Head, Scale, Tail }
 
 // The scale stays the same for a whole game, so that one cue can be compared with another.
 live range = session.game.march.pitch_range()
 live scale = Scale { lowest: @range.0 - 2, highest: @range.1 + 3 }
 
+// Where a drag of the tracing began, and its shift at the time.
+data Grip { y: F64, shift: Int }
+
+fn drag_tracing(grip: Grip, event: PointerEvent) {
+  semitones = (grip.y - event.y) / event.height * @scale.rows()
+  session.slide_tracing(grip.shift + (semitones.round().to_int() else return))
+}
+
 pub view Roll() {
+  var grip: Grip? = none
   live description = if session.heard.is_empty() {
     "The score of bar {session.bar + 1}"
   } else {
@@ -23,9 +33,19 @@ pub view Roll() {
       role="img"
       aria-label={@description}
       class.has-blend={not session.heard.is_empty()}
+      class.has-tracing={session.tracing is not none}
+      on.pointerdown={
+        if event.button == 0 and session.tracing is some(traced) {
+          @grip = Grip { y: event.y, shift: traced.shift }
+        }
+      }
+      on.pointermove={if @grip is some(grip) { drag_tracing(grip, event) }}
+      on.pointerup={@grip = none}
+      on.pointercancel={@grip = none}
     >
       <Grid/>
       for seat in session.compared { <ScoredPart seat={seat}/> }
+      if session.tracing is some(traced) { <TracedPart traced={traced}/> }
       for i, tone in session.heard key i { <HeardTone tone={tone}/> }
       if playback.position is some(now) {
         <rect class="playhead" x={plot.x(F64(now.step))} width={plot.x(1.0)} height="100%"/>
@@ -67,6 +87,22 @@ view ScoredPart(seat: Int) {
       <text x={plot.head_x(first)} y={@scale.y(first.pitch)} dx="-4" dy="-10">
         {@part.instrument.label}
       </text>
+    }
+  </g>
+}
+
+view TracedPart(traced: Tracing) {
+  live line = traced.notes(session.bar, session.game.march)
+
+  <g class="traced {session.game.instrument(traced.page).name}">
+    <Contour notes={@line} scale={@scale} head_radius={8.0}/>
+    for i, note in @line key i {
+      <Head
+        class={if is_in_blend(note, session.heard) { "fit" } else { "gap" }}
+        note={note}
+        scale={@scale}
+        r="6"
+      />
     }
   </g>
 }

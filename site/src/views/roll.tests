@@ -70,3 +70,20 @@ test "a restored part is colored in every bar and in the blend, where a unison i
   expect tab.count(css(".heard .cornet")) == 2 and tab.count(css(".heard .tuba")) == 0
   expect tab.texts(css(".heard text")) == ["×2", "×2", "×2", "×2"]
 }
+
+test "the tracing starts on its part, and follows a drag until that's let go" {
+  tab = open_quartet()
+  tab.click("Bar 8")
+  tab.click("Trace the Horn part")
+  first_note = ".traced > :first-child"
+  expect pitch_of(tab, first_note) == 72.0 - 7.0
+
+  octave =
+    tab.bounding_box(css(".octave", text: "C3")).y - tab.bounding_box(css(".octave", text: "C4")).y
+  tab.point_at(css(".frame"), 200.0, 50.0)
+  tab.pointer_down()
+  tab.point_at(css(".frame"), 200.0, 50.0 + octave)
+  tab.pointer_up()
+  tab.point_at(css(".frame"), 200.0, 20.0)
+  expect pitch_of(tab, first_note) == 72.0 - 19.0 and tab.texts(css(".shift")) == ["−19"]
+}

@@ -1,0 +1,35 @@
+// Every part's shape in the chosen bar. Picking one puts it on the tracing paper.
+import icons { Icon }
+import ../session
+import ./plot { Contour, Scale }
+
+pub view Score() {
+  <section class="panel score">
+    <h2>"The score, bar {session.bar + 1}"</h2>
+    <div class="parts">
+      for page in session.game.seats() { <PartCard page={page}/> }
+    </div>
+  </section>
+}
+
+view PartCard(page: Int) {
+  live part = session.game.march.parts[page]
+  live line = @part.as_scored(session.bar)
+  live is_found = not session.game.is_loose(page)
+
+  <button
+    class="plain part {@part.instrument.name}"
+    aria-label="Trace the {@part.instrument.label} part"
+    aria-pressed={session.tracing?.page == page}
+    disabled={@is_found}
+    on.click={session.toggle_tracing(page)}
+  >
+    <span>
+      {@part.instrument.label}
+      if @is_found { <Icon name={icons.check}/> }
+    </span>
+    <svg class="shape" aria-hidden="true">
+      <Contour notes={@line} scale={Scale.around(@line, 9)} head_radius={3.0}/>
+    </svg>
+  </button>
+}

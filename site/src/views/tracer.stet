@@ -1,0 +1,96 @@
+// The tracing paper's controls, and what the player may conclude from how well it fits.
+import icons { Icon }
+import ../rules/notes { sound_alike }
+import ../rules/tracing { Tracing, is_in_blend }
+import ../session
+import ../words
+
+// Where the page that this seat played in the cue on show is now.
+fn holder_now(seat: Int) -> Int {
+  session.game.follow_page(seat, session.shown_turn else return seat)
+}
+
+// Those on show who played from a page that's still astray.
+live suspects = session.compared.filter(seat => session.game.is_loose(holder_now(seat)))
+
+fn name(seat: Int) -> Text { session.game.instrument(seat).label }
+
+pub view Tracer() {
+  <section class="panel tracer" tabindex="-1">
+    <h2>"Tracing paper"</h2>
+    if session.tracing is some(traced) {
+      <Readers traced={traced}/>
+      if session.shown_cue is none {
+        <p class="muted">"Cue this bar to have something to match it with."</p>
+      } else {
+        <Verdict traced={traced}/>
+      }
+    } else {
+      <p class="muted">
+        "A stray page keeps its shape, and only moves up or down. Pick a part from the score, and slide it over what you heard."
+      </p>
+    }
+  </section>
+}
+
+view Readers(traced: Tracing) {
+  live shifts = session.game.march.shift_range()
+
+  <p>"The {name(traced.page)} page, if it were read by:"</p>
+  <div class="readers">
+    for seat in @suspects {
+      reader = session.game.instrument(seat)
+      <button
+        class="small {reader.name}"
+        aria-label="Read by {reader.label}"
+        aria-pressed={reader.shift == traced.shift}
+        on.click={session.slide_tracing(reader.shift)}
+      >
+        "{reader.label} {words.signed(reader.shift)}"
+      </button>
+    }
+  </div>
+  <div class="slider">
+    <input
+      type="range"
+      aria-label="Shift in semitones"
+      min={@shifts.0}
+      max={@shifts.1}
+      value={traced.shift}
+      on.input={session.slide_tracing(value)}
+    />
+    <b class="shift">{words.signed(traced.shift)}</b>
+  </div>
+}
+
+view Verdict(traced: Tracing) {
+  live march = session.game.march
+  live line = traced.notes(session.bar, @march)
+  live fitting = @line.count(note => is_in_blend(note, session.heard))
+  live lookalikes = session.game.seats().filter(
+    page => page != traced.page
+      and session.game.is_loose(page)
+      and sound_alike(@line, @march.parts[page].bars[session.bar])
+  )
+
+  <p class="verdict" role="status" class.fits={@fitting == @line.size}>
+    "{@fitting} of {@line.size} notes fit."
+  </p>
+  if @fitting == @line.size {
+    if not @lookalikes.is_empty() {
+      <p class="caution">
+        "Careful: it has the same shape as {words.players(session.game, @lookalikes)} in this bar."
+      </p>
+    }
+    for seat in traced.readers(@suspects, @march) {
+      holder = holder_now(seat)
+      if holder == traced.page { continue }
+      if holder != seat {
+        <p class="moved">"What the {name(seat)} played has since gone to the {name(holder)}."</p>
+      }
+      <button class="small offer" on.click={session.swap(holder, traced.page)}>
+        <Icon name={icons.arrow_left_right}/>"Swap {name(holder)} and {name(traced.page)}"
+      </button>
+    }
+  }
+}

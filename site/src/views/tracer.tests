@@ -1,0 +1,58 @@
+import test_tabs { BrowserTab, css }
+import ../helpers { QuietSpeaker, choose, cue_bar, open_quartet }
+import ../sound/speaker { Speaker }
+
+with test_tabs, Speaker = QuietSpeaker {}
+
+fn tracing_horn_in(bar: Int) -> BrowserTab {
+  tab = open_quartet()
+  choose(tab, ["Cornet", "Horn", "Tuba"])
+  cue_bar(tab, bar)
+  tab.click("Trace the Horn part")
+  tab
+}
+
+test "a tracing fits only at its holder's shift, and then offers the swap" {
+  tab = tracing_horn_in(2)
+  expect tab.texts(css(".verdict, .offer")) == ["0 of 4 notes fit."]
+  tab.type("Shift in semitones", "-5")
+  expect tab.texts(css(".verdict, .offer")) == ["0 of 4 notes fit."]
+  tab.click("Read by Cornet")
+  expect tab.texts(css(".verdict, .caution, .offer"))
+    == ["4 of 4 notes fit.", "Swap Cornet and Horn"]
+  expect tab.count(css(".traced .fit")) == 4
+
+  tab.click("Swap Cornet and Horn")
+  expect tab.is_visible("Horn's page, pegged") and tab.is_disabled("Trace the Horn part")
+  expect tab.count(css(".traced")) == 0
+}
+
+test "an old cue still leads to the right swap after pages have moved" {
+  tab = tracing_horn_in(2)
+  tab.click("Read by Cornet")
+  tab.click("Swap Cornet and Horn")
+  tab.click("Trace the Tuba part")
+  expect tab.texts(css(".readers button")) == ["Horn −7", "Tuba −21"]
+  tab.click("Read by Horn")
+  expect tab.is_visible("What the Horn played has since gone to the Cornet.")
+  tab.click("Swap Cornet and Tuba")
+  expect tab.is_visible("Tuba's page, pegged")
+}
+
+test "a fit comes with a warning in a bar where parts are alike" {
+  tab = tracing_horn_in(8)
+  tab.click("Read by Tuba")
+  expect tab.texts(css(".verdict, .caution")) == [
+    "2 of 2 notes fit.",
+    "Careful: it has the same shape as Flute, Cornet and Tuba in this bar.",
+  ]
+}
+
+test "a part's card has its shape in the chosen bar" {
+  tab = tracing_horn_in(2)
+
+  // These are written as 62, 65, 62 and 65, and a card is 19 semitones high.
+  heights =
+    [1, 2, 3, 4].map(n => tab.attribute(css(".part.horn circle:nth-of-type({n})"), "cy") else "")
+  expect heights == ["55.26%", "39.47%", "55.26%", "39.47%"]
+}
