@@ -5,6 +5,7 @@ import ./playback
 import ./sound/speaker { Speaker, WebAudio }
 import ./views/bandstand { Bandstand }
 import ./views/desk { Desk }
+import ./views/notebook { Notebook }
 import ./views/podium { Podium }
 import ./views/score { Score }
 import ./views/tracer { Tracer }
@@ -20,6 +21,7 @@ view Page() {
       <Score/>
       <Desk/>
       <Tracer/>
+      <Notebook/>
     </div>
     <tooltips.Tooltips/>
   </main>

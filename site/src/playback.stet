@@ -10,10 +10,12 @@ pub table Piece | bars: Int | step_ms: Int {
   score         | 1         | 180
 }
 
-pub data Position { piece: Piece, bar: Int, step: Int }
+pub data Position { bar: Int, step: Int }
 
 pub var position: Position? = none
-pub live piece = @position?.piece
+
+// This is set a moment before there's a position, while the sound is being made.
+pub var piece: Piece? = none
 
 live muting = storage.slot("muted", false, shows_notice: false)
 pub live is_muted = @muting.value
@@ -22,16 +24,18 @@ pub action play(what: Piece, tones: List<Tone>) {
   restart if running
 
   fall_silent()
+  @piece = what
   if not @is_muted { _ = await Speaker.play(tones, F64(what.step_ms) / 1000.0) }
 
   // Each step is timed from the start, so that late timers can't add up.
   started = Clock.monotonic()
   for step in 0..what.bars * steps_per_bar {
-    @position = Position { piece: what, bar: step / steps_per_bar, step: step % steps_per_bar }
+    @position = Position { bar: step / steps_per_bar, step: step % steps_per_bar }
     remaining = started + Duration.from_ms(what.step_ms * (step + 1)) - Clock.monotonic()
     if remaining > 0s { await sleep(remaining) }
   }
 
+  @piece = none
   @position = none
 }
 
@@ -42,6 +46,7 @@ pub fn stop() {
 
 fn fall_silent() {
   Speaker.stop()
+  @piece = none
   @position = none
 }
 

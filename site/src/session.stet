@@ -51,12 +51,18 @@ pub fn choose_bar(chosen: Bar) {
 pub fn give_cue() {
   if not @can_cue { return }
   if @game.find_cue(@group, @bar) is none { @game.cue(@group, @bar) }
-  @shown_turn = @game.find_cue(@group, @bar)
-  replay_cue()
+  if @game.find_cue(@group, @bar) is some(turn) { recall_cue(turn) }
+}
+
+pub fn recall_cue(turn: Int) {
+  some(:cue(cue)) = @game.turns.get(turn) else return
+  @bar = cue.bar
+  @shown_turn = turn
+  playback.play(:cue, cue.tones)
 }
 
 pub fn replay_cue() {
-  if @shown_cue is some(cue) { playback.play(:cue, cue.tones) }
+  if @shown_turn is some(turn) { recall_cue(turn) }
 }
 
 pub fn play_score() {
@@ -64,13 +70,15 @@ pub fn play_score() {
 }
 
 pub fn toggle_musician(seat: Int) {
-  // The score that's on show may follow the group, and nothing may play on unseen.
-  if @shown_cue is none { playback.stop() }
-  if @group.has(seat) {
-    @group.retain(other => other != seat)
-  } else {
-    @group = (@group + [seat]).sorted()
-  }
+  set_group(if @group.has(seat) { @group.filter(other => other != seat) } else { @group + [seat] })
+}
+
+pub fn clear_group() { set_group([]) }
+
+fn set_group(seats: List<Int>) {
+  // With no cue on show, the picture follows the group, and nothing may play on unseen.
+  if playback.piece == :score and @shown_cue is none { playback.stop() }
+  @group = seats.sorted()
 }
 
 // The first page that's touched is picked up, and the second is swapped with it.

@@ -44,7 +44,14 @@ view Thumbnail(bar: Bar) {
 
 view Legend() {
   <div class="legend">
-    <p class="caption">"Bar {session.bar + 1}: {words.players(session.game, session.compared)}"</p>
+    <p class="caption">
+      "Bar {session.bar + 1}: {words.players(session.game, session.compared)}"
+      if session.shown_cue is some(cue)
+          and session.shown_turn is some(turn)
+          and session.game.has_moved_since(turn, cue.seats) {
+        <em>", before pages moved"</em>
+      }
+    </p>
     <button class="small" disabled={session.shown_cue is none} on.click={session.replay_cue()}>
       <i class="key-heard"></i>"Hear the cue"
     </button>

@@ -1,11 +1,62 @@
-// The button that gives a cue.
+// What has just happened, what to do next, and the button that gives a cue.
 import icons { Icon }
+import ../rules/game { points_per_miss, smallest_group }
 import ../session
+import ../words
+
+live advice: (Text, Text) = if session.lifted is some(seat) {
+  (
+    "You've picked up the page on the {session.game.instrument(seat).label}'s stand.",
+    "Choose another page to swap it with, or the same one to put it down.",
+  )
+} else {
+  after_last_turn()
+}
+
+fn after_last_turn() -> (Text, Text) {
+  astray = session.game.size() - session.game.stands.home_seats().size
+  match session.game.turns.last() {
+    none => (
+      "The wind has put every page on the wrong stand!",
+      "Each instrument shifts what it reads by the semitones on its label. Choose three or more musicians, and cue them.",
+    )
+    some(:cue(_)) => (
+      "Whose pages were those?",
+      "Look for the score's shapes among the notes that you heard. Trace one to find who shifted it there.",
+    )
+    some(:swap(swap)) => match swap.outcome {
+      :found(seats) => (
+        "Pegged! {words.players(session.game, seats)} can play again.",
+        "{astray} pages are still astray.",
+      )
+      :missed => (
+        "Neither page belongs there.",
+        "That miss cost {points_per_miss} points. You can swap them back for nothing.",
+      )
+      :reversed =>
+        ("Those two pages are back where they were.", "Try another bar, or another group.")
+    }
+  }
+}
 
 pub view Podium() {
-  <div class="podium">
-    <button class="primary" disabled={not session.can_cue} on.click={session.give_cue()}>
-      <Icon name={icons.wand}/>"Cue bar {session.bar + 1}"
+  live wanted = smallest_group - session.group.size
+
+  <div class="podium" tabindex="-1">
+    <p role="status">
+      <strong class="news">{@advice.0}</strong>" "<span class="advice">{@advice.1}</span>
+    </p>
+    if session.game.last_miss() is some(miss) {
+      <button on.click={session.swap(miss.a, miss.b)}>
+        <Icon name={icons.undo_2}/>"Swap back"
+      </button>
+    }
+    <button class="ghost" disabled={session.group.is_empty()} on.click={session.clear_group()}>
+      "Clear"
+    </button>
+    <button class="primary cue" disabled={not session.can_cue} on.click={session.give_cue()}>
+      <Icon name={icons.wand}/>
+      if @wanted > 0 { "Choose {@wanted} more" } else { "Cue bar {session.bar + 1}" }
     </button>
   </div>
 }

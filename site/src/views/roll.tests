@@ -18,7 +18,7 @@ fn pitch_of(tab: BrowserTab, selector: Str) -> F64 {
 test "a cue waits for three musicians" {
   tab = open_quartet()
   choose(tab, ["Flute", "Horn"])
-  expect tab.is_disabled("Cue bar 1")
+  expect tab.is_disabled("Choose 1 more")
   choose(tab, ["Tuba"])
   expect tab.is_enabled("Cue bar 1")
 }
