@@ -23,6 +23,10 @@ pub fn cue_bar(tab: BrowserTab, number: Int) {
   tab.click("Cue bar {number}")
 }
 
+pub fn finish_quartet(tab: BrowserTab) {
+  for name in ["Cornet", "Horn", "Tuba"] { swap_pages(tab, "Flute", name) }
+}
+
 pub fn swap_pages(tab: BrowserTab, a: Str, b: Str) {
   tab.click("Page on {a}'s stand")
   tab.click("Page on {b}'s stand")

@@ -1,13 +1,17 @@
 // What's being played, and how far it has got. It runs just the same with the sound off.
 import storage
 import ./rules/blend { Tone }
+import ./rules/march { bar_count }
 import ./rules/notes { Note, steps_per_bar }
 import ./sound/speaker { Speaker }
 
-// Single bars are taken at a slow, rehearsal pace.
+// A cue and its score are taken slowly. A taste is one bar of the march, played when a page is
+// found.
 pub table Piece | bars: Int | step_ms: Int {
   cue           | 1         | 180
   score         | 1         | 180
+  taste         | 1         | 130
+  march         | bar_count | 130
 }
 
 pub data Position { bar: Int, step: Int }

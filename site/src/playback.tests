@@ -1,5 +1,5 @@
 import test_tabs { BrowserTab, css, wait }
-import ./helpers { QuietSpeaker, choose, cue_bar, open_quartet }
+import ./helpers { QuietSpeaker, choose, cue_bar, finish_quartet, open_quartet, swap_pages }
 import ./words
 
 with test_tabs, Speaker = QuietSpeaker {}
@@ -58,4 +58,52 @@ test "with the sound off, even after a reload, a cue is still played to the eye"
   tab.click("Turn the sound on")
   tab.click("Hear the cue")
   expect Speaker.play.calls.size == 1
+}
+
+fn voices() -> List<Text> {
+  Set.of(last_played().map(tone => "{tone.voice?.name else "none"}")).keys().sorted()
+}
+
+test "the march gains a part with each page that's found, and the picture follows it" {
+  tab = open_quartet()
+  expect tab.is_disabled("Play the march 0 of 4")
+  swap_pages(tab, "Flute", "Cornet")
+  expect voices() == ["cornet"] and tab.count(css(".heard .cornet")) == last_played().size
+
+  swap_pages(tab, "Flute", "Horn")
+  tab.click("Play the march 2 of 4")
+  expect voices() == ["cornet", "horn"]
+  wait(1s)
+  for bar in 0..8 {
+    notes = last_played().map(tone => tone.note).filter(note => note.start / 16 == bar)
+    labels = notes.map(note => words.note_label(Note { ..note, start: note.start % 16 }))
+    expect tab.name_of(css(".roll")) == "Heard: {labels.join(", ")}"
+    wait(130ms * 16)
+  }
+
+  expect tab.is_visible("Play the march 2 of 4") and tab.is_visible("The score, bar 1")
+}
+
+test "asking for the score during the march plays the one that's then on show" {
+  tab = open_quartet()
+  cue_last_bar(tab)
+  swap_pages(tab, "Flute", "Cornet")
+  tab.click("Play the march 1 of 4")
+  wait(3s)
+  tab.click("Hear the score")
+  expect last_played().map(tone => tone.note.pitch) == [65, 65, 65, 65, 53, 53]
+  expect tab.count(css(".band")) == 6 and tab.is_visible("The score, bar 8")
+}
+
+test "the last swap starts the whole march, and gives the result" {
+  tab = open_quartet()
+  cue_last_bar(tab)
+  swap_pages(tab, "Flute", "Horn")
+  tab.click("Swap back")
+  finish_quartet(tab)
+  expect voices() == ["cornet", "flute", "horn", "tuba"]
+  expect tab.texts(css(".result")) == ["It took 1 cue and 1 miss, for 3 points against a par of 2."]
+  expect tab.name_of(css(".stars")) == "2 of 3 stars"
+  tab.click("Stop the march 4 of 4")
+  expect tab.count(css(".playhead")) == 0
 }

@@ -13,26 +13,28 @@ pub var group: List<Int> = []
 // The seat whose page has been picked up, to be swapped.
 pub var lifted: Int? = none
 
-pub var bar: Bar = 0
-
-// The turn whose cue is on show.
-pub var shown_turn: Int? = none
+var chosen_bar: Bar = 0
+var chosen_turn: Int? = none
 
 pub var tracing: Tracing? = none
 
-pub live shown_cue: Cue? = if @shown_turn is some(turn)
-    and @game.turns.get(turn) is some(:cue(cue)) {
-  cue
+// While the restored parts are playing, the picture shows them in place of what was chosen.
+pub live is_performing = playback.piece is some(:march | :taste)
+
+pub live bar: Bar = if playback.piece == :march {
+  playback.position?.bar else 0
 } else {
-  none
+  @chosen_bar
 }
 
-pub live can_cue = @game.is_group(@group) and not @game.is_finished()
-
-pub live heard: List<Tone> = @shown_cue?.tones else []
+// The turn whose cue is on show.
+pub live shown_turn: Int? = if @is_performing { none } else { @chosen_turn }
+pub live shown_cue: Cue? = if @shown_turn is some(turn) { @game.cue_at(turn) } else { none }
 
 // The seats whose parts are on show, to compare with what's heard.
-pub live compared: List<Int> = if @shown_cue is some(cue) {
+pub live compared: List<Int> = if @is_performing {
+  @game.stands.home_seats()
+} else if @shown_cue is some(cue) {
   cue.seats
 } else if @group.is_empty() {
   @game.seats()
@@ -40,11 +42,19 @@ pub live compared: List<Int> = if @shown_cue is some(cue) {
   @group
 }
 
+pub live heard: List<Tone> = if @is_performing {
+  blend.scored(@compared, @bar, @game.march)
+} else {
+  @shown_cue?.tones else []
+}
+
+pub live can_cue = @game.is_group(@group) and not @game.is_finished()
+
 // A bar opens at its latest cue.
 pub fn choose_bar(chosen: Bar) {
   playback.stop()
-  @bar = chosen
-  @shown_turn = @game.turns.find_last_where(turn => turn is :cue(cue) and cue.bar == chosen)
+  @chosen_bar = chosen
+  @chosen_turn = @game.turns.find_last_where(turn => turn is :cue(cue) and cue.bar == chosen)
 }
 
 // A cue that could only repeat an earlier one is shown again for nothing.
@@ -55,9 +65,9 @@ pub fn give_cue() {
 }
 
 pub fn recall_cue(turn: Int) {
-  some(:cue(cue)) = @game.turns.get(turn) else return
-  @bar = cue.bar
-  @shown_turn = turn
+  cue = @game.cue_at(turn) else return
+  @chosen_bar = cue.bar
+  @chosen_turn = turn
   playback.play(:cue, cue.tones)
 }
 
@@ -66,7 +76,13 @@ pub fn replay_cue() {
 }
 
 pub fn play_score() {
+  // Stopping a performance changes what's on show, so it has to come first.
+  playback.stop()
   playback.play(:score, blend.scored(@compared, @bar, @game.march))
+}
+
+pub fn play_march() {
+  playback.play(:march, blend.restored(@game.march, @game.stands))
 }
 
 pub fn toggle_musician(seat: Int) {
@@ -95,9 +111,17 @@ pub fn swap(a: Int, b: Int) {
   put_page_down()
   @game.swap(a, b) catch :not_two_loose_pages { return }
   if @tracing is some(traced) and not @game.is_loose(traced.page) { @tracing = none }
+  if @game.is_finished() {
+    @group = []
+    @chosen_turn = none
+    play_march()
+  } else if not @game.is_loose(a) or not @game.is_loose(b) {
+    playback.play(:taste, blend.scored(@game.stands.home_seats(), @chosen_bar, @game.march))
+  }
 }
 
 pub fn toggle_tracing(page: Int) {
+  if @is_performing { playback.stop() }
   @tracing = if @tracing?.page == page { none } else { Tracing.of(page, @game.march) }
 }
 

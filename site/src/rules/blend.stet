@@ -1,8 +1,8 @@
 // What's heard when some of the band play together. The synthesizer and the pictures are both given
 // these tones and nothing else, so the ear learns no more than the eye.
 import ./instrument { Instrument }
-import ./march { Bar, March }
-import ./notes { Note }
+import ./march { Bar, March, bar_count }
+import ./notes { Note, steps_per_bar }
 import ./stands { Stands }
 
 // A tone with no voice has melted into the blend, and nobody can tell who played it.
@@ -42,4 +42,17 @@ pub fn scored(seats: [Int], bar: Bar, march: March) -> List<Tone> {
     part = march.parts[seat]
     part.as_scored(bar).map(note => Tone { note, voice: part.instrument })
   })
+}
+
+// The march from end to end, as far as it's restored. Whoever hasn't their own page sits out.
+pub fn restored(march: March, stands: Stands) -> List<Tone> {
+  var tones = List<Tone>()
+  for bar in 0..bar_count {
+    for tone in scored(stands.home_seats(), bar, march) {
+      note = Note { ..tone.note, start: bar * steps_per_bar + tone.note.start }
+      tones.push(Tone { ..tone, note })
+    }
+  }
+
+  tones
 }

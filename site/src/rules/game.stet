@@ -137,6 +137,10 @@ pub fn Game.has_moved_since(self, turn: Int, seats: [Int]) -> Bool {
   seats.any(seat => @follow_page(seat, turn) != seat)
 }
 
+pub fn Game.cue_at(self, turn: Int) -> Cue? {
+  if @turns.get(turn) is some(:cue(cue)) { cue } else { none }
+}
+
 // The turn at which these seats played this bar from the pages that they still hold.
 pub fn Game.find_cue(self, seats: [Int], bar: Bar) -> Int? {
   for at, turn in reverse @turns {

@@ -121,6 +121,18 @@
   box-shadow: 0 1px 2px #0008;
 }
 
+.confetti i {
+  position: absolute;
+  top: -14px;
+  width: 7px;
+  height: 11px;
+  background: var(--part);
+  pointer-events: none;
+  animation: fall 3s linear infinite;
+}
+
+@keyframes fall { to { top: 100%; transform: translateX(30px) rotate3d(1, 1, 0.5, 720deg) } }
+
 @keyframes fly-in {
   from { transform: translateX(calc(var(--from) * var(--seat-width))) }
   50% { transform: translate(calc(var(--from) * var(--seat-width) / 2), -60px) rotate(170deg) }

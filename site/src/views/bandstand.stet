@@ -1,5 +1,6 @@
 // The band, whose musicians can be chosen for a cue and whose pages can be swapped.
 import ../playback
+import ../rules/instrument { Instrument }
 import ../session
 import ../words
 import ./figures { Figure }
@@ -16,7 +17,20 @@ pub view Bandstand() {
         </div>
       }
     </div>
+    if session.game.is_finished() and session.is_performing { <Confetti/> }
   </section>
+}
+
+view Confetti() {
+  <div class="confetti" aria-hidden="true">
+    for i in 0..40 {
+      <i
+        class={Instrument.all[i % Instrument.all.size].name}
+        style.left="{i * 5 / 2}%"
+        style.animation-delay="{i * 1370 % 3000}ms"
+      ></i>
+    }
+  </div>
 }
 
 view Musician(seat: Int) {
@@ -24,7 +38,7 @@ view Musician(seat: Int) {
   live is_chosen = session.group.has(seat)
 
   // Players bob to the beat and not to their own notes, which would give their pages away.
-  live is_playing = playback.piece == :cue and session.compared.has(seat)
+  live is_playing = playback.piece is some(:cue | :taste | :march) and session.compared.has(seat)
   live is_bobbing = @is_playing and playback.position is some(now) and now.step % 4 < 2
 
   <button

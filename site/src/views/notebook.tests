@@ -1,4 +1,4 @@
-import test_tabs { css }
+import test_tabs { css, wait }
 import ../helpers { QuietSpeaker, choose, cue_bar, open_quartet, swap_pages }
 import ../sound/speaker { Speaker }
 
@@ -14,6 +14,7 @@ test "each turn is announced, listed and counted" {
   tab.click("Swap back")
   expect not tab.is_visible("Swap back")
   swap_pages(tab, "Flute", "Cornet")
+  wait(3s)  // The cornet plays a bar, and then the cue is shown again.
 
   expect tab.texts(css(".podium p")) == ["Pegged! Cornet can play again. 3 pages are still astray."]
   expect tab.texts(css(".caption")) == ["Bar 3: Flute, Horn and Tuba, before pages moved"]

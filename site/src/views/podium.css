@@ -1,9 +1,11 @@
 .podium { display: flex; flex-wrap: wrap; align-items: center; gap: 0.4rem; padding-left: 0.3rem }
 p { flex: 1 1 20rem; font-size: 0.88rem; line-height: 1.3 }
 .news { display: block; font: bold 1.15rem / 1.25 var(--font-heading) }
-.cue { min-width: 11rem; height: 2.7rem; font-size: 1rem; font-weight: bold }
+button:not(.cue, .ghost) { border: 1px solid var(--rule); background: var(--paper) }
+button { height: 2.7rem }
+.cue { min-width: 11rem; font-size: 1rem; font-weight: bold }
 
 @media (max-width: 640px) {
   p { flex-basis: 100%; min-height: 5rem }
-  .cue { flex: 1; min-width: 0 }
+  .cue { flex: 1 }
 }

@@ -1,8 +1,10 @@
 // What has just happened, what to do next, and the button that gives a cue.
 import icons { Icon }
+import ../playback
 import ../rules/game { points_per_miss, smallest_group }
 import ../session
 import ../words
+import ./finale { Finale }
 
 live advice: (Text, Text) = if session.lifted is some(seat) {
   (
@@ -40,6 +42,25 @@ fn after_last_turn() -> (Text, Text) {
 }
 
 pub view Podium() {
+  if session.game.is_finished() { <Finale><MarchButton/></Finale> } else { <Rehearsal/> }
+}
+
+view MarchButton() {
+  live restored = session.game.stands.home_seats().size
+  live is_playing = playback.piece == :march
+
+  <button
+    class="march"
+    disabled={@restored == 0}
+    on.click={if @is_playing { playback.stop() } else { session.play_march() }}
+  >
+    <Icon name={if @is_playing { icons.square } else { icons.play }}/>
+    if @is_playing { "Stop the march " } else { "Play the march " }
+    <small>"{@restored} of {session.game.size()}"</small>
+  </button>
+}
+
+view Rehearsal() {
   live wanted = smallest_group - session.group.size
 
   <div class="podium" tabindex="-1">
@@ -51,6 +72,7 @@ pub view Podium() {
         <Icon name={icons.undo_2}/>"Swap back"
       </button>
     }
+    <MarchButton/>
     <button class="ghost" disabled={session.group.is_empty()} on.click={session.clear_group()}>
       "Clear"
     </button>
