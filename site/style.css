@@ -16,6 +16,8 @@ html, body { background: var(--ground); color: var(--ink) }
 h1, h2 { font-family: var(--font-heading); margin: 0 }
 h2 { font-size: 1.15rem }
 p { margin: 0 }
+dialog { background: var(--paper); color: var(--ink) }
+dialog h2 { font-size: 1.4rem }
 
 /* Each instrument has one color, for its player's jacket, its page and its notes. */
 .piccolo { --part: #b5449c }

@@ -7,10 +7,6 @@ main {
   padding: 0.5rem clamp(0.5rem, 2vw, 1.25rem) 1rem;
 }
 
-header { display: flex; flex-wrap: wrap; align-items: center; gap: 0.25rem 1rem }
-h1 { font-size: 1.6rem; font-style: italic }
-.tools { display: flex; gap: 0.15rem; margin-left: auto }
-
 .workspace {
   display: grid;
   grid-template: "score desk tracer" auto "score desk notebook" 1fr / 236px minmax(0, 1fr) 290px;
@@ -22,6 +18,5 @@ h1 { font-size: 1.6rem; font-style: italic }
 }
 
 @media (max-width: 640px) {
-  h1 { font-size: 1.2rem }
   .workspace { grid-template: "desk" "score" "tracer" "notebook" / minmax(0, 1fr) }
 }

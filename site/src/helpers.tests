@@ -12,7 +12,7 @@ pub QuietSpeaker is Speaker {
 
 // In this march the flute holds the cornet's page, the cornet the horn's, the horn the tuba's, and
 // the tuba the flute's.
-pub fn open_quartet() -> BrowserTab { open_tab("/") }
+pub fn open_quartet() -> BrowserTab { open_tab("/?wind=breeze&march=4") }
 
 pub fn choose(tab: BrowserTab, names: [Str]) {
   for name in names { tab.click(css(".plate", showing: name)) }

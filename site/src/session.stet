@@ -1,11 +1,13 @@
 // The game that's being played, and what the player has picked out in it.
+import router
+import ./library
 import ./playback
 import ./rules/blend { Tone }
 import ./rules/game { Cue, Game }
 import ./rules/march { Bar }
 import ./rules/tracing { Tracing }
 
-pub var game = Game(:breeze, 4)
+pub var game = library.requested_game()
 
 // The seats that the next cue is for, in order.
 pub var group: List<Int> = []
@@ -49,6 +51,22 @@ pub live heard: List<Tone> = if @is_performing {
 }
 
 pub live can_cue = @game.is_group(@group) and not @game.is_finished()
+
+task follow_address {
+  restart on router.url
+
+  if library.is_in_address(@game) { return }
+  open(library.requested_game())
+  library.put_in_address(@game)
+}
+
+fn open(next: Game) {
+  @game = next
+  @group = []
+  @lifted = none
+  @tracing = none
+  choose_bar(0)
+}
 
 // A bar opens at its latest cue.
 pub fn choose_bar(chosen: Bar) {

@@ -19,3 +19,6 @@ pub fn Wind.band(self) -> List<Instrument> {
     :gale => Instrument.all
   }
 }
+
+// Nothing is stronger than a gale.
+pub fn Wind.stronger(self) -> Wind { Wind.all.get(Int(self) + 1) else :gale }

@@ -1,5 +1,6 @@
 // What has just happened, what to do next, and the button that gives a cue.
 import icons { Icon }
+import ../library
 import ../playback
 import ../rules/game { points_per_miss, smallest_group }
 import ../session
@@ -42,7 +43,19 @@ fn after_last_turn() -> (Text, Text) {
 }
 
 pub view Podium() {
-  if session.game.is_finished() { <Finale><MarchButton/></Finale> } else { <Rehearsal/> }
+  if session.game.is_finished() {
+    <Finale><MarchButton/><NextButton/></Finale>
+  } else {
+    <Rehearsal/>
+  }
+}
+
+view NextButton() {
+  live wind = session.game.wind.stronger()
+
+  <button class="primary cue" autofocus on.click={library.go_to_new_march(@wind)}>
+    <Icon name={icons.wind}/>"Next: a {@wind.name}"
+  </button>
 }
 
 view MarchButton() {
