@@ -1,5 +1,5 @@
 import test_tabs { css, open_tab }
-import ./helpers { QuietSpeaker, choose, cue_bar, finish_quartet, open_quartet }
+import ./helpers { QuietSpeaker, choose, cue_bar, finish_quartet, open_quartet, swap_pages }
 import ./sound/speaker { Speaker }
 
 with test_tabs, Speaker = QuietSpeaker {}
@@ -34,4 +34,48 @@ test "a finished march leads on to a stronger wind" {
   finish_quartet(tab)
   tab.click("Next: a gust")
   expect tab.texts(css(".sheet")) == ["?", "?", "?", "?", "?", "?"]
+}
+
+test "a game survives a reload, a visit to the front page, and starting another" {
+  tab = open_quartet()
+  choose(tab, ["Flute", "Horn", "Tuba"])
+  cue_bar(tab, 3)
+  heard = tab.name_of(css(".roll"))
+  swap_pages(tab, "Flute", "Cornet")
+  match each("reload", "front page", "back") {
+    "reload" => tab.reload()
+    "front page" => tab.visit("/")
+    else => {
+      tab.click("New march")
+      tab.click(css(".wind", showing: "Gale"))
+      tab.back()
+    }
+  }
+
+  expect tab.address() == "/?wind=breeze&march=4"
+  expect tab.texts(css(".sheet")) == ["?", "♪", "?", "?"] and tab.name_of(css(".roll")) == heard
+}
+
+test "two tabs each keep their own march, and share the best results" {
+  first = open_quartet()
+  second = open_tab("/?wind=gust&march=1")
+  choose(first, ["Flute", "Horn", "Tuba"])
+  choose(second, ["Flute", "Horn", "Tuba"])
+  cue_bar(first, 1)
+  cue_bar(second, 1)
+  finish_quartet(first)
+  cue_bar(second, 2)
+  second.reload()
+  expect second.texts(css(".tally")) == ["2 points · par 3"]
+  second.click("New march")
+  expect second.texts(css(".record")) == ["Par 2 · your best 1 ★★★", "Par 3", "Par 4", "Par 6"]
+}
+
+test "the game can be finished with a damaged save and no room for another" {
+  tab = open_quartet()
+  tab.store(:local, "diary", "not a diary")
+  tab.set_storage_full(true)
+  tab.reload()
+  finish_quartet(tab)
+  expect tab.is_visible("Next: a gust")
 }

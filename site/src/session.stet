@@ -55,17 +55,25 @@ pub live can_cue = @game.is_group(@group) and not @game.is_finished()
 task follow_address {
   restart on router.url
 
-  if library.is_in_address(@game) { return }
   open(library.requested_game())
   library.put_in_address(@game)
 }
 
+task save_each_turn {
+  restart on @game.wind, @game.number, @game.turns.size
+
+  library.save(@game)
+}
+
+// A game that's under way opens at its latest cue.
 fn open(next: Game) {
   @game = next
   @group = []
   @lifted = none
   @tracing = none
-  choose_bar(0)
+  choose_bar(
+    if next.turns.last_where(turn => turn is :cue(_)) is some(:cue(cue)) { cue.bar } else { 0 }
+  )
 }
 
 // A bar opens at its latest cue.

@@ -1,4 +1,5 @@
 // The four strengths of wind, which are the game's levels.
+import json { Json }
 import ./instrument { Instrument }
 
 // `doubling` is the chance that a part copies another for a phrase, which makes those bars poor
@@ -9,6 +10,8 @@ pub table Wind | label: Str | doubling: F64 | par: Int | blurb: Str {
   squall       | "Squall"   | 0.5           | 4        | "Eight players, and parts that double each other."
   gale         | "Gale"     | 0.7           | 6        | "All ten. Some parts differ for only a bar or two."
 }
+
+Wind is Json
 
 // Who plays, in the order in which they sit.
 pub fn Wind.band(self) -> List<Instrument> {

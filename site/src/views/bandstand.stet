@@ -84,5 +84,5 @@ view Stand(seat: Int) {
 // How many seats away this seat's page came from. The gust brings them all from off to the left.
 fn flight(seat: Int) -> Int {
   some(:swap(swap)) = session.game.turns.last() else return -seat - 2
-  if seat == swap.a { swap.b - seat } else { swap.a - seat }
+  if seat == swap.a { swap.b - seat } else if seat == swap.b { swap.a - seat } else { 0 }
 }

@@ -1,8 +1,10 @@
 // The dialog that starts a new march, in a wind of the player's choice.
 import widgets/dialog
 import ../library
+import ../rules/game { stars }
 import ../rules/wind { Wind }
 import ./figures { Figure }
+import ./finale { Stars }
 
 pub view Forecast(on.close) {
   <dialog.Dialog aria-label="New march" class="forecast" on.close={on.close()}>
@@ -27,7 +29,12 @@ pub view Forecast(on.close) {
 view WindCard(wind: Wind) {
   <span class="heading">
     <strong>{wind.label}</strong>
-    <small>"Par {wind.par}"</small>
+    <small class="record">
+      "Par {wind.par}"
+      if library.best_points(wind) is some(best) {
+        " · your best {best} "<Stars count={stars(best, wind)}/>
+      }
+    </small>
   </span>
   <span class="lineup">
     for instrument in wind.band() {
