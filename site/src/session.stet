@@ -126,10 +126,12 @@ fn set_group(seats: List<Int>) {
 // The first page that's touched is picked up, and the second is swapped with it.
 pub fn touch_page(seat: Int) {
   match @lifted {
-    none => @lifted = seat
+    none => lift_page(seat)
     some(first) => swap(first, seat)
   }
 }
+
+pub fn lift_page(seat: Int) { @lifted = seat }
 
 pub fn put_page_down() { @lifted = none }
 

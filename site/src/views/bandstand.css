@@ -82,6 +82,7 @@
     linear-gradient(#30323c 0 0) 50% var(--sheet-height) / 90% 3px no-repeat;
   opacity: 1;
   cursor: grab;
+  touch-action: none;
   --sheet-height: 44px;
 }
 
@@ -101,6 +102,7 @@
   color: #25304a;
   font: bold 1.4rem / 1 var(--font-heading);
   rotate: -5deg;
+  pointer-events: none;
   transition: translate 0.15s, rotate 0.15s;
   animation: fly-in 0.9s ease-in-out;
 }
@@ -108,6 +110,8 @@
 .stand:enabled:hover .sheet { rotate: 4deg }
 .stand[aria-pressed="true"] .sheet { translate: 0 -18px; rotate: 9deg; box-shadow: 0 0 0 3px var(--gold), 0 8px 10px #0006 }
 .sheet.pegged { rotate: 0deg; border-color: var(--part) }
+.dragging [aria-pressed="true"] .sheet { opacity: 0.25 }
+.carried { position: fixed; z-index: 5; height: 50px; translate: -50% -60%; rotate: 9deg; animation: none }
 
 /* The clothes peg. */
 .sheet.pegged::before {

@@ -1,4 +1,6 @@
 // The band, whose musicians can be chosen for a cue and whose pages can be swapped.
+import page
+import extra/sortable/dragging
 import ../playback
 import ../rules/instrument { Instrument }
 import ../session
@@ -6,19 +8,54 @@ import ../words
 import ./figures { Figure }
 import ./park { Park }
 
+fn seat_at(point: dragging.Point) -> Int? {
+  session.game.seats().first_where(seat => {
+    box = page.rect("#seat-{seat}") else return false
+    box.x <= point.x < box.x + box.width and box.y <= point.y < box.y + box.height
+  })
+}
+
+fn drop_page(point: dragging.Point) {
+  if session.lifted is some(from) and seat_at(point) is some(to) { session.swap(from, to) }
+  session.put_page_down()
+}
+
 pub view Bandstand() {
-  <section class="bandstand" aria-label="The band">
+  live drag = dragging.drag<Int>(
+    on.lift: session.lift_page(value),
+    on.drop: drop(),
+    on.cancel: session.put_page_down(),
+  )
+
+  fn drop() { drop_page(@drag.pointer) }
+
+  <section class="bandstand" aria-label="The band" class.dragging={@drag.is_lifted}>
     <Park is_windy={not session.game.is_finished()}/>
     <div class="seats" style.--seats={session.game.size()}>
       for seat in 0..session.game.size() {
-        <div class="seat {session.game.instrument(seat).name}">
+        <div id="seat-{seat}" class="seat {session.game.instrument(seat).name}">
           <Musician seat={seat}/>
-          <Stand seat={seat}/>
+          <Stand
+            seat={seat}
+            on.pointerdown={
+              if session.game.is_loose(seat) { @drag.begin(seat, event.handle, on_handle: true) }
+            }
+          />
         </div>
       }
     </div>
     if session.game.is_finished() and session.is_performing { <Confetti/> }
   </section>
+  if @drag.is_lifted {
+    <span
+      class="sheet carried"
+      aria-hidden="true"
+      style.left="{@drag.pointer.x}px"
+      style.top="{@drag.pointer.y}px"
+    >
+      "?"
+    </span>
+  }
 }
 
 view Confetti() {
@@ -58,7 +95,7 @@ view Musician(seat: Int) {
   </button>
 }
 
-view Stand(seat: Int) {
+view Stand(seat: Int, ...button) {
   live is_pegged = session.game.stands.is_home(seat)
   live name = session.game.instrument(seat).label
 
@@ -68,6 +105,7 @@ view Stand(seat: Int) {
     aria-pressed={session.lifted == seat}
     disabled={@is_pegged}
     on.click={session.touch_page(seat)}
+    ...
   >
     // A new key makes a new element, which flies in from where the page last was.
     <span

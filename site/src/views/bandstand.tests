@@ -26,3 +26,28 @@ test "a page that's touched twice is put down again" {
   tab.click("Page on Flute's stand")
   expect tab.count(css(".stand[aria-pressed=true]")) == 0
 }
+
+test "a page can be dragged to another stand, but not onto a peg or off the bandstand" {
+  set_time_limit(120s)
+  tab = open_quartet()
+  tab.drag("Page on Flute's stand", "Page on Cornet's stand")
+  expect tab.texts(css(".sheet")) == ["?", "♪", "?", "?"]
+  tab.drag("Page on Flute's stand", "Cornet −2")
+  tab.drag("Page on Flute's stand", css(".roll"))
+  expect tab.texts(css(".entry")) == ["Flute and Cornet: Cornet pegged"]
+  expect tab.count(css(".stand[aria-pressed=true], .carried")) == 0
+}
+
+test "a finger can tap two pages, and a drag that's interrupted swaps nothing" {
+  set_time_limit(120s)
+  tab = open_quartet()
+  tab.finger_down("Page on Flute's stand", 20.0, 60.0)
+  tab.finger_move("Page on Horn's stand", 20.0, 60.0)
+  expect tab.count(css(".carried")) == 1
+  tab.cancel_touch()
+  expect tab.count(css(".entry, .stand[aria-pressed=true], .carried")) == 0
+
+  tab.tap("Page on Flute's stand")
+  tab.tap("Page on Cornet's stand")
+  expect tab.texts(css(".sheet")) == ["?", "♪", "?", "?"]
+}
