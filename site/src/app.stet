@@ -1,6 +1,7 @@
 // Whose Page Is That: a puzzle in which you give a band its scattered pages back.
 import widgets/toasts
 import widgets/tooltips
+import ./keys
 import ./session
 import ./sound/speaker { Speaker, WebAudio }
 import ./views/bandstand { Bandstand }
@@ -14,7 +15,7 @@ import ./views/tracer { Tracer }
 with Speaker = WebAudio {}
 
 view Page() {
-  <main>
+  <main on.keydown={keys.press(event)}>
     <Header/>
     // Each march gets a new bandstand, so that all its pages blow in.
     <Bandstand key="{session.game.wind.name} {session.game.number}"/>

@@ -27,7 +27,8 @@ pub fn finish_quartet(tab: BrowserTab) {
   for name in ["Cornet", "Horn", "Tuba"] { swap_pages(tab, "Flute", name) }
 }
 
+// This goes by the keyboard, since a press on a page may start a drag, which needs Chromium.
 pub fn swap_pages(tab: BrowserTab, a: Str, b: Str) {
-  tab.click("Page on {a}'s stand")
-  tab.click("Page on {b}'s stand")
+  tab.press_in("Page on {a}'s stand", "enter")
+  tab.press_in("Page on {b}'s stand", "enter")
 }

@@ -7,6 +7,7 @@ import ../playback
 import ../rules/notes
 import ../session
 import ./forecast { Forecast }
+import ./help { Help }
 
 action copy_link() {
   skip if running
@@ -20,6 +21,7 @@ action copy_link() {
 
 pub view Header() {
   var is_choosing_wind = false
+  var is_helping = false
   live game = session.game
 
   <header>
@@ -41,8 +43,12 @@ pub view Header() {
       >
         <Icon name={if playback.is_muted { icons.volume_x } else { icons.volume_2 }}/>
       </Tool>
+      <Tool label="How to play" on.click={@is_helping = true}>
+        <Icon name={icons.circle_question_mark}/>
+      </Tool>
     </div>
   </header>
+  if @is_helping { <Help on.close={@is_helping = false}/> }
   if @is_choosing_wind { <Forecast on.close={@is_choosing_wind = false}/> }
 }
 

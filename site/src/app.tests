@@ -1,0 +1,42 @@
+import test_tabs { css, open_tab }
+import ./helpers { QuietSpeaker, choose, cue_bar, open_quartet }
+
+with test_tabs, Speaker = QuietSpeaker {}
+
+test "the keys choose musicians, give a cue, and put a page down" {
+  tab = open_tab("/?wind=gale&march=1")
+  for key in ["1", "0", "c"] { tab.press(key) }
+  expect tab.count(css(".entry")) == 0
+  for key in ["5", "c"] { tab.press(key) }
+  expect tab.texts(css(".entry")) == ["Bar 1: Piccolo, Horn and Tuba"]
+
+  tab.press_in("Page on Horn's stand", "enter")
+  expect tab.count(css(".stand[aria-pressed=true], .playhead")) == 2
+  tab.press("escape")
+  expect tab.count(css(".stand[aria-pressed=true], .playhead")) == 0
+}
+
+test "the help opens and closes, and keeps the game's keys from acting meanwhile" {
+  tab = open_quartet()
+  tab.click("How to play")
+  tab.press("1")
+  tab.click("Back to the band")
+  expect tab.count(css("dialog")) == 0 and tab.is_visible("Choose 3 more")
+}
+
+test "the largest band fits a phone and a tablet" {
+  set_time_limit(120s)
+  tab = open_tab("/?wind=gale&march=1")
+  choose(tab, ["Piccolo", "Euphonium", "Tuba"])
+  cue_bar(tab, 1)
+  tab.click("Trace the Horn part")
+  for width in [360, 820] {
+    tab.resize(width, 800)
+    expect not tab.overflows_horizontally(css("html"))
+  }
+}
+
+test "clicking about at random breaks nothing" {
+  set_time_limit(180s)
+  open_quartet().run_random_steps(60)
+}

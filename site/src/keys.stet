@@ -1,0 +1,36 @@
+// The keyboard's shortcuts.
+import widgets/shortcuts { Command }
+import ./playback
+import ./session
+
+pub type Shortcut = musician(seat: Int) | cue | hear_cue | hear_score | stop
+
+pub const commands: List<Command<Shortcut>> = [
+  Command { id: :cue, label: "Give the cue", keys: "c" },
+  Command { id: :hear_cue, label: "Hear the cue again", keys: "h" },
+  Command { id: :hear_score, label: "Hear the score", keys: "s" },
+  Command { id: :stop, label: "Stop the music, and put a page down", keys: "escape" },
+]
+
+// The number keys run along the band, so the tenth musician is 0.
+live musician_commands = session.game.seats().map(seat => Command {
+  id: Shortcut.musician(seat),
+  label: session.game.instrument(seat).label,
+  keys: "{(seat + 1) % 10}",
+})
+
+var listener = shortcuts.Listener()
+
+pub fn press(event: KeyEvent) {
+  shortcut = @listener.press(event, commands + @musician_commands) else return
+  match shortcut {
+    :musician(seat) => session.toggle_musician(seat)
+    :cue => session.give_cue()
+    :hear_cue => session.replay_cue()
+    :hear_score => session.play_score()
+    :stop => {
+      playback.stop()
+      session.put_page_down()
+    }
+  }
+}
