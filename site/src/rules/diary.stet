@@ -59,7 +59,8 @@ pub fn Diary.resume(self, wind: Wind, number: MarchNumber) -> Game {
 }
 
 pub fn Diary.latest(self) -> (Wind, MarchNumber)? {
-  @entries.last().map(entry => (entry.wind, entry.number))
+  entry = try @entries.last()
+  (entry.wind, entry.number)
 }
 
 pub fn Diary.best_points(self, wind: Wind) -> Int? {

@@ -135,7 +135,7 @@
   animation: fall 3s linear infinite;
 }
 
-@keyframes fall { to { top: 100%; transform: translateX(30px) rotate3d(1, 1, 0.5, 720deg) } }
+@keyframes fall { to { transform: translate(30px, 320px) rotate3d(1, 1, 0.5, 720deg) } }
 
 @keyframes fly-in {
   from { transform: translateX(calc(var(--from) * var(--seat-width))) }

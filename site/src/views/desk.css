@@ -30,4 +30,6 @@
 
 @media (max-width: 500px) {
   .word { font-size: 0 }
+  .caption { flex-basis: 100% }
+  .legend button { flex: 1 }
 }

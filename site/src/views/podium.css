@@ -6,6 +6,8 @@ button { height: 2.7rem }
 .cue { min-width: 11rem; font-size: 1rem; font-weight: bold }
 
 @media (max-width: 640px) {
-  p { flex-basis: 100%; min-height: 5rem }
-  .cue { flex: 1 }
+  p { flex-basis: 100%; min-height: 4.9rem }
+  button { padding-inline: 0.5rem }
+  .march small { display: none }
+  .cue { flex: 1; min-width: 0; font-size: 0.9rem }
 }

@@ -29,3 +29,7 @@ text { font-size: 11px; font-weight: bold; fill: var(--part); stroke: var(--pape
 .traced { fill: var(--part); stroke: var(--part); stroke-width: 2 }
 .gap { fill: var(--paper); stroke: none }
 .fit { stroke: var(--gold); stroke-width: 15; stroke-opacity: 0.5 }
+
+@media (max-width: 640px) {
+  .roll { height: 290px }
+}

@@ -1,7 +1,7 @@
 // The picture of one bar, with what was heard laid over what the score asks for.
 import ../playback
 import ../rules/blend { Tone }
-import ../rules/notes { pitch_name, steps_per_bar, steps_per_beat }
+import ../rules/notes { Note, pitch_name, steps_per_bar, steps_per_beat }
 import ../rules/tracing { Tracing, is_in_blend }
 import ../session
 import ../words
@@ -73,6 +73,25 @@ view Grid() {
   }
 }
 
+const label_width = 66
+
+// Parts that begin close together have their names side by side, each in the first free column.
+fn label_column(seat: Int) -> Int {
+  var placed = List<(Note, Int)>()
+  for other in session.compared {
+    first = session.game.march.parts[other].as_scored(session.bar).first() else continue
+    near = placed.filter(
+      ((note, _)) => note.start == first.start and (note.pitch - first.pitch).abs() <= 2
+    )
+    var column = 0
+    while near.any(((_, taken)) => taken == column) { column += 1 }
+    if other == seat { return column }
+    placed.push((first, column))
+  }
+
+  0
+}
+
 view ScoredPart(seat: Int) {
   live part = session.game.march.parts[seat]
   live line = @part.as_scored(session.bar)
@@ -84,7 +103,12 @@ view ScoredPart(seat: Int) {
       </g>
     }
     if @line.first() is some(first) {
-      <text x={plot.head_x(first)} y={@scale.y(first.pitch)} dx="-4" dy="-10">
+      <text
+        x={plot.head_x(first)}
+        y={@scale.y(first.pitch)}
+        dx={label_width * label_column(seat) - 4}
+        dy="-10"
+      >
         {@part.instrument.label}
       </text>
     }

@@ -27,3 +27,8 @@
   .parts, .parts:has(> :nth-child(7)) { grid-template-columns: repeat(auto-fit, minmax(78px, 1fr)); grid-auto-rows: 62px }
   .part { font-size: 0.68rem }
 }
+
+/* On a phone the cards share one row, so that the tracing paper stays near the picture. */
+@media (max-width: 640px) {
+  .parts, .parts:has(> :nth-child(7)) { grid: 62px / auto-flow minmax(76px, 1fr); overflow-x: auto }
+}

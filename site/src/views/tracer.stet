@@ -25,6 +25,8 @@ pub view Tracer() {
       } else {
         <Verdict traced={traced}/>
       }
+    } else if session.game.is_finished() {
+      <p class="muted">"Every page is home, so there's nothing left to trace."</p>
     } else {
       <p class="muted">
         "A stray page keeps its shape, and only moves up or down. Pick a part from the score, and slide it over what you heard."
@@ -82,9 +84,15 @@ view Verdict(traced: Tracing) {
         "Careful: it has the same shape as {words.players(session.game, @lookalikes)} in this bar."
       </p>
     }
-    for seat in traced.readers(@suspects, @march) {
+    // A stray page can't be on its owner's stand.
+    readers = traced.readers(@suspects, @march).filter(seat => holder_now(seat) != traced.page)
+    if readers.size > 1 {
+      <p class="caution">
+        "{words.players(session.game, readers)} share this shift, so cue them apart to be sure."
+      </p>
+    }
+    for seat in readers {
       holder = holder_now(seat)
-      if holder == traced.page { continue }
       if holder != seat {
         <p class="moved">"What the {name(seat)} played has since gone to the {name(holder)}."</p>
       }

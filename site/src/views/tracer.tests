@@ -1,4 +1,4 @@
-import test_tabs { BrowserTab, css }
+import test_tabs { BrowserTab, css, open_tab }
 import ../helpers { QuietSpeaker, choose, cue_bar, open_quartet }
 import ../sound/speaker { Speaker }
 
@@ -55,4 +55,15 @@ test "a part's card has its shape in the chosen bar" {
   heights =
     [1, 2, 3, 4].map(n => tab.attribute(css(".part.horn circle:nth-of-type({n})"), "cy") else "")
   expect heights == ["55.26%", "39.47%", "55.26%", "39.47%"]
+}
+
+// In this march the clarinet holds the tuba's page.
+test "a fit doesn't say which of two players with the same shift has the page" {
+  tab = open_tab("/?wind=gust&march=2")
+  choose(tab, ["Clarinet", "Cornet", "Horn"])
+  cue_bar(tab, 1)
+  tab.click("Trace the Tuba part")
+  tab.click("Read by Cornet")
+  expect tab.is_visible("Clarinet and Cornet share this shift, so cue them apart to be sure.")
+  expect tab.texts(css(".offer")) == ["Swap Clarinet and Tuba", "Swap Cornet and Tuba"]
 }
