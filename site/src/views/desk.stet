@@ -9,7 +9,7 @@ import ./roll { Roll }
 const bars: List<Bar> = [0, 1, 2, 3, 4, 5, 6, 7]
 
 // Every part as it's scored fits in this.
-const thumbnail_scale = Scale { lowest: 35, highest: 93 }
+const thumbnail_scale = Scale { lowest: 35, highest: 99 }
 
 pub view Desk() {
   <section class="panel desk" aria-label="The march">

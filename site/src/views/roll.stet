@@ -102,7 +102,7 @@ view ScoredPart(seat: Int) {
         <Tail class="band" note={note} scale={@scale}/>
       </g>
     }
-    if @line.first() is some(first) {
+    if not session.is_performing and @line.first() is some(first) {
       <text
         x={plot.head_x(first)}
         y={@scale.y(first.pitch)}
