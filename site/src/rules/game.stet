@@ -57,7 +57,12 @@ pub fn Game.seats(self) -> List<Int> { List.filled_by(@size(), seat => seat) }
 
 pub fn Game.instrument(self, seat: Int) -> Instrument { @march.parts[seat].instrument }
 
-pub fn Game.is_loose(self, seat: Int) -> Bool { 0 <= seat < @size() and not @stands.is_home(seat) }
+// Whether this seat has someone else's page, which isn't pegged down.
+pub fn Game.is_loose(self, seat: Int) -> Bool {
+  claim result == (0 <= seat < @stands.pages.size and @stands.pages[seat] != seat)
+
+  0 <= seat < @size() and not @stands.is_home(seat)
+}
 
 pub fn Game.is_finished(self) -> Bool {
   claim result == every seat, page in @stands.pages { page == seat }
@@ -82,6 +87,12 @@ pub fn Game.is_group(self, seats: [Int]) -> Bool {
 pub fn Game.cue(edit self, seats: [Int], bar: Bar) {
   claim succeeds == (old @is_group(seats) and not old @is_finished())
   claim if fails { identical(self, old self) } else { identical(@stands, old @stands) }
+  claim if succeeds {
+    @turns.last() is some(:cue(cue))
+      and cue.bar == bar
+      and cue.seats == seats
+      and cue.tones == blend.heard(seats, bar, @march, @stands)
+  }
 
   if @is_finished() { fail Refusal.finished }
   if not @is_group(seats) { fail Refusal.not_a_group }
@@ -97,7 +108,7 @@ pub fn Game.swap(edit self, a: Int, b: Int) {
 
   // No swap undoes what has been restored.
   claim every seat in 0..@size() {
-    if (old @stands).is_home(seat) { @stands.is_home(seat) }
+    if (old @stands).pages[seat] == seat { @stands.pages[seat] == seat }
   }
 
   if a == b or not @is_loose(a) or not @is_loose(b) { fail Refusal.not_two_loose_pages }
