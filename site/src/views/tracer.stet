@@ -15,6 +15,16 @@ live suspects = session.compared.filter(seat => session.game.is_loose(holder_now
 
 fn name(seat: Int) -> Text { session.game.instrument(seat).label }
 
+// A page that has been pegged since the cue is still in that cue's blend, at its reader's shift.
+fn could_pass_for(page: Int, traced: Tracing) -> Bool {
+  march = session.game.march
+  was_played_here =
+    traced.readers(session.compared, march).any(seat => seat != page and holder_now(seat) == page)
+  page != traced.page
+    and (session.game.is_loose(page) or was_played_here)
+    and sound_alike(march.parts[page].bars[session.bar], traced.notes(session.bar, march))
+}
+
 pub view Tracer() {
   <section class="panel tracer" tabindex="-1">
     <h2>"Tracing paper"</h2>
@@ -69,11 +79,7 @@ view Verdict(traced: Tracing) {
   live march = session.game.march
   live line = traced.notes(session.bar, @march)
   live fitting = @line.count(note => is_in_blend(note, session.heard))
-  live lookalikes = session.game.seats().filter(
-    page => page != traced.page
-      and session.game.is_loose(page)
-      and sound_alike(@line, @march.parts[page].bars[session.bar])
-  )
+  live lookalikes = session.game.seats().filter(page => could_pass_for(page, traced))
 
   <p class="verdict" role="status" class.fits={@fitting == @line.size}>
     "{@fitting} of {@line.size} notes fit."

@@ -1,5 +1,5 @@
 import test_tabs { BrowserTab, css, open_tab }
-import ../helpers { QuietSpeaker, choose, cue_bar, open_quartet }
+import ../helpers { QuietSpeaker, choose, cue_bar, open_quartet, swap_pages }
 import ../sound/speaker { Speaker }
 
 with test_tabs, Speaker = QuietSpeaker {}
@@ -66,4 +66,15 @@ test "a fit doesn't say which of two players with the same shift has the page" {
   tab.click("Read by Cornet")
   expect tab.is_visible("Clarinet and Cornet share this shift, so cue them apart to be sure.")
   expect tab.texts(css(".offer")) == ["Swap Clarinet and Tuba", "Swap Cornet and Tuba"]
+}
+
+// The trombone holds the clarinet's page, whose first bar is the same as the cornet's.
+test "an old cue still warns of a lookalike that has been pegged since" {
+  tab = open_tab("/?wind=squall&march=21")
+  choose(tab, ["Trombone", "Euphonium", "Tuba"])
+  cue_bar(tab, 1)
+  swap_pages(tab, "Trombone", "Clarinet")
+  tab.click("Trace the Cornet part")
+  tab.click("Read by Euphonium")
+  expect tab.texts(css(".caution")) == ["Careful: it has the same shape as Clarinet in this bar."]
 }
