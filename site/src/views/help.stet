@@ -41,19 +41,23 @@ pub view Help(on.close) {
     <ol>
       <li>
         <b>"Cue"</b>
-        " three or more musicians for one bar. Unsure of their pages, they play softly and melt into one sound. A larger group tells you more, but is harder to untangle."
+        " three or more musicians for one bar. Unsure of their pages, they play softly and melt"
+        " into one sound. A larger group tells you more, but is harder to untangle."
       </li>
       <li>
         <b>"Trace"</b>
-        " a part from the score, and slide it until it fits what you heard. If two parts look alike, try another bar. If two players share a shift, cue them apart."
+        " a part from the score, and slide it until it fits what you heard. If two parts look "
+        "alike, try another bar. If two players share a shift, cue them apart."
       </li>
       <li>
         <b>"Swap"</b>
-        " two pages by choosing both, or by dragging one. A page that reaches its owner is pegged, and that part rejoins the march."
+        " two pages by choosing both, or by dragging one. A page that reaches its owner is "
+        "pegged, and that part rejoins the march."
       </li>
     </ol>
     <p>
-      "A cue costs 1 point, and a swap that helps nobody costs {points_per_miss}. Listening again is free. Every note is drawn, so you can play with the sound off."
+      "A cue costs 1 point, and a swap that helps nobody costs {points_per_miss}. Listening "
+      "again is free. Every note is drawn, so you can play with the sound off."
     </p>
     <details>
       <summary>"Keys"</summary>

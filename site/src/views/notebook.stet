@@ -14,7 +14,8 @@ pub view Notebook() {
     </header>
     if session.game.turns.is_empty() {
       <p class="muted">
-        "A cue costs 1 point, however many play. A swap that helps nobody costs {points_per_miss}. Stay within par for three stars."
+        "A cue costs 1 point, however many play. A swap that helps nobody costs "
+        "{points_per_miss}. Stay within par for three stars."
       </p>
     } else {
       <ol reversed>

@@ -21,7 +21,8 @@ fn after_last_turn() -> (Text, Text) {
   match session.game.turns.last() {
     none => (
       "The wind has put every page on the wrong stand!",
-      "Each instrument shifts what it reads by the semitones on its label. Choose three or more musicians, and cue them.",
+      "Each instrument shifts what it reads by the semitones on its label. "
+        + "Choose three or more musicians, and cue them.",
     )
     some(:cue(_)) => (
       "Whose pages were those?",

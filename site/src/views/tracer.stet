@@ -39,7 +39,8 @@ pub view Tracer() {
       <p class="muted">"Every page is home, so there's nothing left to trace."</p>
     } else {
       <p class="muted">
-        "A stray page keeps its shape, and only moves up or down. Pick a part from the score, and slide it over what you heard."
+        "A stray page keeps its shape, and only moves up or down. Pick a part from the score, "
+        "and slide it over what you heard."
       </p>
     }
   </section>
