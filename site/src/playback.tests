@@ -107,3 +107,20 @@ test "the last swap starts the whole march, and gives the result" {
   tab.click("Stop the march 4 of 4")
   expect tab.count(css(".playhead")) == 0
 }
+
+test "the score stops if a change of group takes it out of the picture" {
+  tab = open_quartet()
+  tab.click("Hear the score")
+  expect tab.count(css(".playhead")) == 1
+  choose(tab, ["Horn"])
+  expect tab.texts(css(".scored text")) == ["Horn"] and tab.count(css(".playhead")) == 0
+}
+
+test "only those who were cued move, and a found page is played in the bar on show" {
+  tab = open_quartet()
+  cue_last_bar(tab)
+  expect tab.texts(css(".bobbing + .plate")) == ["Cornet −2", "Horn −7", "Tuba −21"]
+  swap_pages(tab, "Flute", "Cornet")
+  expect last_played().map(tone => tone.note.pitch) == [65, 65]
+  expect tab.name_of(css(".roll")) == "Heard: F4 on beat 1, F4 on beat 4"
+}

@@ -31,3 +31,10 @@ test "a new march is one that hasn't been opened" {
   for number in [999, 1] { diary.write(Game(:gust, number)) }
   expect diary.unplayed(:gust, 999) == 2 and diary.unplayed(:gale, 999) == 999
 }
+
+test "the best result is the one with the fewest points" {
+  var diary = Diary()
+  diary.write(finished_quartet())
+  diary.entries.push(Entry { wind: :breeze, number: 9, moves: [], points: 5 })
+  expect diary.best_points(:breeze) == 1
+}

@@ -29,6 +29,12 @@ test "a tracing stops at the band's highest and lowest shifts" {
   expect tracing.shift == -21
 }
 
+test "a tracing doesn't fit a note that a pegged musician played" {
+  note = Note { start: 0, length: 4, pitch: 60 }
+  expect is_in_blend(note, [Tone { note, voice: none }])
+  expect not is_in_blend(note, [Tone { note, voice: :horn }])
+}
+
 // The bar in which the fewest of these pages are alike.
 fn clearest_bar(piece: March, pages: [Int]) -> Bar {
   bars: List<Bar> = [0, 1, 2, 3, 4, 5, 6, 7]

@@ -1,3 +1,5 @@
+import test_tabs { css }
+import ../helpers { open_quartet }
 import ../rules/game { Game, MarchNumber }
 
 test "every scored note fits in its bar's thumbnail" (number: MarchNumber) {
@@ -6,4 +8,10 @@ test "every scored note fits in its bar's thumbnail" (number: MarchNumber) {
       expect thumbnail_scale.lowest < note.pitch < thumbnail_scale.highest
     }
   }
+}
+
+test "each thumbnail has its own bar's notes" with test_tabs {
+  tab = open_quartet()
+  counts = [1, 2, 8].map(number => tab.count(css("[role=tab]:nth-of-type({number}) line")))
+  expect counts == [7 + 5 + 4 + 4, 6 + 5 + 4 + 4, 2 + 2 + 2 + 2]
 }
