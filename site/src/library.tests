@@ -1,4 +1,4 @@
-import test_tabs { css, open_tab }
+import test_tabs { css, open_blank_tab, open_tab }
 import ./helpers { QuietSpeaker, choose, cue_bar, finish_quartet, open_quartet, swap_pages }
 import ./sound/speaker { Speaker }
 
@@ -78,4 +78,25 @@ test "the game can be finished with a damaged save and no room for another" {
   tab.reload()
   finish_quartet(tab)
   expect tab.is_visible("Next: a gust")
+}
+
+// This is how the first version of the page wrote a finished breeze and a squall that's under way.
+const first_diary = `{"entries":[{"wind":"breeze","number":4,"moves":[{"cue":[[0,2,3],5]},`
+  + `{"swap":[0,1]},{"swap":[0,2]},{"swap":[0,3]}],"points":1},`
+  + `{"wind":"squall","number":21,"moves":[{"cue":[[5,6,7],0]},{"swap":[0,2]},{"swap":[1,5]}]}]}`
+
+test "a save from the first version opens as it was left" {
+  tab = open_blank_tab()
+  tab.store(:local, "diary", first_diary)
+  tab.visit("/")
+  expect tab.texts(css(".billing")) == ["The Weathervane Two-Step in B♭ · Squall no. 21"]
+  expect tab.texts(css(".entry")) == [
+    "Clarinet and Trombone: Clarinet pegged",
+    "Flute and Cornet: a miss",
+    "Bar 1: Trombone, Euphonium and Tuba",
+  ]
+
+  tab.visit("/?wind=breeze&march=4")
+  expect tab.texts(css(".result"))
+    == ["It took 1 cue and 0 misses, for 1 point against a par of 2."]
 }

@@ -1,3 +1,5 @@
+import crc
+
 // The flute holds the cornet's page, the cornet the horn's, the horn the tuba's, and the tuba the
 // flute's.
 fn quartet() -> Game { Game(:breeze, 4) }
@@ -68,6 +70,38 @@ test "every march that the page can offer gets written and scattered" {
     game = Game(wind, number)
     expect game.size() == wind.band().size and game.stands.home_seats().is_empty()
   }
+}
+
+// All that a wind and a number decide, spelled out so that no renamed field can change it.
+fn puzzle_text(game: Game) -> Text {
+  var text = "{game.march.title} {game.march.tonic}"
+  for seat, part in game.march.parts {
+    text.add("\n{part.instrument.label} {part.instrument.shift} {game.stands.pages[seat]}")
+    for bar in part.bars {
+      text.add(" |")
+      for note in bar { text.add(" {note.start},{note.length},{note.pitch}") }
+    }
+  }
+
+  text
+}
+
+// Links and saves name a puzzle only by its wind and number. If this fails, those that people
+// already have would open something else, so add a new wind in place of new checksums.
+test "every link opens the march and the scattering that it always has" {
+  set_time_limit(5m)
+  (wind, expected) = each(
+    (Wind.breeze, 0xc7bacd63),
+    (Wind.gust, 0x2c444d2d),
+    (Wind.squall, 0xe3fc32d8),
+    (Wind.gale, 0x116cd217),
+  )
+  var checksum: u32 = 0
+  for number in 1..=999 {
+    checksum = crc.crc32(checksum, puzzle_text(Game(wind, number)))
+  }
+
+  expect checksum == expected
 }
 
 test "a cue is only found again while its players hold the same pages" {
