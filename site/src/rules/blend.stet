@@ -1,7 +1,7 @@
 // What's heard when some of the band play together. The synthesizer and the pictures are both given
 // these tones and nothing else, so the ear learns no more than the eye.
 import ./instrument { Instrument }
-import ./march { Bar, March, bar_count }
+import ./march { Bar, March, Part, bar_count }
 import ./notes { Note, steps_per_bar }
 import ./stands { Stands }
 
@@ -19,7 +19,9 @@ fn played_from(seat: Int, bar: Bar, march: March, stands: Stands) -> List<Tone> 
       and tone.note.length == written[i].length
   }
 
-  claim every tone in result { (tone.voice is none) == (stands.pages[seat] != seat) }
+  claim every tone in result {
+    if stands.pages[seat] == seat { tone.voice == player } else { tone.voice is none }
+  }
 
   reader = march.parts[seat].instrument
   voice = if stands.is_home(seat) { some(reader) } else { none }
@@ -36,23 +38,72 @@ pub fn heard(seats: [Int], bar: Bar, march: March, stands: Stands) -> List<Tone>
   tones
 }
 
+// A tone's start, length, pitch and voice, as numbers that a proof may add to without a limit.
+spec data Sound { start: Int, length: Int, pitch: Int, voice: Instrument? }
+
+spec fn sound_of(tone: Tone) -> Sound {
+  Sound {
+    start: tone.note.start,
+    length: tone.note.length,
+    pitch: tone.note.pitch,
+    voice: tone.voice,
+  }
+}
+
+// A musician plays a bar of their own page.
+spec fn own_sounds(part: Part, bar: Bar) -> [Sound] {
+  part.bars[bar].map(written => Sound {
+    start: written.start,
+    length: written.length,
+    pitch: written.pitch + part.instrument.shift,
+    voice: part.instrument,
+  })
+}
+
 // What the score has for these seats in a bar.
 pub fn scored(seats: [Int], bar: Bar, march: March) -> List<Tone> {
+  require every seat in seats { 0 <= seat < march.parts.size }
+  claim result.map(sound_of) == seats.flat_map(seat => own_sounds(march.parts[seat], bar))
+
   seats.flat_map(seat => {
     part = march.parts[seat]
     part.as_scored(bar).map(note => Tone { note, voice: part.instrument })
   })
 }
 
+// These seats play a bar of the score, after the sixteen steps of each earlier one.
+spec fn sounds_in_turn(seats: [Int], bar: Bar, march: March) -> [Sound] {
+  require every seat in seats { 0 <= seat < march.parts.size }
+
+  seats
+    .flat_map(seat => own_sounds(march.parts[seat], bar))
+    .map(sound => Sound { ..sound, start: 16 * bar + sound.start })
+}
+
 // The march from end to end, as far as it's restored. Whoever hasn't their own page sits out.
 pub fn restored(march: March, stands: Stands) -> List<Tone> {
+  require stands.pages.size == march.parts.size
+  claim result.map(sound_of)
+    == range_list(0, bar_count).flat_map(bar => sounds_in_turn(stands.home_seats(), bar, march))
+
+  seats = stands.home_seats()
   var tones = List<Tone>()
   for bar in 0..bar_count {
-    for tone in scored(stands.home_seats(), bar, march) {
-      note = Note { ..tone.note, start: bar * steps_per_bar + tone.note.start }
-      tones.push(Tone { ..tone, note })
-    }
+    invariant tones.map(sound_of)
+      == range_list(0, bar).flat_map(done => sounds_in_turn(seats, done, march))
+
+    tones.append(scored_in_turn(seats, bar, march))
   }
 
   tones
+}
+
+fn scored_in_turn(seats: [Int], bar: Bar, march: March) -> List<Tone> {
+  require every seat in seats { 0 <= seat < march.parts.size }
+  claim result.map(sound_of) == sounds_in_turn(seats, bar, march)
+
+  scored(seats, bar, march).map(tone => {
+    note = Note { ..tone.note, start: bar * steps_per_bar + tone.note.start }
+    Tone { ..tone, note }
+  })
 }

@@ -17,7 +17,11 @@ pub fn Part.read_by(self, reader: Instrument, bar: Bar) -> List<Note> {
 }
 
 // What the composer meant to be heard.
-pub fn Part.as_scored(self, bar: Bar) -> List<Note> { @read_by(@instrument, bar) }
+pub fn Part.as_scored(self, bar: Bar) -> List<Note> {
+  claim is_shift_of(@bars[bar], result, @instrument.shift)
+
+  @read_by(@instrument, bar)
+}
 
 // Whether there's a bar in which neither part could pass for the other, whoever was reading them.
 spec fn can_tell_apart(a: Part, b: Part) -> Bool {

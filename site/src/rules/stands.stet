@@ -46,5 +46,7 @@ pub fn Stands.is_home(self, seat: Int) -> Bool { @pages.get(seat) == seat }
 
 // The seats that have their own page.
 pub fn Stands.home_seats(self) -> List<Int> {
+  claim result == range_list(0, @pages.size).filter(seat => @pages[seat] == seat)
+
   List.filled_by(@pages.size, seat => seat).filter(seat => @is_home(seat))
 }
