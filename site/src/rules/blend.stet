@@ -32,10 +32,20 @@ fn played_from(seat: Int, bar: Bar, march: March, stands: Stands) -> List<Tone> 
 // order says who played what.
 pub fn heard(seats: [Int], bar: Bar, march: March, stands: Stands) -> List<Tone> {
   claim is_permutation(result, seats.flat_map(seat => played_from(seat, bar, march, stands)))
+  claim every i in 1..result.size {
+    rank(result[i - 1]) < rank(result[i]) or result[i - 1] == result[i]
+  }
 
   var tones = seats.flat_map(seat => played_from(seat, bar, march, stands))
-  tones.sort_by(tone => (tone.note.start, tone.note.pitch, tone.note.length))
+  tones.sort_by(rank)
   tones
+}
+
+// Different tones mustn't tie, or they'd stay in the order of their players' seats. A stray note
+// comes after the same one in a pegged musician's voice, so that it's drawn on top.
+fn rank(tone: Tone) -> (Int, Int, Int, Int) {
+  voice = if tone.voice is some(instrument) { Int(instrument) } else { Instrument.all.size }
+  (tone.note.start, tone.note.pitch, tone.note.length, voice)
 }
 
 // A tone's start, length, pitch and voice, as numbers that a proof may add to without a limit.
