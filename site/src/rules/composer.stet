@@ -29,20 +29,34 @@ const places: List<Text> = [
 const kinds: List<Text> = ["March", "Parade", "Quickstep", "Patrol", "Promenade", "Two-Step"]
 
 pub fn compose(wind: Wind, edit rng: Rng) -> March {
-  claim result.parts.size == wind.band().size
+  claim result.parts.map(part => part.instrument) == wind.band()
 
   tonic = pick(tonics, edit rng)
   chords = pick(progressions, edit rng).map(root => Chord { tonic, root })
   title = "The {pick(places, edit rng)} {pick(kinds, edit rng)}"
   var drafts = List<Part>()
-  for instrument in wind.band() { drafts.push(write_part(instrument, chords, edit rng)) }
+  band = wind.band()
+  for seat, instrument in band {
+    invariant drafts.size == seat and every i in 0..seat { drafts[i].instrument == band[i] }
+
+    drafts.push(write_part(instrument, chords, edit rng))
+  }
 
   var march = March(title, tonic)
-  for draft in drafts {
+  for seat, draft in drafts {
+    invariant march.parts.size == seat
+      and every i in 0..seat { march.parts[i].instrument == band[i] }
+
     var part = with_doubling(draft, drafts, wind.doubling, edit rng)
 
     // A part that sounds like an earlier one in every bar is written again.
-    while not march.add(part) { part = write_part(draft.instrument, chords, edit rng) }
+    while not march.add(part) {
+      invariant part.instrument == draft.instrument
+      invariant march.parts.size == seat
+        and every i in 0..seat { march.parts[i].instrument == band[i] }
+
+      part = write_part(draft.instrument, chords, edit rng)
+    }
   }
 
   march
@@ -61,6 +75,8 @@ table leader_of(instrument: Instrument) -> Instrument? {
 }
 
 fn with_doubling(draft: Part, drafts: [Part], chance: F64, edit rng: Rng) -> Part {
+  claim result.instrument == draft.instrument
+
   leader =
     drafts.first_where(other => leader_of(draft.instrument) == other.instrument) else return draft
 

@@ -35,6 +35,14 @@ pub type Game {
   claim every turn in @turns {
     if turn is :cue(cue) { are_three_or_more(cue.seats) }
   }
+  // No move changes the puzzle, rewrites an earlier turn or takes a page from its owner.
+  claim every method {
+    identical((@wind, @number, @march), (old @wind, old @number, old @march))
+      and (old @turns).is_prefix_of(@turns)
+      and every seat, page in old @stands.pages {
+        if page == seat { @stands.pages.get(seat) == seat }
+      }
+  }
 
 // A group lists its seats in order, so nobody is counted twice.
 spec fn are_three_or_more(seats: [Int]) -> Bool {
@@ -43,6 +51,8 @@ spec fn are_three_or_more(seats: [Int]) -> Bool {
 
 // The same wind and number always give the same march, scattered in the same way.
 pub fn Game.new(wind: Wind, number: MarchNumber) -> Game {
+  claim result.wind == wind and result.number == number and result.turns.is_empty()
+  claim result.march.parts.map(part => part.instrument) == wind.band()
   claim every seat, page in result.stands.pages { page != seat }
 
   var rng = random.stream(number, Int(wind))
@@ -88,7 +98,8 @@ pub fn Game.cue(edit self, seats: [Int], bar: Bar) {
   claim succeeds == (old @is_group(seats) and not old @is_finished())
   claim if fails { identical(self, old self) } else { identical(@stands, old @stands) }
   claim if succeeds {
-    @turns.last() is some(:cue(cue))
+    @turns.size == old @turns.size + 1
+      and @turns.last() is some(:cue(cue))
       and cue.bar == bar
       and cue.seats == seats
       and cue.tones == blend.heard(seats, bar, @march, @stands)
@@ -106,9 +117,14 @@ pub fn Game.swap(edit self, a: Int, b: Int) {
     @stands.pages[a] == old @stands.pages[b] and @stands.pages[b] == old @stands.pages[a]
   }
 
-  // No swap undoes what has been restored.
-  claim every seat in 0..@size() {
-    if (old @stands).pages[seat] == seat { @stands.pages[seat] == seat }
+  claim every seat, page in old @stands.pages {
+    seat == a or seat == b or @stands.pages.get(seat) == page
+  }
+
+  claim if succeeds {
+    @turns.size == old @turns.size + 1
+      and @turns.last() is some(:swap(swap))
+      and (swap.a, swap.b) == (min(a, b), max(a, b))
   }
 
   if a == b or not @is_loose(a) or not @is_loose(b) { fail Refusal.not_two_loose_pages }

@@ -47,6 +47,8 @@ fn rhythms(of: Role) -> List<Text> {
 const closing_rhythm = "x-------....x-.."
 
 pub fn write_part(instrument: Instrument, chords: [Chord], edit rng: Rng) -> Part {
+  claim result.instrument == instrument
+
   lowest = lowest_sounded(instrument)
   range = chords[0].degrees(lowest, lowest + compass)
   var pen = Pen { role: role(instrument), range, degree: range[range.size / 2] }
