@@ -110,6 +110,24 @@ pub fn Game.cue(edit self, seats: [Int], bar: Bar) {
   @turns.push(:cue(Cue { bar, seats, tones: blend.heard(seats, bar, @march, @stands) }))
 }
 
+// Whether a swap has the right outcome, given the pages and the turns before it.
+spec fn is_judged_fairly(swap: Swap, pages: [Int], earlier: [Turn]) -> Bool {
+  helps_a = pages.get(swap.b) == swap.a
+  helps_b = pages.get(swap.a) == swap.b
+  undoes_miss = latest_swap(earlier) == Swap { ..swap, outcome: :missed }
+  match swap.outcome {
+    :found([seat]) => helps_a != helps_b and seat == if helps_a { swap.a } else { swap.b }
+    :found(seats) => helps_a and helps_b and seats == [swap.a, swap.b]
+    :reversed => not helps_a and not helps_b and undoes_miss
+    :missed => not helps_a and not helps_b and not undoes_miss
+  }
+}
+
+spec fn latest_swap(turns: [Turn]) -> Swap? {
+  last = turns.last() else return none
+  if last is :swap(swap) { swap } else { latest_swap(turns[..turns.size - 1]) }
+}
+
 pub fn Game.swap(edit self, a: Int, b: Int) {
   claim succeeds == (a != b and old @is_loose(a) and old @is_loose(b))
   claim if fails { identical(self, old self) }
@@ -125,6 +143,7 @@ pub fn Game.swap(edit self, a: Int, b: Int) {
     @turns.size == old @turns.size + 1
       and @turns.last() is some(:swap(swap))
       and (swap.a, swap.b) == (min(a, b), max(a, b))
+      and is_judged_fairly(swap, (old @stands).pages, old @turns)
   }
 
   if a == b or not @is_loose(a) or not @is_loose(b) { fail Refusal.not_two_loose_pages }
@@ -144,6 +163,12 @@ pub fn Game.swap(edit self, a: Int, b: Int) {
 
 // The latest swap, if it was a miss.
 pub fn Game.last_miss(self) -> Swap? {
+  claim if latest_swap(@turns) is some(latest) and latest.outcome == :missed {
+    result == latest
+  } else {
+    result is none
+  }
+
   :swap(swap) = try @turns.last_where(turn => turn is :swap(_)) else return none
   if swap.outcome == :missed { swap } else { none }
 }
@@ -184,9 +209,23 @@ pub fn Game.miss_count(self) -> Int {
   @turns.count(turn => turn is :swap(swap) and swap.outcome == :missed)
 }
 
+spec fn cost(turn: Turn) -> Int {
+  match turn {
+    :cue(_) => 1
+    :swap(swap) => if swap.outcome == :missed { 2 } else { 0 }
+  }
+}
+
 // As in golf, fewer is better.
-pub fn Game.points(self) -> Int { @cue_count() + points_per_miss * @miss_count() }
+pub fn Game.points(self) -> Int {
+  claim result == @turns.sum(cost)
+
+  @cue_count() + points_per_miss * @miss_count()
+}
 
 pub fn stars(points: Int, wind: Wind) -> Int {
+  claim 1 <= result <= 3
+  claim (result == 3) == (points <= wind.par) and (result >= 2) == (points <= 2 * wind.par)
+
   if points <= wind.par { 3 } else if points <= 2 * wind.par { 2 } else { 1 }
 }

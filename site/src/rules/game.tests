@@ -60,6 +60,12 @@ test "a cue costs one point and a miss two, but reversing a miss is free" {
   expect game.points() == 5
 }
 
+test "only the latest swap can be reversed for nothing" {
+  var game = quartet()
+  for (a, b) in [(0, 2), (1, 3), (1, 3), (0, 2)] { game.swap(a, b) }
+  expect game.stands == quartet().stands and game.points() == 2 + 2 + 0 + 2
+}
+
 expect [0, 3, 4, 6, 7].map(points => stars(points, :gust)) == [3, 3, 2, 2, 1]
 
 // Nothing proves that the composer's rewrites or the gust's reshuffles end, so this tries them all.
