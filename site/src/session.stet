@@ -83,11 +83,10 @@ pub fn choose_bar(chosen: Bar) {
   @chosen_turn = @game.turns.find_last_where(turn => turn is :cue(cue) and cue.bar == chosen)
 }
 
-// A cue that could only repeat an earlier one is shown again for nothing.
 pub fn give_cue() {
   if not @can_cue { return }
-  if @game.find_cue(@group, @bar) is none { @game.cue(@group, @bar) }
-  if @game.find_cue(@group, @bar) is some(turn) { recall_cue(turn) }
+  turn = @game.cue_or_recall(@group, @bar)
+  recall_cue(turn)
 }
 
 pub fn recall_cue(turn: Int) {

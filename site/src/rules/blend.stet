@@ -48,6 +48,23 @@ fn rank(tone: Tone) -> (Int, Int, Int, Int) {
   (tone.note.start, tone.note.pitch, tone.note.length, voice)
 }
 
+// A blend doesn't depend on the pages of those who sit it out.
+pub proof fn only_players_matter(seats: [Int], bar: Bar, march: March, one: Stands, other: Stands) {
+  require every seat in seats { one.pages.get(seat) == other.pages.get(seat) }
+  require heard(seats, bar, march, one) returns _
+  claim if heard(seats, bar, march, other) returns tones { tones == heard(seats, bar, march, one) }
+
+  if heard(seats, bar, march, other) returns tones {
+    prove every seat in seats {
+      played_from(seat, bar, march, one) == played_from(seat, bar, march, other)
+    }
+
+    prove seats.flat_map(seat => played_from(seat, bar, march, one))
+      == seats.flat_map(seat => played_from(seat, bar, march, other))
+    permutation_sorted(heard(seats, bar, march, one), tones, (a, b) => rank(a) < rank(b))
+  }
+}
+
 // A tone's start, length, pitch and voice, as numbers that a proof may add to without a limit.
 spec data Sound { start: Int, length: Int, pitch: Int, voice: Instrument? }
 

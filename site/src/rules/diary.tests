@@ -1,3 +1,7 @@
+import ./game { Turn }
+import ./march { March }
+import ./stands { Stands }
+
 fn finished_quartet() -> Game {
   var played = Game(:breeze, 4)
   played.cue([0, 2, 3], 5)
@@ -5,10 +9,16 @@ fn finished_quartet() -> Game {
   played
 }
 
+// A Game has no `==`, because of the history that only proofs see.
+fn contents(of: Game) -> (Wind, Int, March, Stands, List<Turn>) {
+  (of.wind, of.number, of.march, of.stands, of.turns)
+}
+
 test "a game comes back from its saved text just as it was" {
   var diary = Diary()
   diary.write(finished_quartet())
-  expect json.decode<Diary>(json.encode(diary)).resume(:breeze, 4) == finished_quartet()
+  resumed = json.decode<Diary>(json.encode(diary)).resume(:breeze, 4)
+  expect contents(resumed) == contents(finished_quartet())
   expect diary.resume(:gust, 4).turns.is_empty()
 }
 

@@ -28,12 +28,20 @@ pub type Game {
   pub readonly march: March,
   pub readonly stands: Stands,
   pub readonly turns: List<Turn>,
+  // The stands before each turn, and then as they are now. Only proofs see this.
+  pub readonly history: ProofOnly<List<Stands>>,
 }
   // There's a stand for every musician.
   claim @stands.pages.size == @march.parts.size
   // Nobody has ever been cued in a group of fewer than three.
   claim every turn in @turns {
     if turn is :cue(cue) { are_three_or_more(cue.seats) }
+  }
+  // The turns are a true record of how the stands came to be as they are.
+  claim @history.size == @turns.size + 1 and @history[@turns.size] == @stands
+  claim every stood in @history { stood.pages.size == @march.parts.size }
+  claim every at, turn in @turns {
+    is_true_record(turn, @turns[..at], @march, @history[at], @history[at + 1])
   }
   // No move changes the puzzle, rewrites an earlier turn or takes a page from its owner.
   claim every method {
@@ -49,6 +57,32 @@ spec fn are_three_or_more(seats: [Int]) -> Bool {
   seats.size >= 3 and every i in 1..seats.size { seats[i - 1] < seats[i] }
 }
 
+// Whether a turn was allowed, says what came of it, and led from `before` to `after`.
+spec fn is_true_record(
+  turn: Turn,
+  earlier: [Turn],
+  march: March,
+  before: Stands,
+  after: Stands,
+) -> Bool {
+  match turn {
+    :cue(cue) => after == before
+      and (any seat, page in before.pages { page != seat })
+      and (every seat in cue.seats { 0 <= seat < before.pages.size })
+      and blend.heard(cue.seats, cue.bar, march, before) returns _
+      and cue.tones == blend.heard(cue.seats, cue.bar, march, before)
+    :swap(swap) => 0 <= swap.a < swap.b < before.pages.size
+      and before.pages[swap.a] != swap.a
+      and before.pages[swap.b] != swap.b
+      and is_judged_fairly(swap, before.pages, earlier)
+      and every seat, page in before.pages { after.pages.get(seat_after(swap, seat)) == page }
+  }
+}
+
+spec fn seat_after(swap: Swap, seat: Int) -> Int {
+  if seat == swap.a { swap.b } else if seat == swap.b { swap.a } else { seat }
+}
+
 // The same wind and number always give the same march, scattered in the same way.
 pub fn Game.new(wind: Wind, number: MarchNumber) -> Game {
   claim result.wind == wind and result.number == number and result.turns.is_empty()
@@ -58,7 +92,7 @@ pub fn Game.new(wind: Wind, number: MarchNumber) -> Game {
   var rng = random.stream(number, Int(wind))
   march = composer.compose(wind, edit rng)
   stands = Stands.scattered(march.parts.size, edit rng)
-  Game { wind, number, march, stands, turns: [] }
+  Game { wind, number, march, stands, turns: [], history: proof_only([stands]) }
 }
 
 pub fn Game.size(self) -> Size { @march.parts.size }
@@ -108,6 +142,7 @@ pub fn Game.cue(edit self, seats: [Int], bar: Bar) {
   if @is_finished() { fail Refusal.finished }
   if not @is_group(seats) { fail Refusal.not_a_group }
   @turns.push(:cue(Cue { bar, seats, tones: blend.heard(seats, bar, @march, @stands) }))
+  @history = proof_only(@history + [@stands])
 }
 
 // Whether a swap has the right outcome, given the pages and the turns before it.
@@ -159,6 +194,7 @@ pub fn Game.swap(edit self, a: Int, b: Int) {
   }
 
   @turns.push(:swap(Swap { a: min(a, b), b: max(a, b), outcome }))
+  @history = proof_only(@history + [@stands])
 }
 
 // The latest swap, if it was a miss.
@@ -176,9 +212,14 @@ pub fn Game.last_miss(self) -> Swap? {
 // Where the page that this seat held at an earlier turn is now. Anyone who has watched the swaps
 // knows this, without knowing whose page it is.
 pub fn Game.follow_page(self, seat: Int, since_turn: Int) -> Int {
+  require 0 <= seat < @size() and 0 <= since_turn <= @turns.size
+  claim @stands.pages.get(result) == @history[since_turn].pages[seat]
+
   var holder = seat
-  for turn in @turns[since_turn..] {
-    :swap(swap) = turn else continue
+  for at in since_turn..@turns.size {
+    invariant @history[at].pages.get(holder) == @history[since_turn].pages[seat]
+
+    :swap(swap) = @turns[at] else continue
     if holder == swap.a { holder = swap.b } else if holder == swap.b { holder = swap.a }
   }
 
@@ -186,6 +227,9 @@ pub fn Game.follow_page(self, seat: Int, since_turn: Int) -> Int {
 }
 
 pub fn Game.has_moved_since(self, turn: Int, seats: [Int]) -> Bool {
+  require 0 <= turn <= @turns.size and every seat in seats { 0 <= seat < @size() }
+  claim result == any seat in seats { @stands.pages[seat] != @history[turn].pages[seat] }
+
   seats.any(seat => @follow_page(seat, turn) != seat)
 }
 
@@ -193,14 +237,58 @@ pub fn Game.cue_at(self, turn: Int) -> Cue? {
   if @turns.get(turn) is some(:cue(cue)) { cue } else { none }
 }
 
+// Whether these seats played this bar at that turn, from the pages that they hold now.
+spec fn Game.would_repeat(self, at: Int, seats: [Int], bar: Bar) -> Bool {
+  @turns.get(at) is some(:cue(cue))
+    and cue.bar == bar
+    and cue.seats == seats
+    and every seat in seats { @stands.pages.get(seat) == @history[at].pages.get(seat) }
+}
+
 // The turn at which these seats played this bar from the pages that they still hold.
 pub fn Game.find_cue(self, seats: [Int], bar: Bar) -> Int? {
+  claim if result is some(at) {
+    @would_repeat(at, seats, bar)
+  } else {
+    every at in 0..@turns.size { not @would_repeat(at, seats, bar) }
+  }
+
   for at, turn in reverse @turns {
     :cue(cue) = turn else continue
     if cue.bar == bar and cue.seats == seats and not @has_moved_since(at, seats) { return at }
   }
 
   none
+}
+
+// Returns the turn at which to hear these seats play this bar. A cue that could only repeat an
+// earlier one isn't given, and so costs nothing.
+pub fn Game.cue_or_recall(edit self, seats: [Int], bar: Bar) -> Int {
+  spec is_free = any at in 0..old @turns.size { (old self).would_repeat(at, seats, bar) }
+  claim succeeds == (is_free or (old @is_group(seats) and not old @is_finished()))
+  claim if fails or is_free {
+    identical(self, old self)
+  } else {
+    result == old @turns.size and @turns.size == result + 1
+  }
+
+  claim identical(@stands, old @stands)
+
+  // Paid for or not, the blend is never a stale one.
+  claim if succeeds {
+    @turns.get(result) is some(:cue(cue))
+      and cue.bar == bar
+      and cue.seats == seats
+      and if blend.heard(seats, bar, @march, @stands) returns tones { cue.tones == tones }
+  }
+
+  if @find_cue(seats, bar) is some(earlier) {
+    proof blend.only_players_matter(seats, bar, @march, @history[earlier], @stands)
+    return earlier
+  }
+
+  @cue(seats, bar)
+  @turns.size - 1
 }
 
 pub fn Game.cue_count(self) -> Int { @turns.count(turn => turn is :cue(_)) }

@@ -122,3 +122,12 @@ test "a cue is only found again while its players hold the same pages" {
   game.swap(0, 2)
   expect game.find_cue([0, 1, 3], 2) == 0
 }
+
+test "a cue is free to repeat, even after a swap between two who sat it out" {
+  var game = Game(:gust, 2)
+  expect game.cue_or_recall([0, 1, 2], 0) == 0
+  game.swap(3, 4)
+  expect game.cue_or_recall([0, 1, 2], 0) == 0 and game.cue_count() == 1
+  game.swap(0, 1)
+  expect game.cue_or_recall([0, 1, 2], 0) == 3 and game.cue_count() == 2
+}
