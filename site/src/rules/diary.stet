@@ -1,7 +1,7 @@
 // The games that have been played, as they're saved. Only the moves are kept, and they're played
 // again on loading, so no save can put a game in a state that the rules forbid.
 import json { Json }
-import ./game { Game, MarchNumber, march_count }
+import ./game { Game, MarchNumber, Turn, march_count }
 import ./march { Bar }
 import ./wind { Wind }
 
@@ -19,12 +19,46 @@ pub Diary is Json
 
 pub fn Diary.new() -> Diary { Diary {} }
 
+// A damaged save may list a game twice, and then the later entry is the one that's written to.
 fn Diary.find(self, wind: Wind, number: MarchNumber) -> Int? {
-  @entries.find_where(entry => entry.wind == wind and entry.number == number)
+  claim (result is none) == every entry in @entries { entry.wind != wind or entry.number != number }
+  claim if result is some(at) {
+    @entries.get(at) is some(entry) and entry.wind == wind and entry.number == number
+  }
+
+  @entries.find_last_where(entry => entry.wind == wind and entry.number == number)
+}
+
+spec fn Diary.entry(self, wind: Wind, number: MarchNumber) -> Entry? {
+  if @find(wind, number) is some(at) { @entries[at] } else { none }
+}
+
+// Whether the diary has just this game's moves under its wind and number.
+spec fn Diary.has_saved(self, played: Game) -> Bool {
+  @entry(played.wind, played.number) is some(entry) and entry.moves == played.turns.map(move_of)
 }
 
 // A finished game stands, even if another tab still has it half played.
 pub fn Diary.write(edit self, played: Game) {
+  spec was = (old self).entry(played.wind, played.number)
+  claim if was is some(entry) and entry.points is not none {
+    @entry(played.wind, played.number) == was
+  } else {
+    @has_saved(played)
+      and @entry(played.wind, played.number) is some(now)
+      and if played.is_finished() { now.points == played.points() } else { now.points is none }
+  }
+
+  claim @latest() == some((played.wind, played.number))
+
+  // Saving one game never loses or changes another.
+  claim every wind: Wind {
+    every number: MarchNumber {
+      (wind == played.wind and number == played.number)
+        or @entry(wind, number) == (old self).entry(wind, number)
+    }
+  }
+
   var entry = entry_for(played)
   if @find(played.wind, played.number) is some(at) {
     earlier = @entries.remove(at)
@@ -34,29 +68,71 @@ pub fn Diary.write(edit self, played: Game) {
   @entries.push(entry)
 }
 
-fn entry_for(played: Game) -> Entry {
-  moves = played.turns.map(turn => match turn {
-    :cue(cue) => Move.cue(cue.seats, cue.bar)
-    :swap(swap) => Move.swap(swap.a, swap.b)
-  })
+fn move_of(turn: Turn) -> Move {
+  match turn {
+    :cue(cue) => :cue(cue.seats, cue.bar)
+    :swap(swap) => :swap(swap.a, swap.b)
+  }
+}
 
+fn entry_for(played: Game) -> Entry {
   points = if played.is_finished() { some(played.points()) } else { none }
-  Entry { wind: played.wind, number: played.number, moves, points }
+  Entry { wind: played.wind, number: played.number, moves: played.turns.map(move_of), points }
 }
 
 // The game as it was left. One whose save has been damaged is played up to the damage.
 pub fn Diary.resume(self, wind: Wind, number: MarchNumber) -> Game {
+  claim result.wind == wind and result.number == number
+  claim if @entry(wind, number) is none { result.turns.is_empty() }
+  claim every played: Game {
+    if played.wind == wind and played.number == number and @has_saved(played) {
+      result.march == played.march
+        and result.stands == played.stands
+        and result.turns == played.turns
+    }
+  }
+
   var resumed = Game(wind, number)
   at = @find(wind, number) else return resumed
-  for move in @entries[at].moves {
-    match move {
-      :cue(seats, bar) => resumed.cue(seats, bar) catch _ { break }
-      :swap(a, b) => resumed.swap(a, b) catch _ { break }
+  for done, move in @entries[at].moves {
+    invariant resumed.wind == wind and resumed.number == number and resumed.turns.size == done
+    invariant every played: Game {
+      if played.wind == wind and played.number == number and @has_saved(played) {
+        leads_to(resumed, played)
+      }
     }
+
+    make_move(edit resumed, move) catch _ { break }
   }
 
   resumed
 }
+
+// Whether `early` is just what `late` was after some of its turns.
+spec fn leads_to(early: Game, late: Game) -> Bool {
+  early.march == late.march
+    and early.turns.is_prefix_of(late.turns)
+    and early.stands == late.history[early.turns.size]
+}
+
+fn make_move(edit resumed: Game, move: Move) {
+  claim resumed.wind == old resumed.wind and resumed.number == old resumed.number
+  claim if succeeds { resumed.turns.size == old resumed.turns.size + 1 }
+  claim every played: Game {
+    if leads_to(old resumed, played)
+        and played.turns.get(old resumed.turns.size) is some(next)
+        and move_of(next) == move {
+      succeeds and leads_to(resumed, played)
+    }
+  }
+
+  match move {
+    :cue(seats, bar) => resumed.cue(seats, bar)
+    :swap(a, b) => resumed.swap(a, b)
+  }
+}
+
+pub proof fn reads_back(diary: Diary) { claim json.try_decode<Diary>(json.encode(diary)) == diary }
 
 pub fn Diary.latest(self) -> (Wind, MarchNumber)? {
   entry = try @entries.last()
@@ -64,6 +140,16 @@ pub fn Diary.latest(self) -> (Wind, MarchNumber)? {
 }
 
 pub fn Diary.best_points(self, wind: Wind) -> Int? {
+  claim if result is some(best) {
+    any entry in @entries { entry.wind == wind and entry.points == best }
+  }
+
+  claim every entry in @entries {
+    if entry.wind == wind and entry.points is some(points) {
+      result is some(best) and best <= points
+    }
+  }
+
   @entries.filter(entry => entry.wind == wind).filter_map(entry => entry.points).min()
 }
 

@@ -1,4 +1,3 @@
-import ./game { Turn }
 import ./march { March }
 import ./stands { Stands }
 

@@ -39,6 +39,8 @@ pub type Game {
   }
   // The turns are a true record of how the stands came to be as they are.
   claim @history.size == @turns.size + 1 and @history[@turns.size] == @stands
+  claim deal(@wind, @number) returns _
+  claim if deal(@wind, @number) returns dealt { dealt == (@march, @history[0]) }
   claim every stood in @history { stood.pages.size == @march.parts.size }
   claim every at, turn in @turns {
     is_true_record(turn, @turns[..at], @march, @history[at], @history[at + 1])
@@ -70,7 +72,7 @@ spec fn is_true_record(
       and (any seat, page in before.pages { page != seat })
       and (every seat in cue.seats { 0 <= seat < before.pages.size })
       and blend.heard(cue.seats, cue.bar, march, before) returns _
-      and cue.tones == blend.heard(cue.seats, cue.bar, march, before)
+      and if blend.heard(cue.seats, cue.bar, march, before) returns tones { cue.tones == tones }
     :swap(swap) => 0 <= swap.a < swap.b < before.pages.size
       and before.pages[swap.a] != swap.a
       and before.pages[swap.b] != swap.b
@@ -84,14 +86,19 @@ spec fn seat_after(swap: Swap, seat: Int) -> Int {
 }
 
 // The same wind and number always give the same march, scattered in the same way.
+fn deal(wind: Wind, number: MarchNumber) -> (March, Stands) {
+  var rng = random.stream(number, Int(wind))
+  march = composer.compose(wind, edit rng)
+  stands = Stands.scattered(march.parts.size, edit rng)
+  (march, stands)
+}
+
 pub fn Game.new(wind: Wind, number: MarchNumber) -> Game {
   claim result.wind == wind and result.number == number and result.turns.is_empty()
   claim result.march.parts.map(part => part.instrument) == wind.band()
   claim every seat, page in result.stands.pages { page != seat }
 
-  var rng = random.stream(number, Int(wind))
-  march = composer.compose(wind, edit rng)
-  stands = Stands.scattered(march.parts.size, edit rng)
+  (march, stands) = deal(wind, number)
   Game { wind, number, march, stands, turns: [], history: proof_only([stands]) }
 }
 
