@@ -71,6 +71,16 @@ test "two tabs each keep their own march, and share the best results" {
   expect second.texts(css(".record")) == ["Par 2 · your best 1 ★★★", "Par 3", "Par 4", "Par 6"]
 }
 
+test "a march that one tab has finished stays so, though another plays on" {
+  first = open_quartet()
+  second = open_quartet()
+  finish_quartet(first)
+  swap_pages(second, "Flute", "Horn")
+  second.reload()
+  expect second.texts(css(".result"))
+    == ["It took 0 cues and 0 misses, for 0 points against a par of 2."]
+}
+
 test "the game can be finished with a damaged save and no room for another" {
   tab = open_quartet()
   tab.store(:local, "diary", "not a diary")

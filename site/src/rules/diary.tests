@@ -47,3 +47,10 @@ test "the best result is the one with the fewest points" {
   diary.entries.push(Entry { wind: :breeze, number: 9, moves: [], points: 5 })
   expect diary.best_points(:breeze) == 1
 }
+
+test "a game that a damaged save lists twice still keeps its new moves" {
+  twice = Entry { wind: :breeze, number: 4, moves: [], points: none }
+  var diary = Diary { entries: [twice, twice] }
+  diary.write(finished_quartet())
+  expect contents(diary.resume(:breeze, 4)) == contents(finished_quartet())
+}
