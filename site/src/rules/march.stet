@@ -57,14 +57,29 @@ pub fn March.add(edit self, part: Part) -> Bool {
   true
 }
 
+// Whether every note of every page is within these pitches, whoever in the band reads it.
+pub spec fn March.sounds_within(self, lowest: Int, highest: Int) -> Bool {
+  every page in @parts {
+    every bar in page.bars {
+      every note in bar {
+        every reader in @parts { lowest <= note.pitch + reader.instrument.shift <= highest }
+      }
+    }
+  }
+}
+
 // The lowest and highest pitches that anyone in the band could sound from any page.
 pub fn March.pitch_range(self) -> (Int, Int) {
+  claim @sounds_within(result.0, result.1)
+
   written = @parts.flat_map(part => part.bars.flat_map(bar => bar.map(note => note.pitch)))
   (down, up) = @shift_range()
   ((written.min() else 0) + down, (written.max() else 0) + up)
 }
 
 pub fn March.shift_range(self) -> (Int, Int) {
+  claim every part in @parts { result.0 <= part.instrument.shift <= result.1 }
+
   shifts = @parts.map(part => part.instrument.shift)
   (shifts.min() else 0, shifts.max() else 0)
 }

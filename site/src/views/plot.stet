@@ -1,5 +1,6 @@
 // Draws notes with time running across and pitch running up. Places are percentages, so a picture
 // can stretch to any size while its dots stay round.
+import ../rules/march { March }
 import ../rules/notes { Note, steps_per_bar }
 
 // The pitches of a picture's bottom and top rows.
@@ -10,6 +11,14 @@ pub fn Scale.around(notes: [Note], reach: Int) -> Scale {
   pitches = notes.map(note => note.pitch)
   middle = ((pitches.min() else 0) + (pitches.max() else 0)) / 2
   Scale { lowest: middle - reach, highest: middle + reach }
+}
+
+// A scale with room for whatever this march's band could sound, however its pages are scattered.
+pub fn Scale.for_march(march: March) -> Scale {
+  claim march.sounds_within(result.lowest + 1, result.highest - 1)
+
+  (lowest, highest) = march.pitch_range()
+  Scale { lowest: lowest - 2, highest: highest + 3 }
 }
 
 pub fn Scale.rows(self) -> F64 { F64(@highest - @lowest + 1) }

@@ -8,8 +8,7 @@ import ../words
 import ./plot { Contour, Head, Scale, Tail }
 
 // The scale stays the same for a whole game, so that one cue can be compared with another.
-live range = session.game.march.pitch_range()
-live scale = Scale { lowest: @range.0 - 2, highest: @range.1 + 3 }
+live scale = Scale.for_march(session.game.march)
 
 // Where a drag of the tracing began, and its shift at the time.
 data Grip { y: F64, shift: Int }

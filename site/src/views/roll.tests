@@ -1,4 +1,4 @@
-import test_tabs { BrowserTab, css }
+import test_tabs { BrowserTab, css, open_tab }
 import ../helpers { QuietSpeaker, choose, cue_bar, open_quartet, swap_pages }
 import ../sound/speaker { Speaker }
 
@@ -45,6 +45,19 @@ test "the picture has each stray page in its reader's key, over the score" {
   expect ["cornet", "horn", "tuba"].map(
     name => pitch_of(tab, ".scored.{name} > :first-child .band")
   ) == [67.0 - 2.0, 72.0 - 7.0, 74.0 - 21.0]
+}
+
+// The piccolo holds the page with the march's highest note, and the tuba the one with its lowest.
+test "the highest and lowest notes that a band could sound are inside the picture" {
+  tab = open_tab("/?wind=gale&march=36")
+  choose(tab, ["Piccolo", "Horn", "Tuba"])
+  for (bar, extreme) in [(2, 97.0), (7, 39.0)] {
+    cue_bar(tab, bar)
+    tails =
+      List.filled_by(tab.count(css(".heard")), i => ".roll > :nth-child({i + 1} of .heard) .tail")
+    expect tails.any(tail => pitch_of(tab, tail) == extreme)
+    expect tails.all(tail => 2.0 < percent_at(tab, css(tail), "y1") < 98.0)
+  }
 }
 
 test "a bar that hasn't been cued shows only the score, and a cued one remembers" {

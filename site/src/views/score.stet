@@ -3,6 +3,9 @@ import icons { Icon }
 import ../session
 import ./plot { Contour, Scale }
 
+// How many semitones a card shows above and below the middle of its part.
+const card_reach = 9
+
 pub view Score() {
   <section class="panel score">
     <h2>"The score, bar {session.bar + 1}"</h2>
@@ -29,7 +32,7 @@ view PartCard(page: Int) {
       if @is_found { <Icon name={icons.check}/> }
     </span>
     <svg class="shape" aria-hidden="true">
-      <Contour notes={@line} scale={Scale.around(@line, 9)} head_radius={3.0}/>
+      <Contour notes={@line} scale={Scale.around(@line, card_reach)} head_radius={3.0}/>
     </svg>
   </button>
 }
