@@ -2,6 +2,7 @@
 import widgets/toasts
 import widgets/tooltips
 import ./keys
+import ./playback
 import ./session
 import ./sound/speaker { Speaker, WebAudio }
 import ./views/bandstand { Bandstand }
@@ -13,6 +14,9 @@ import ./views/score { Score }
 import ./views/tracer { Tracer }
 
 with Speaker = WebAudio {}
+
+// No handler can sound anything except through the action that moves the picture along with it.
+claim never uses Speaker.play except [playback.play]
 
 view Page() {
   <main on.keydown={keys.press(event)}>

@@ -124,3 +124,53 @@ test "only those who were cued move, and a found page is played in the bar on sh
   expect last_played().map(tone => tone.note.pitch) == [65, 65]
   expect tab.name_of(css(".roll")) == "Heard: F4 on beat 1, F4 on beat 4"
 }
+
+// The height of each ruled line in the picture, by its pitch as counted from the label C4.
+fn ruled_heights(tab: BrowserTab) -> Map<Int, Text> {
+  heights = List.filled_by(
+    tab.count(css(".rule[y1]")),
+    i => tab.attribute(css(".roll > line:nth-of-type({i + 1})"), "y1") else "",
+  )
+  label = tab.attribute(css(".octave", text: "C4"), "y") else ""
+  middle_c = heights.find(label) else panic("C4 isn't on a line")
+  var by_pitch = Map<Int, Text>()
+  for i, height in heights { by_pitch[60 + i - middle_c] = height }
+  by_pitch
+}
+
+// Follows the playing that has just begun to its end, going only by what the speaker was sent.
+fn expect_lit_as_heard(tab: BrowserTab) {
+  sent = Speaker.play.calls[Speaker.play.calls.size - 1].args
+  half_step = Duration.from_ms((sent.step_seconds * 500.0).round().to_int() else panic("no tempo"))
+  notes = sent.tones.map(tone => tone.note)
+  last_step = notes.map(note => note.start + note.length).max() else panic("nothing was played")
+  heights = ruled_heights(tab)
+  for step in 0..=last_step {
+    wait(half_step)
+    pitches =
+      notes.filter(note => note.start <= step < note.start + note.length).map(note => note.pitch)
+    expect tab.count(css(".sounding")) == pitches.size
+    for pitch in pitches {
+      height = heights.get(pitch) else panic("a note is outside the picture")
+      expect tab.count(css(".sounding line[y1='{height}']"))
+        == pitches.count(other => other == pitch)
+    }
+
+    wait(half_step)
+  }
+}
+
+test "at every step of every kind of playing, the notes that are lit are those that sound" {
+  set_time_limit(120s)
+  tab = open_quartet()
+  choose(tab, ["Flute", "Horn", "Tuba"])
+  cue_bar(tab, 3)
+  match Piece.all[each(0..Piece.all.size)] {
+    :cue => {}
+    :score => tab.click("Hear the score")
+    :taste => swap_pages(tab, "Flute", "Cornet")
+    :march => finish_quartet(tab)
+  }
+
+  expect_lit_as_heard(tab)
+}
