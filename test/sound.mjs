@@ -1,0 +1,148 @@
+#!/usr/bin/env node
+// Measures what comes out of the built page, at the far end of Chromium's Web Audio.
+import assert from "node:assert/strict";
+import { testInTab } from "./chromium.mjs";
+
+const sampleRate = 48_000;
+const stepSeconds = 0.18;
+
+// This runs in the page, and gives it a tape in place of a loudspeaker. The tape only moves when
+// it's told to, and like a phone's sound, not until the page has resumed it.
+function connectTape() {
+  const context = new OfflineAudioContext(1, 5 * 48_000, 48_000);
+  const resume = context.resume.bind(context);
+  let isAwake = false;
+  let recording;
+  context.resume = async () => void (isAwake = true);
+  window.AudioContext = function () {
+    return context;
+  };
+
+  function roll() {
+    if (!isAwake) throw new Error("The page never resumed its sound.");
+    if (recording) resume();
+    else recording = context.startRendering();
+  }
+
+  window.rollTapeTo = async seconds => {
+    const paused = context.suspend(seconds);
+    roll();
+    await paused;
+  };
+
+  window.finishTape = async () => {
+    roll();
+    return [...(await recording).getChannelData(0)];
+  };
+}
+
+// This runs in the page, and keeps the synthesizer's worker from starting until `releaseWorkers`.
+function holdWorkers() {
+  const post = Worker.prototype.postMessage;
+  const released = new Promise(resolve => (window.releaseWorkers = resolve));
+  Worker.prototype.postMessage = function (...message) {
+    released.then(() => post.apply(this, message));
+  };
+}
+
+// In the last bar of this march, the flute and the horn sound G4 and the cornet B♭4. The score has
+// C5 for the flute and F4 for the others.
+async function cueLastBar(tab) {
+  await tab.prepare(connectTape);
+  await tab.visit("/?wind=breeze&march=4");
+  await tab.cue(["flute", "cornet", "horn"], 8);
+}
+
+const pictureStarts = tab => tab.waitFor(".playhead");
+const pictureStops = tab => tab.waitFor(".roll:not(:has(.playhead))");
+const finishTape = tab => tab.run(() => window.finishTape());
+const waitASecond = tab => tab.run(() => new Promise(resolve => setTimeout(resolve, 1000)));
+
+async function hearHalfASecond(tab) {
+  await cueLastBar(tab);
+  await pictureStarts(tab);
+  await tab.run(() => window.rollTapeTo(0.5));
+}
+
+const between = (tape, from, to) => tape.slice(from * sampleRate, to * sampleRate);
+const peak = samples => samples.reduce((most, sample) => Math.max(most, Math.abs(sample)), 0);
+
+// How much there is of a pitch, which may lie between two semitones.
+function strength(samples, pitch) {
+  const turn = (2 * Math.PI * 440 * 2 ** ((pitch - 69) / 12)) / sampleRate;
+  const sum = wave => samples.reduce((total, sample, i) => total + sample * wave(turn * i), 0);
+  return Math.hypot(sum(Math.cos), sum(Math.sin)) / samples.length;
+}
+
+// The pitches that sound from C3 to E5. The notes that these tests play have no overtones so low.
+function pitchesIn(samples) {
+  const pitches = Array.from({ length: 29 }, (_, i) => 48 + i);
+  return pitches.filter(pitch => strength(samples, pitch) > 0.01);
+}
+
+// The roof's echo has died away within a second.
+function assertStopsAtHalfASecond(tape) {
+  assert.deepEqual(pitchesIn(between(tape, 0, 0.5)), [67, 70]);
+  assert.ok(peak(between(tape, 1.5, 5)) < 0.0001, "The music played on.");
+}
+
+testInTab("a cue comes out in tune, in time and undistorted", async tab => {
+  await cueLastBar(tab);
+  await pictureStarts(tab);
+  const tape = await finishTape(tab);
+  const held = between(tape, 0, 8 * stepSeconds);
+  assert.deepEqual(pitchesIn(held), [67, 70]);
+  for (const pitch of [67, 70]) {
+    const mistuned = Math.max(strength(held, pitch - 0.05), strength(held, pitch + 0.05));
+    assert.ok(mistuned < strength(held, pitch) / 2, `${pitch} is out of tune.`);
+  }
+
+  const rhythm = Array.from({ length: 16 }, (_, step) => {
+    const middle = between(tape, (step + 0.4) * stepSeconds, (step + 0.6) * stepSeconds);
+    return peak(middle) > 0.25 ? "x" : ".";
+  });
+  assert.equal(rhythm.join(""), "xxxxxxxx....xx..");
+  assert.ok(peak(tape) < 1, "It distorts.");
+});
+
+for (const [action, button] of [
+  ["turning to another bar", "[role=tab]:first-of-type"],
+  ["turning the sound off", "[aria-label='Turn the sound off']"],
+]) {
+  testInTab(`${action} silences the music`, async tab => {
+    await hearHalfASecond(tab);
+    await tab.click(button);
+    await pictureStops(tab);
+    assertStopsAtHalfASecond(await finishTape(tab));
+  });
+}
+
+testInTab("a new playing takes the place of the one before", async tab => {
+  await hearHalfASecond(tab);
+  await tab.click("button:has(.key-scored)");
+  await tab.waitFor(".scored .sounding");
+  const tape = await finishTape(tab);
+  assert.deepEqual(pitchesIn(between(tape, 0, 0.5)), [67, 70]);
+  assert.deepEqual(pitchesIn(between(tape, 0.9, 1.4)), [65, 72]);
+});
+
+testInTab("the picture waits for a sound that's slow to make", async tab => {
+  await tab.prepare(holdWorkers);
+  await cueLastBar(tab);
+  await waitASecond(tab);
+  assert.equal(await tab.run(() => document.querySelectorAll(".playhead").length), 0);
+  await tab.run(() => window.releaseWorkers());
+  await tab.waitFor(".playhead[x='0.00%']");
+  assert.deepEqual(pitchesIn(between(await finishTape(tab), 0, 0.5)), [67, 70]);
+});
+
+testInTab("a sound that's stopped while it's being made never starts", async tab => {
+  await tab.prepare(holdWorkers);
+  await cueLastBar(tab);
+  await tab.waitFor(".heard");
+  await tab.click("[role=tab]:first-of-type");
+  await tab.waitFor(".roll:not(:has(.heard))");
+  await tab.run(() => window.releaseWorkers());
+  await waitASecond(tab);
+  assert.equal(peak(await finishTape(tab)), 0);
+});
