@@ -146,3 +146,11 @@ testInTab("a sound that's stopped while it's being made never starts", async tab
   await waitASecond(tab);
   assert.equal(peak(await finishTape(tab)), 0);
 });
+
+// The tape stands still while the picture plays on, as a phone's sound does during a call.
+testInTab("music that's held up doesn't come back after the picture has ended", async tab => {
+  await hearHalfASecond(tab);
+  await tab.run(() => window.releaseTimers());
+  await pictureStops(tab);
+  assertStopsAtHalfASecond(await finishTape(tab));
+});

@@ -39,8 +39,8 @@ pub action play(what: Piece, tones: List<Tone>) {
     if remaining > 0s { await sleep(remaining) }
   }
 
-  @piece = none
-  @position = none
+  // If the browser has held the sound up, the rest of it mustn't play on unseen.
+  fall_silent()
 }
 
 pub fn stop() {
