@@ -20,7 +20,7 @@ text { font-size: 11px; font-weight: bold; fill: var(--part); stroke: var(--pape
 .head { fill: var(--part); stroke: var(--paper) }
 
 .playhead { fill: var(--gold); opacity: 0.2; pointer-events: none }
-.sounding .band { opacity: 1 }
+.sounding .band { stroke-width: 16; opacity: 1 }
 .sounding .tail { stroke-width: 7; opacity: 1 }
 .sounding .head { stroke: var(--gold); stroke-width: 7; paint-order: stroke }
 

@@ -1,0 +1,96 @@
+#!/usr/bin/env node
+// Looks at the built page's pixels, since a note that's in the markup may still be see-through,
+// covered, cut off or the color of the paper.
+import assert from "node:assert/strict";
+import { testInTab } from "./chromium.mjs";
+
+// This runs in the page. It gives each match's place in the picture, with room for its stroke.
+function boxesOf(selector) {
+  const picture = document.querySelector(".roll").getBoundingClientRect();
+  return [...document.querySelectorAll(selector)].map(element => {
+    const { left, top, width, height, right, bottom } = element.getBoundingClientRect();
+    const isInside =
+      picture.left <= left && right <= picture.right && picture.top < top && bottom < picture.bottom;
+    if (!isInside) throw new Error(`${selector} is outside the picture.`);
+    const stroke = parseFloat(getComputedStyle(element).strokeWidth);
+    return [left - stroke / 2, top - stroke / 2, width + stroke, height + stroke];
+  });
+}
+
+// This runs in the page. It counts the pixels in each box that plainly differ in two screenshots.
+async function countChanges(screenshots, boxes) {
+  const pens = [];
+  for (const png of screenshots) {
+    const bytes = Uint8Array.from(atob(png), character => character.charCodeAt(0));
+    const image = await createImageBitmap(new Blob([bytes]));
+    const canvas = new OffscreenCanvas(image.width, image.height);
+    pens.push(canvas.getContext("2d", { willReadFrequently: true }));
+    pens.at(-1).drawImage(image, 0, 0);
+  }
+
+  return boxes.map(box => {
+    const [one, other] = pens.map(pen => pen.getImageData(...box).data);
+    let changed = 0;
+    for (let at = 0; at < one.length; at += 4) {
+      if ([0, 1, 2].some(color => Math.abs(one[at + color] - other[at + color]) > 40)) changed++;
+    }
+
+    return changed;
+  });
+}
+
+const hide = selector =>
+  document.querySelectorAll(selector).forEach(element => (element.style.visibility = "hidden"));
+const putOutLights = () =>
+  document.querySelectorAll(".sounding").forEach(element => element.classList.remove("sounding"));
+
+// Something shows if the picture looks different there once `undo` has taken it away.
+async function assertShows(tab, selector, count, undo) {
+  await tab.run(() => document.querySelector(".roll").scrollIntoView({ block: "center" }));
+  const screenshot = async () => (await tab.send("Page.captureScreenshot")).data;
+  const boxes = await tab.run(boxesOf, selector);
+  assert.equal(boxes.length, count, `How many match ${selector}: ${boxes.length}`);
+
+  const before = await screenshot();
+  await tab.run(undo, selector);
+  const changes = await tab.run(countChanges, [before, await screenshot()], boxes);
+  assert.ok(Math.min(...changes) >= 20, `${undo.name} changed ${selector} by ${changes} pixels.`);
+}
+
+for (const [width, scheme] of [
+  [1280, "light"],
+  [360, "dark"],
+]) {
+  const open = async tab => {
+    const screen = { width, height: 800, deviceScaleFactor: 1, mobile: false };
+    await tab.send("Emulation.setDeviceMetricsOverride", screen);
+    await tab.send("Emulation.setEmulatedMedia", {
+      features: [
+        { name: "prefers-color-scheme", value: scheme },
+        { name: "prefers-reduced-motion", value: "reduce" },
+      ],
+    });
+    await tab.visit("/?wind=breeze&march=4");
+  };
+
+  // Each part has two notes in the last bar.
+  testInTab(`stray and pegged notes show and light up, at ${width} in the ${scheme}`, async tab => {
+    await open(tab);
+    await tab.click(".seat.flute .stand");
+    await tab.click(".seat.cornet .stand");
+    await tab.cue(["cornet", "horn", "tuba"], 8);
+    await tab.waitFor(".roll:has(.heard .cornet) > :nth-child(3 of .heard.sounding)");
+    await assertShows(tab, ".sounding .head", 3, putOutLights);
+    await assertShows(tab, ".heard .head", 6, hide);
+    await assertShows(tab, ".heard .tail", 6, hide);
+  });
+
+  testInTab(`the score's notes show and light up, at ${width} in the ${scheme}`, async tab => {
+    await open(tab);
+    await tab.click("[role=tab]:nth-of-type(8)");
+    await tab.click("button:has(.key-scored)");
+    await tab.waitFor(".scored .sounding");
+    await assertShows(tab, ".sounding .band", 4, putOutLights);
+    await assertShows(tab, ".scored .band", 8, hide);
+  });
+}
