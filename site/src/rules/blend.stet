@@ -59,8 +59,6 @@ pub proof fn only_players_matter(seats: [Int], bar: Bar, march: March, one: Stan
       played_from(seat, bar, march, one) == played_from(seat, bar, march, other)
     }
 
-    prove seats.flat_map(seat => played_from(seat, bar, march, one))
-      == seats.flat_map(seat => played_from(seat, bar, march, other))
     permutation_sorted(heard(seats, bar, march, one), tones, (a, b) => rank(a) < rank(b))
   }
 }
