@@ -17,8 +17,8 @@ function boxesOf(selector) {
   });
 }
 
-// This runs in the page. It counts the pixels in each box that plainly differ in two screenshots.
-async function countChanges(screenshots, boxes) {
+// This runs in the page. It gives the percentage of each box that plainly differs in two pictures.
+async function measureChanges(screenshots, boxes) {
   const pens = [];
   for (const png of screenshots) {
     const bytes = Uint8Array.from(atob(png), character => character.charCodeAt(0));
@@ -35,7 +35,7 @@ async function countChanges(screenshots, boxes) {
       if ([0, 1, 2].some(color => Math.abs(one[at + color] - other[at + color]) > 40)) changed++;
     }
 
-    return changed;
+    return Math.round((100 * changed) / (one.length / 4));
   });
 }
 
@@ -53,8 +53,8 @@ async function assertShows(tab, selector, count, undo) {
 
   const before = await screenshot();
   await tab.run(undo, selector);
-  const changes = await tab.run(countChanges, [before, await screenshot()], boxes);
-  assert.ok(Math.min(...changes) >= 20, `${undo.name} changed ${selector} by ${changes} pixels.`);
+  const changes = await tab.run(measureChanges, [before, await screenshot()], boxes);
+  assert.ok(Math.min(...changes) >= 20, `${undo.name} changed ${selector} by ${changes}%.`);
 }
 
 for (const [width, scheme] of [
