@@ -37,7 +37,8 @@ pub type Game {
   claim every turn in @turns {
     if turn is :cue(cue) { are_three_or_more(cue.seats) }
   }
-  // The turns are a true record of how the stands came to be as they are.
+  // The turns are a true record of how the stands came to be as they are, from the deal that the
+  // wind and the number give. That's why a save needs only the moves.
   claim @history.size == @turns.size + 1 and @history[@turns.size] == @stands
   claim deal(@wind, @number) returns _
   claim if deal(@wind, @number) returns dealt { dealt == (@march, @history[0]) }
