@@ -38,6 +38,14 @@ test "a chord has each of its notes, and a later note waits its turn" {
     == [false, false, true]
 }
 
+// The whole band's cue for bar 6 of Breeze no. 14 ends with these two.
+test "a note that joins another of its pitch doesn't silence it" {
+  held = Tone { note: Note { start: 12, length: 4, pitch: 68 }, voice: none }
+  joining = Tone { note: Note { start: 14, length: 2, pitch: 68 }, voice: none }
+  together = render([held, joining], 0.18)[80_640..]
+  expect strength(together, 415.3) > strength(together, 2.0 * 415.3)
+}
+
 test "the whole band in unison doesn't distort, and ends without a click" {
   samples = render(Instrument.all.map(voice => tone(60, voice: voice)), 0.13)
   expect samples.all(sample => sample.abs() < 0.61)
