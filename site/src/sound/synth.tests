@@ -46,6 +46,25 @@ test "a note that joins another of its pitch doesn't silence it" {
   expect strength(together, 415.3) > strength(together, 2.0 * 415.3)
 }
 
+type Pitch = Int where 36 <= it <= 99
+type Octaves = Int where 0 <= it <= 2
+type Step = Int where 0 <= it <= 12
+
+// One performance has the note in company and then by itself, so that both are scaled alike.
+test "a note is only made stronger by one that shares its pitch, or has it as an overtone" (
+  pitch: Pitch,
+  start: Step,
+  voice: Instrument?,
+  below: Octaves,
+  other_voice: Instrument?,
+) {
+  held = Tone { note: Note { start: 0, length: 16, pitch: pitch - 12 * below }, voice: other_voice }
+  samples = render([held, tone(pitch, start, voice), tone(pitch, 16, voice)], 0.125)
+  hertz = 440.0 * 2.0.pow(F64(pitch - 69) / 12.0)
+  in_company = strength(samples[start * 4000..(start + 4) * 4000], hertz)
+  expect in_company > strength(samples[64_000..80_000], hertz)
+}
+
 test "the whole band in unison doesn't distort, and ends without a click" {
   samples = render(Instrument.all.map(voice => tone(60, voice: voice)), 0.13)
   expect samples.all(sample => sample.abs() < 0.61)
