@@ -54,18 +54,24 @@ fn add_tone(edit mix: List<F64>, tone: Tone, step_seconds: F64) {
   first = sample_at(F64(tone.note.start) * step_seconds)
   duration = F64(tone.note.length) * step_seconds
 
-  var phase = 0.0
   for i in 0..sample_at(duration) {
     time = F64(i) / F64(sample_rate)
     level = envelope(time, duration, timbre.attack)
+    phase = phase_at(first + i, hertz, timbre.vibrato)
 
     // A wind instrument gets brighter as it gets louder.
     sample = read_wave(soft, phase) * (1.0 - level) + read_wave(loud, phase) * level
     mix[first + i] += sample * level * timbre.volume
-    phase += hertz * (1.0 + timbre.vibrato * (tau * vibratos_per_second * time).sin())
-      / F64(sample_rate)
-    phase -= phase.floor()
   }
+}
+
+// How far through its cycle a wave is. Every wave is timed from the start of the performance, so
+// that notes of one pitch can't cancel out, whenever each of them begins.
+fn phase_at(sample: Int, hertz: F64, vibrato: F64) -> F64 {
+  time = F64(sample) / F64(sample_rate)
+  wavering = tau * vibratos_per_second
+  cycles = hertz * (time + vibrato * (wavering * time).sin() / wavering)
+  cycles - cycles.floor()
 }
 
 // A note is tongued, eases off, and has stopped by the time that the next one starts.
