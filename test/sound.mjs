@@ -154,3 +154,15 @@ testInTab("music that's held up doesn't come back after the picture has ended", 
   await pictureStops(tab);
   assertStopsAtHalfASecond(await finishTape(tab));
 });
+
+testInTab("the picture plays in a browser that refuses to open its sound", async tab => {
+  await tab.prepare(() => {
+    window.AudioContext = function () {
+      throw new DOMException("Refused.", "NotSupportedError");
+    };
+  });
+  await tab.visit("/?wind=breeze&march=4");
+  await tab.cue(["flute", "cornet", "horn"], 8);
+  await tab.waitFor(".playhead, [role=alert] button");
+  assert.equal(await tab.run(() => document.querySelectorAll(".heard.sounding").length), 3);
+});
