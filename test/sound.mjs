@@ -155,14 +155,33 @@ testInTab("music that's held up doesn't come back after the picture has ended", 
   assertStopsAtHalfASecond(await finishTape(tab));
 });
 
-testInTab("the picture plays in a browser that refuses to open its sound", async tab => {
-  await tab.prepare(() => {
-    window.AudioContext = function () {
-      throw new DOMException("Refused.", "NotSupportedError");
-    };
+// This runs in the page, and makes one of the browser's constructors or methods throw.
+function refuse(path) {
+  const [type, method] = path.split(".");
+  const refusal = function () {
+    throw new DOMException("Refused.", "NotSupportedError");
+  };
+  if (method) window[type].prototype[method] = refusal;
+  else window[type] = refusal;
+}
+
+for (const call of [
+  "AudioContext",
+  "AudioContext.resume",
+  "AudioBuffer",
+  "AudioBuffer.copyToChannel",
+  "AudioBufferSourceNode",
+  "AudioBufferSourceNode.start",
+  "AudioNode.connect",
+  "ConvolverNode",
+  "GainNode",
+  "Worker",
+]) {
+  testInTab(`the picture plays though the browser refuses ${call}`, async tab => {
+    await tab.visit("/?wind=breeze&march=4");
+    await tab.run(refuse, call);
+    await tab.cue(["flute", "cornet", "horn"], 8);
+    await tab.waitFor(".playhead, [role=alert] button");
+    assert.equal(await tab.run(() => document.querySelectorAll(".heard.sounding").length), 3);
   });
-  await tab.visit("/?wind=breeze&march=4");
-  await tab.cue(["flute", "cornet", "horn"], 8);
-  await tab.waitFor(".playhead, [role=alert] button");
-  assert.equal(await tab.run(() => document.querySelectorAll(".heard.sounding").length), 3);
-});
+}
