@@ -1,6 +1,7 @@
 // The one way that sound leaves the page.
 import browser
 import random
+import tasks
 import worker
 import ../rules/blend { Tone }
 import ./synth
@@ -15,10 +16,8 @@ pub data WebAudio {}
 
 pub WebAudio is Speaker {
   fn play(self, tones: List<Tone>, step_seconds: F64) -> Speaker.play {
-    opened = ready_output() else return :silent
-    samples = await worker.run(() => synth.render(tones, step_seconds)) else return :silent
-    start(samples, opened)
-    :started
+    // Whatever the browser throws is a panic, which mustn't take the picture with it.
+    await tasks.isolated(() => await perform(tones, step_seconds)) catch _ { :silent }
   }
 
   fn stop(self) { fade_out() }
@@ -31,6 +30,13 @@ var output: Output? = none
 
 // The volume control of what's playing.
 var fader: GainNode? = none
+
+fn perform(tones: List<Tone>, step_seconds: F64) -> Speaker.play {
+  opened = ready_output() else return :silent
+  samples = await worker.run(() => synth.render(tones, step_seconds)) else return :silent
+  start(samples, opened)
+  :started
+}
 
 fn ready_output() -> Output? {
   if @output is none and window.supports("AudioContext") { @output = open_output() }
