@@ -13,7 +13,10 @@ function connectTape() {
   const resume = context.resume.bind(context);
   let isAwake = false;
   let recording;
-  context.resume = async () => void (isAwake = true);
+  context.resume = async () => {
+    await window.waking;
+    isAwake = true;
+  };
   window.AudioContext = function () {
     return context;
   };
@@ -43,6 +46,11 @@ function holdWorkers() {
   Worker.prototype.postMessage = function (...message) {
     released.then(() => post.apply(this, message));
   };
+}
+
+// This runs in the page, and keeps the tape asleep until `release`, like a slow wireless speaker.
+function holdWaking() {
+  window.waking = new Promise(resolve => (window.release = resolve));
 }
 
 // In the last bar of this march, the flute and the horn sound G4 and the cornet B♭4. The score has
@@ -134,6 +142,13 @@ testInTab("the picture waits for a sound that's slow to make", async tab => {
   await tab.run(() => window.releaseWorkers());
   await tab.waitFor(".playhead[x='0.00%']");
   assert.deepEqual(pitchesIn(between(await finishTape(tab), 0, 0.5)), [67, 70]);
+});
+
+testInTab("the picture waits for a sound that's slow to wake", async tab => {
+  await tab.prepare(holdWaking);
+  await cueLastBar(tab);
+  await waitASecond(tab);
+  assert.equal(await tab.run(() => document.querySelectorAll(".playhead").length), 0);
 });
 
 testInTab("a sound that's stopped while it's being made never starts", async tab => {
