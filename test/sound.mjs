@@ -39,18 +39,18 @@ function connectTape() {
   };
 }
 
-// This runs in the page, and keeps the synthesizer's worker from starting until `releaseWorkers`.
+// This runs in the page, and keeps the synthesizer's worker from starting until `releaseSound`.
 function holdWorkers() {
   const post = Worker.prototype.postMessage;
-  const released = new Promise(resolve => (window.releaseWorkers = resolve));
+  const released = new Promise(resolve => (window.releaseSound = resolve));
   Worker.prototype.postMessage = function (...message) {
     released.then(() => post.apply(this, message));
   };
 }
 
-// This runs in the page, and keeps the tape asleep until `release`, like a slow wireless speaker.
+// This runs in the page, and keeps the tape asleep until `releaseSound`, like a wireless speaker.
 function holdWaking() {
-  window.waking = new Promise(resolve => (window.release = resolve));
+  window.waking = new Promise(resolve => (window.releaseSound = resolve));
 }
 
 // In the last bar of this march, the flute and the horn sound G4 and the cornet B♭4. The score has
@@ -94,6 +94,12 @@ function assertStopsAtHalfASecond(tape) {
   assert.ok(peak(between(tape, 1.5, 5)) < 0.0001, "The music played on.");
 }
 
+async function assertSilentOnceReleased(tab) {
+  await tab.run(() => window.releaseSound());
+  await waitASecond(tab);
+  assert.equal(peak(await finishTape(tab)), 0);
+}
+
 testInTab("a cue comes out in tune, in time and undistorted", async tab => {
   await cueLastBar(tab);
   await pictureStarts(tab);
@@ -134,33 +140,36 @@ testInTab("a new playing takes the place of the one before", async tab => {
   assert.deepEqual(pitchesIn(between(tape, 0.9, 1.4)), [65, 72]);
 });
 
-testInTab("the picture waits for a sound that's slow to make", async tab => {
-  await tab.prepare(holdWorkers);
-  await cueLastBar(tab);
-  await waitASecond(tab);
-  assert.equal(await tab.run(() => document.querySelectorAll(".playhead").length), 0);
-  await tab.run(() => window.releaseWorkers());
-  await tab.waitFor(".playhead[x='0.00%']");
-  assert.deepEqual(pitchesIn(between(await finishTape(tab), 0, 0.5)), [67, 70]);
-});
+for (const [delay, hold] of [
+  ["being made", holdWorkers],
+  ["waking", holdWaking],
+]) {
+  testInTab(`the picture waits while the sound is ${delay}`, async tab => {
+    await tab.prepare(hold);
+    await cueLastBar(tab);
+    await waitASecond(tab);
+    assert.equal(await tab.run(() => document.querySelectorAll(".playhead").length), 0);
+    await tab.run(() => window.releaseSound());
+    await tab.waitFor(".playhead[x='0.00%']");
+    assert.deepEqual(pitchesIn(between(await finishTape(tab), 0, 0.5)), [67, 70]);
+  });
 
-testInTab("the picture waits for a sound that's slow to wake", async tab => {
-  await tab.prepare(holdWaking);
-  await cueLastBar(tab);
-  await waitASecond(tab);
-  assert.equal(await tab.run(() => document.querySelectorAll(".playhead").length), 0);
-});
+  testInTab(`a sound that's stopped while it's ${delay} never starts`, async tab => {
+    await tab.prepare(hold);
+    await cueLastBar(tab);
+    await tab.waitFor(".heard");
+    await tab.click("[role=tab]:first-of-type");
+    await tab.waitFor(".roll:not(:has(.heard))");
+    await assertSilentOnceReleased(tab);
+  });
 
-testInTab("a sound that's stopped while it's being made never starts", async tab => {
-  await tab.prepare(holdWorkers);
-  await cueLastBar(tab);
-  await tab.waitFor(".heard");
-  await tab.click("[role=tab]:first-of-type");
-  await tab.waitFor(".roll:not(:has(.heard))");
-  await tab.run(() => window.releaseWorkers());
-  await waitASecond(tab);
-  assert.equal(peak(await finishTape(tab)), 0);
-});
+  testInTab(`the picture goes on without a sound that spends too long ${delay}`, async tab => {
+    await tab.prepare(hold);
+    await cueLastBar(tab);
+    await pictureStarts(tab);
+    await assertSilentOnceReleased(tab);
+  });
+}
 
 // The tape stands still while the picture plays on, as a phone's sound does during a call.
 testInTab("music that's held up doesn't come back after the picture has ended", async tab => {
