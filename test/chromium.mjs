@@ -89,6 +89,7 @@ class Tab {
       expression: `(${inPage})(...${JSON.stringify(values)})`,
       awaitPromise: true,
       returnByValue: true,
+      userGesture: true, // Without one, the browser's sound never wakes.
     });
     if (exceptionDetails) throw new Error(result.description);
     return result.value;

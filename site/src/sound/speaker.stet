@@ -32,7 +32,7 @@ var output: Output? = none
 var fader: GainNode? = none
 
 fn perform(tones: List<Tone>, step_seconds: F64) -> Speaker.play {
-  opened = ready_output() else return :silent
+  opened = await ready_output() else return :silent
   samples = await worker.run(() => synth.render(tones, step_seconds)) else return :silent
   start(samples, opened)
   :started
@@ -40,7 +40,10 @@ fn perform(tones: List<Tone>, step_seconds: F64) -> Speaker.play {
 
 fn ready_output() -> Output? {
   if @output is none and window.supports("AudioContext") { @output = open_output() }
-  wake((try @output).context)
+
+  // A phone suspends a page's sound during a call, and doesn't bring it back. Waking can take a
+  // while, and the picture mustn't run ahead meanwhile.
+  await (try @output).context.resume() catch _ { return none }
   @output
 }
 
@@ -59,13 +62,6 @@ fn start(samples: [F32], to: Output) {
 fn fade_out() {
   volume = @fader.take() else return
   volume.gain.set_target_at_time(0, volume.context.current_time, 0.015)
-}
-
-// A phone suspends a page's sound during a call, and doesn't bring it back.
-action wake(context: AudioContext) {
-  overlap if running
-
-  await context.resume() catch _ { return }
 }
 
 fn open_output() -> Output {
