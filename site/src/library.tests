@@ -71,6 +71,17 @@ test "two tabs each keep their own march, and share the best results" {
   expect second.texts(css(".record")) == ["Par 2 · your best 1 ★★★", "Par 3", "Par 4", "Par 6"]
 }
 
+test "a tab that was left open doesn't erase the moves made in another" {
+  forgotten = open_quartet()
+  tab = open_quartet()
+  swap_pages(tab, "Flute", "Cornet")
+  choose(forgotten, ["Flute", "Horn", "Tuba"])
+  cue_bar(forgotten, 2)
+  tab.reload()
+  expect tab.texts(css(".entry"))
+    == ["Bar 2: Flute, Horn and Tuba", "Flute and Cornet: Cornet pegged"]
+}
+
 test "a march that one tab has finished stays so, though another plays on" {
   first = open_quartet()
   second = open_quartet()
