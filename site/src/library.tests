@@ -1,5 +1,6 @@
 import test_tabs { css, open_blank_tab, open_tab }
 import ./helpers { QuietSpeaker, choose, cue_bar, finish_quartet, open_quartet, swap_pages }
+import ./rules/march { Bar }
 import ./sound/speaker { Speaker }
 
 with test_tabs, Speaker = QuietSpeaker {}
@@ -80,6 +81,38 @@ test "a tab that was left open doesn't erase the moves made in another" {
   tab.reload()
   expect tab.texts(css(".entry"))
     == ["Bar 2: Flute, Horn and Tuba", "Flute and Cornet: Cornet pegged"]
+}
+
+type TabNumber = Int where 0 <= it < 3
+type Step = cue(Bar) | peg | reload
+type Steps = List<(TabNumber, Step)> where it.size <= 6
+
+test "tabs that take turns at a march all show what one tab alone would" (steps: Steps) {
+  set_time_limit(5m)
+  tabs = [open_quartet(), open_quartet(), open_quartet()]
+  alone = open_tab("/?wind=breeze&march=4", browser: "another")
+  var to_peg: List<Text> = ["Tuba", "Horn", "Cornet"]
+  for (number, step) in steps {
+    name = to_peg.last() else break
+    for tab in [tabs[number], alone] {
+      match step {
+        :cue(bar) => {
+          choose(tab, ["Flute", "Horn", "Tuba"])
+          cue_bar(tab, bar + 1)
+          tab.click("Clear")
+        }
+        :peg => swap_pages(tab, "Flute", name)
+        :reload => tab.reload()
+      }
+    }
+
+    if step == :peg { _ = to_peg.pop() }
+    for tab in tabs {
+      expect tab.texts(css(".entry, .sheet")) == alone.texts(css(".entry, .sheet"))
+    }
+  }
+
+  expect tabs[0].stored(:local, "diary") == alone.stored(:local, "diary")
 }
 
 test "a march that one tab has finished stays so, though another plays on" {

@@ -51,6 +51,14 @@ pub fn Diary.write(edit self, played: Game) {
 
   claim @latest() == some((played.wind, played.number))
 
+  // Saving never loses a turn: whatever game was saved here before, the save still leads through it.
+  claim every saved: Game {
+    if (old self).has_saved(saved) {
+      @entry(saved.wind, saved.number) is some(now)
+        and saved.turns.map(move_of).is_prefix_of(now.moves)
+    }
+  }
+
   // Saving one game never loses or changes another.
   claim every wind: Wind {
     every number: MarchNumber {
