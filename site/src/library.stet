@@ -7,10 +7,11 @@ import ./rules/game { Game, MarchNumber, march_count }
 import ./rules/wind { Wind }
 
 live saved = storage.slot("diary", Diary())
+pub live diary = @saved.value
 
 pub fn save(game: Game) { @saved.change(it => it.write(game)) }
 
-pub fn best_points(wind: Wind) -> Int? { @saved.value.best_points(wind) }
+pub fn best_points(wind: Wind) -> Int? { @diary.best_points(wind) }
 
 fn named_in_address() -> (Wind, MarchNumber)? {
   wind = try Wind.from_name(try router.query("wind"))
@@ -19,9 +20,8 @@ fn named_in_address() -> (Wind, MarchNumber)? {
 
 // The game that the address asks for, or else the last one played, or else an easy one.
 pub fn requested_game() -> Game {
-  (wind, number) =
-    named_in_address() else @saved.value.latest() else (Wind.breeze, fresh_number(:breeze))
-  @saved.value.resume(wind, number)
+  (wind, number) = named_in_address() else @diary.latest() else (Wind.breeze, fresh_number(:breeze))
+  @diary.resume(wind, number)
 }
 
 pub fn put_in_address(game: Game) { router.replace(address_of(game.wind, game.number)) }
@@ -30,6 +30,4 @@ pub fn go_to_new_march(wind: Wind) { router.push(address_of(wind, fresh_number(w
 
 fn address_of(wind: Wind, number: MarchNumber) -> Href { "?wind={wind.name}&march={number}" }
 
-fn fresh_number(wind: Wind) -> MarchNumber {
-  @saved.value.unplayed(wind, 1 + Random.below(march_count))
-}
+fn fresh_number(wind: Wind) -> MarchNumber { @diary.unplayed(wind, 1 + Random.below(march_count)) }

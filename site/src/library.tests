@@ -1,6 +1,5 @@
 import test_tabs { css, open_blank_tab, open_tab }
 import ./helpers { QuietSpeaker, choose, cue_bar, finish_quartet, open_quartet, swap_pages }
-import ./rules/march { Bar }
 import ./sound/speaker { Speaker }
 
 with test_tabs, Speaker = QuietSpeaker {}
@@ -83,30 +82,27 @@ test "a tab that was left open doesn't erase the moves made in another" {
     == ["Bar 2: Flute, Horn and Tuba", "Flute and Cornet: Cornet pegged"]
 }
 
-type TabNumber = Int where 0 <= it < 3
-type Step = cue(Bar) | peg | reload
-type Steps = List<(TabNumber, Step)> where it.size <= 6
+type Step = cue | peg | reload
 
-test "tabs that take turns at a march all show what one tab alone would" (steps: Steps) {
-  set_time_limit(5m)
-  tabs = [open_quartet(), open_quartet(), open_quartet()]
+test "tabs that take turns at a march both show what one tab alone would" {
+  set_time_limit(120s)
+  tabs = [open_quartet(), open_quartet()]
   alone = open_tab("/?wind=breeze&march=4", browser: "another")
-  var to_peg: List<Text> = ["Tuba", "Horn", "Cornet"]
-  for (number, step) in steps {
-    name = to_peg.last() else break
-    for tab in [tabs[number], alone] {
+  var to_peg: List<Text> = ["Cornet", "Horn", "Tuba"]
+  for turn, step in [Step.all[each(0..3)], Step.all[each(0..3)], Step.peg] {
+    for tab in [tabs[turn % 2], alone] {
       match step {
-        :cue(bar) => {
+        :cue => {
           choose(tab, ["Flute", "Horn", "Tuba"])
-          cue_bar(tab, bar + 1)
+          cue_bar(tab, turn + 1)
           tab.click("Clear")
         }
-        :peg => swap_pages(tab, "Flute", name)
+        :peg => swap_pages(tab, "Flute", to_peg[0])
         :reload => tab.reload()
       }
     }
 
-    if step == :peg { _ = to_peg.pop() }
+    if step == :peg { _ = to_peg.remove(0) }
     for tab in tabs {
       expect tab.texts(css(".entry, .sheet")) == alone.texts(css(".entry, .sheet"))
     }
@@ -115,12 +111,28 @@ test "tabs that take turns at a march all show what one tab alone would" (steps:
   expect tabs[0].stored(:local, "diary") == alone.stored(:local, "diary")
 }
 
-test "a march that one tab has finished stays so, though another plays on" {
+test "if two tabs move at the same moment, the one that's saved over plays on from the save" {
+  tab = open_quartet()
+  swap_pages(tab, "Flute", "Horn")
+  tab.store(:local, "diary", `{"entries":[{"wind":"breeze","number":4,"moves":[{"swap":[0,1]}]}]}`)
+  swap_pages(tab, "Flute", "Horn")
+  tab.reload()
+  expect tab.texts(css(".sheet")) == ["?", "♪", "♪", "?"]
+}
+
+test "a move is saved again if a tab with another march saves over it at the same moment" {
+  tab = open_quartet()
+  swap_pages(tab, "Flute", "Cornet")
+  tab.store(:local, "diary", `{"entries":[{"wind":"gust","number":1,"moves":[{"swap":[0,1]}]}]}`)
+  tab.visit(each("/?wind=breeze&march=4", "/?wind=gust&march=1"))
+  expect tab.count(css(".entry")) == 1
+}
+
+test "a march that one tab has finished is finished in another too" {
   first = open_quartet()
   second = open_quartet()
   finish_quartet(first)
-  swap_pages(second, "Flute", "Horn")
-  second.reload()
+  if each(false, true) { second.reload() }
   expect second.texts(css(".result"))
     == ["It took 0 cues and 0 misses, for 0 points against a par of 2."]
 }

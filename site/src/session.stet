@@ -56,13 +56,18 @@ task follow_address {
   restart on router.url
 
   open(library.requested_game())
+  library.save(@game)
   library.put_in_address(@game)
 }
 
-task save_each_turn {
-  restart on @game.wind, @game.number, @game.turns.size
+// Whichever of this tab and the save is behind catches up. Turns that came from another tab aren't
+// saved again, since that could race with its next one.
+task keep_up_with_save {
+  restart on @game.turns.size, library.diary
 
-  library.save(@game)
+  saved = library.diary.resume(@game.wind, @game.number)
+  if saved.turns == @game.turns { return }
+  if @game.carries_on_from(saved) { library.save(@game) } else { open(saved) }
 }
 
 // A game that's under way opens at its latest cue.

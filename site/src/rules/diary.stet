@@ -38,10 +38,11 @@ spec fn Diary.has_saved(self, played: Game) -> Bool {
   @entry(played.wind, played.number) is some(entry) and entry.moves == played.turns.map(move_of)
 }
 
-// A finished game stands, even if another tab still has it half played.
+// A game is only saved if it carries on from the save, which another tab may have added to.
 pub fn Diary.write(edit self, played: Game) {
   spec was = (old self).entry(played.wind, played.number)
-  claim if was is some(entry) and entry.points is not none {
+  spec carries_on = (old self).resume(played.wind, played.number).turns.is_prefix_of(played.turns)
+  claim if not carries_on or (was is some(entry) and entry.points is not none) {
     @entry(played.wind, played.number) == was
   } else {
     @has_saved(played)
@@ -51,7 +52,8 @@ pub fn Diary.write(edit self, played: Game) {
 
   claim @latest() == some((played.wind, played.number))
 
-  // Saving never loses a turn: whatever game was saved here before, the save still leads through it.
+  // Saving never loses a turn: whatever game was saved here before, the save still leads through
+  // it.
   claim every saved: Game {
     if (old self).has_saved(saved) {
       @entry(saved.wind, saved.number) is some(now)
@@ -67,10 +69,11 @@ pub fn Diary.write(edit self, played: Game) {
     }
   }
 
+  is_behind = not played.carries_on_from(@resume(played.wind, played.number))
   var entry = entry_for(played)
   if @find(played.wind, played.number) is some(at) {
     earlier = @entries.remove(at)
-    if earlier.points is not none { entry = earlier }
+    if is_behind or earlier.points is not none { entry = earlier }
   }
 
   @entries.push(entry)

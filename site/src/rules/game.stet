@@ -299,6 +299,13 @@ pub fn Game.cue_or_recall(edit self, seats: [Int], bar: Bar) -> Int {
   @turns.size - 1
 }
 
+// Whether this game began with all the turns of the other.
+pub fn Game.carries_on_from(self, other: Game) -> Bool {
+  claim result == other.turns.is_prefix_of(@turns)
+
+  other.turns.size <= @turns.size and @turns[..other.turns.size] == other.turns
+}
+
 pub fn Game.cue_count(self) -> Int { @turns.count(turn => turn is :cue(_)) }
 
 pub fn Game.miss_count(self) -> Int {
