@@ -54,3 +54,12 @@ test "a game that a damaged save lists twice still keeps its new moves" {
   diary.write(finished_quartet())
   expect contents(diary.resume(:breeze, 4)) == contents(finished_quartet())
 }
+
+test "a finished game whose save is damaged keeps the moves that are made again" {
+  moves: List<Move> = [:swap(0, 1), :swap(0, 9), :swap(0, 3)]
+  var diary = Diary { entries: [Entry { wind: :breeze, number: 4, moves, points: 0 }] }
+  var played = diary.resume(:breeze, 4)
+  played.swap(0, 2)
+  diary.write(played)
+  expect diary.resume(:breeze, 4).turns.size == 2
+}
