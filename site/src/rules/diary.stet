@@ -52,6 +52,9 @@ pub fn Diary.write(edit self, played: Game) {
 
   claim @latest() == some((played.wind, played.number))
 
+  // However damaged the save, whatever is played on from it is kept.
+  claim if carries_on { @has_saved(played) }
+
   // Saving never loses a turn: whatever game was saved here before, the save still leads through
   // it.
   claim every saved: Game {
