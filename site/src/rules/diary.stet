@@ -40,20 +40,16 @@ spec fn Diary.has_saved(self, played: Game) -> Bool {
 
 // A game is only saved if it carries on from the save, which another tab may have added to.
 pub fn Diary.write(edit self, played: Game) {
-  spec was = (old self).entry(played.wind, played.number)
-  spec carries_on = (old self).resume(played.wind, played.number).turns.is_prefix_of(played.turns)
-  claim if not carries_on or (was is some(entry) and entry.points is not none) {
-    @entry(played.wind, played.number) == was
-  } else {
+  // However damaged the save, whatever is played on from it is kept.
+  claim if (old self).resume(played.wind, played.number).turns.is_prefix_of(played.turns) {
     @has_saved(played)
       and @entry(played.wind, played.number) is some(now)
       and if played.is_finished() { now.points == played.points() } else { now.points is none }
+  } else {
+    @entry(played.wind, played.number) == (old self).entry(played.wind, played.number)
   }
 
   claim @latest() == some((played.wind, played.number))
-
-  // However damaged the save, whatever is played on from it is kept.
-  claim if carries_on { @has_saved(played) }
 
   // Saving never loses a turn: whatever game was saved here before, the save still leads through
   // it.
@@ -62,6 +58,11 @@ pub fn Diary.write(edit self, played: Game) {
       @entry(saved.wind, saved.number) is some(now)
         and saved.turns.map(move_of).is_prefix_of(now.moves)
     }
+  }
+
+  // A finished game stands.
+  claim every saved: Game {
+    if (old self).has_saved(saved) and saved.is_finished() { @has_saved(saved) }
   }
 
   // Saving one game never loses or changes another.
@@ -73,10 +74,16 @@ pub fn Diary.write(edit self, played: Game) {
   }
 
   is_behind = not played.carries_on_from(@resume(played.wind, played.number))
+  prove every saved: Game {
+    if game.grows_into(saved, played) and saved.is_finished() { played.turns == saved.turns }
+  } by {
+    game.nothing_follows_the_finish(saved, played)
+  }
+
   var entry = entry_for(played)
   if @find(played.wind, played.number) is some(at) {
     earlier = @entries.remove(at)
-    if is_behind or earlier.points is not none { entry = earlier }
+    if is_behind { entry = earlier }
   }
 
   @entries.push(entry)

@@ -306,6 +306,24 @@ pub fn Game.carries_on_from(self, other: Game) -> Bool {
   other.turns.size <= @turns.size and @turns[..other.turns.size] == other.turns
 }
 
+// Whether `late` is a game of the same puzzle that began with all the turns of `early`.
+pub spec fn grows_into(early: Game, late: Game) -> Bool {
+  early.wind == late.wind and early.number == late.number and early.turns.is_prefix_of(late.turns)
+}
+
+proof fn histories_agree(early: Game, late: Game, turn: Int) {
+  require grows_into(early, late) and 0 <= turn <= early.turns.size
+  claim early.history[turn] == late.history[turn]
+
+  if turn > 0 { histories_agree(early, late, turn - 1) }
+}
+
+pub proof fn nothing_follows_the_finish(early: Game, late: Game) {
+  claim if grows_into(early, late) and early.is_finished() { late.turns == early.turns }
+
+  if grows_into(early, late) { histories_agree(early, late, early.turns.size) }
+}
+
 pub fn Game.cue_count(self) -> Int { @turns.count(turn => turn is :cue(_)) }
 
 pub fn Game.miss_count(self) -> Int {
