@@ -166,3 +166,10 @@ test "a save from the first version opens as it was left" {
   expect tab.texts(css(".result"))
     == ["It took 1 cue and 0 misses, for 1 point against a par of 2."]
 }
+
+test "one game with a bar that doesn't exist doesn't lose the others" {
+  tab = open_blank_tab()
+  tab.store(:local, "diary", first_diary.replace("[0,2,3],5]", "[0,2,3],8]"))
+  tab.visit("/?wind=squall&march=21")
+  expect tab.count(css(".entry")) == 3
+}
