@@ -173,3 +173,18 @@ test "one game with a bar that doesn't exist doesn't lose the others" {
   tab.visit("/?wind=squall&march=21")
   expect tab.count(css(".entry")) == 3
 }
+
+// Each of these takes the place of a whole entry, or of one of its fields.
+const wrong_values: List<Text> = [`null`, `1000`, `"typhoon"`, `[{"wait":1}]`]
+
+test "whatever is wrong with one entry, the others open as they were left" {
+  set_time_limit(120s)
+  entry = `{"wind":"gust","number":7,"moves":[],"points":9}`
+  damaged = entry.replace(each(entry, `"gust"`, `7`, `[]`, `9`), wrong_values[each(0..4)])
+  tab = open_blank_tab()
+  tab.store(:local, "diary", first_diary.replace(`"points":1},`, `"points":1},` + damaged + ","))
+  tab.visit("/")
+  expect tab.address() == "/?wind=squall&march=21" and tab.count(css(".entry")) == 3
+  tab.visit("/?wind=breeze&march=4")
+  expect tab.count(css(".entry")) == 4
+}
