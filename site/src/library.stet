@@ -6,7 +6,7 @@ import ./rules/diary { Diary }
 import ./rules/game { Game, MarchNumber, march_count }
 import ./rules/wind { Wind }
 
-live saved = storage.slot("diary", Diary())
+live saved = storage.slot("diary", Diary(), from_text: Diary.read)
 pub live diary = @saved.value
 
 pub fn save(game: Game) { @saved.change(it => it.write(game)) }

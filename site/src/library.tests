@@ -169,9 +169,12 @@ test "a save from the first version opens as it was left" {
 
 test "one game with a bar that doesn't exist doesn't lose the others" {
   tab = open_blank_tab()
-  tab.store(:local, "diary", first_diary.replace("[0,2,3],5]", "[0,2,3],8]"))
+  damaged = first_diary.replace("[0,2,3],5]", "[0,2,3],8]")
+  tab.store(:local, "diary", damaged)
   tab.visit("/?wind=squall&march=21")
   expect tab.count(css(".entry")) == 3
+  swap_pages(tab, "Flute", "Cornet")
+  expect tab.stored(:local, "diary.replaced") == damaged
 }
 
 // Each of these takes the place of a whole entry, or of one of its fields.

@@ -153,7 +153,17 @@ fn make_move(edit resumed: Game, move: Move) {
   }
 }
 
-pub proof fn reads_back(diary: Diary) { claim json.try_decode<Diary>(json.encode(diary)) == diary }
+pub fn Diary.read(text: Str) -> Diary? { json.try_decode<Diary>(text) else salvaged(text) }
+
+data Unread is Json { entries: List<json.RawJson> }
+
+// An entry that's damaged, or is from a later version of the page, mustn't lose the others.
+fn salvaged(text: Str) -> Diary? {
+  unread = try json.try_decode<Unread>(text)
+  Diary { entries: unread.entries.filter_map(entry => json.try_decode<Entry>(entry.text())) }
+}
+
+pub proof fn reads_back(diary: Diary) { claim Diary.read(json.encode(diary)) == diary }
 
 pub fn Diary.latest(self) -> (Wind, MarchNumber)? {
   entry = try @entries.last()
