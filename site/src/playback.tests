@@ -60,6 +60,14 @@ test "with the sound off, even after a reload, a cue is still played to the eye"
   expect Speaker.play.calls.size == 1
 }
 
+test "turning the sound off in any tab stops the music" {
+  tabs = [open_quartet(), open_quartet()]
+  cue_last_bar(tabs[0])
+  expect tabs[0].count(css(".playhead")) == 1
+  tabs[each(0, 1)].click("Turn the sound off")
+  expect tabs[0].is_visible("Turn the sound on") and tabs[0].count(css(".playhead")) == 0
+}
+
 fn voices() -> List<Text> {
   Set.of(last_played().map(tone => "{tone.voice?.name else "none"}")).keys().sorted()
 }
