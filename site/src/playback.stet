@@ -21,7 +21,7 @@ pub var position: Position? = none
 // This is set a moment before there's a position, while the sound is being made.
 pub var piece: Piece? = none
 
-live muting = storage.slot("muted", false, shows_notice: false)
+live muting = storage.slot("muted", false, shows_notice: false, on.outside_change: stop())
 pub live is_muted = @muting.value
 
 pub action play(what: Piece, tones: List<Tone>) {
