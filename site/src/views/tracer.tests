@@ -78,3 +78,15 @@ test "an old cue still warns of a lookalike that has been pegged since" {
   tab.click("Read by Euphonium")
   expect tab.texts(css(".caution")) == ["Careful: it has the same shape as Clarinet in this bar."]
 }
+
+// The horn doesn't hold the cornet's page, whose notes at that shift come from other pages.
+test "a fit that's pieced together from other pages' notes comes with a warning" {
+  tab = open_tab("/?wind=squall&march=65")
+  choose(tab, ["Clarinet", "Cornet", "Horn"])
+  cue_bar(tab, 1)
+  tab.click("Trace the Cornet part")
+  tab.click("Read by Horn")
+  cautions = tab.count(css(".caution"))
+  tab.click("Swap Horn and Cornet")
+  expect tab.is_visible("Neither page belongs there.") and cautions == 1
+}
