@@ -1,8 +1,9 @@
 // Tracing paper: one page's line, which the player slides up and down over a blend. It goes only by
 // the score and by what was heard, and never by who really holds the page.
 import ./blend { Tone }
+import ./game { Cue, Game }
 import ./march { Bar, March }
-import ./notes { Note, shifted }
+import ./notes { Note, shifted, sound_alike }
 
 // `shift` is how far above its written notes the page is being tried.
 pub data Tracing { page: Int, shift: Int }
@@ -28,4 +29,41 @@ pub fn is_in_blend(note: Note, tones: [Tone]) -> Bool { tones.has(Tone { note, v
 // Those of these seats that would sound the page where it now lies.
 pub fn Tracing.readers(self, seats: [Int], march: March) -> List<Int> {
   seats.filter(seat => march.parts[seat].instrument.shift == @shift)
+}
+
+// Why a tracing that fits may still mislead.
+pub type Doubt = same_shape(pages: List<Int>) | same_shift
+
+// What a tracing that fits has to say: who seems to have played its page, and why they may not
+// have.
+pub data Finding { readers: List<Int>, doubts: List<Doubt> }
+
+pub fn Tracing.finding(self, game: Game, turn: Int) -> Finding? {
+  cue = try game.cue_at(turn)
+  if not game.is_loose(@page) or not @fits(cue, game.march) { return none }
+
+  // A stray page can't be on its owner's stand.
+  readers = @readers(cue.seats, game.march).filter(seat => {
+    holder = game.follow_page(seat, turn)
+    game.is_loose(holder) and holder != @page
+  })
+
+  var doubts = List<Doubt>()
+  lookalikes = game.seats().filter(page => @could_be(page, cue, game, turn))
+  if not lookalikes.is_empty() { doubts.push(:same_shape(lookalikes)) }
+  if readers.size > 1 { doubts.push(:same_shift) }
+  Finding { readers, doubts }
+}
+
+fn Tracing.fits(self, cue: Cue, march: March) -> Bool {
+  @notes(cue.bar, march).all(note => is_in_blend(note, cue.tones))
+}
+
+// A page that has been pegged since the cue is still in that cue's blend, at its reader's shift.
+fn Tracing.could_be(self, page: Int, cue: Cue, game: Game, turn: Int) -> Bool {
+  was_played_here = @readers(cue.seats, game.march)
+    .any(seat => seat != page and game.follow_page(seat, turn) == page)
+  page != @page
+    and (game.is_loose(page) or was_played_here)
+    and sound_alike(game.march.parts[page].bars[cue.bar], @notes(cue.bar, game.march))
 }

@@ -1,4 +1,4 @@
-import ./game { Game, MarchNumber }
+import ./game { MarchNumber }
 import ./wind { Wind }
 
 fn fits(game: Game, page: Int, seat: Int, bar: Bar, tones: [Tone]) -> Bool {
@@ -33,6 +33,45 @@ test "a tracing doesn't fit a note that a pegged musician played" {
   note = Note { start: 0, length: 4, pitch: 60 }
   expect is_in_blend(note, [Tone { note, voice: none }])
   expect not is_in_blend(note, [Tone { note, voice: :horn }])
+}
+
+// Tries every page at every player's shift, and returns how many swaps are offered without a doubt.
+fn count_sure_swaps(game: Game, turn: Int) -> Int {
+  var sure = 0
+  for page in game.seats() {
+    for shift in Set.of(game.wind.band().map(reader => reader.shift)) {
+      finding = Tracing { page, shift }.finding(game, turn) else continue
+      if not finding.doubts.is_empty() { continue }
+      for seat in finding.readers {
+        expect game.stands.pages[game.follow_page(seat, turn)] == page
+      }
+
+      sure += finding.readers.size
+    }
+  }
+
+  sure
+}
+
+// The whole band is cued before each page is pegged, and every cue so far is traced again.
+test "a swap that's offered without a doubt always brings the traced page home" {
+  set_time_limit(5m)
+  wind = Wind.all[each(0..4)]
+  for number in 1..=game.march_count {
+    var played = Game(wind, number)
+    for seat in played.seats() {
+      if not played.is_loose(seat) { continue }
+      played.cue(played.seats(), (number + seat) % 8)
+      for turn in 0..played.turns.size { _ = count_sure_swaps(played, turn) }
+      played.swap(seat, played.stands.pages[seat])
+    }
+  }
+}
+
+test "a clear bar leaves no doubt about any page" {
+  var played = Game(:breeze, 4)
+  played.cue(played.seats(), 1)
+  expect count_sure_swaps(played, 0) == 4
 }
 
 // The bar in which the fewest of these pages are alike.

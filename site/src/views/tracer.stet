@@ -1,6 +1,5 @@
 // The tracing paper's controls, and what the player may conclude from how well it fits.
 import icons { Icon }
-import ../rules/notes { sound_alike }
 import ../rules/tracing { Tracing, is_in_blend }
 import ../session
 import ../words
@@ -14,16 +13,6 @@ fn holder_now(seat: Int) -> Int {
 live suspects = session.compared.filter(seat => session.game.is_loose(holder_now(seat)))
 
 fn name(seat: Int) -> Text { session.game.instrument(seat).label }
-
-// A page that has been pegged since the cue is still in that cue's blend, at its reader's shift.
-fn could_pass_for(page: Int, traced: Tracing) -> Bool {
-  march = session.game.march
-  was_played_here =
-    traced.readers(session.compared, march).any(seat => seat != page and holder_now(seat) == page)
-  page != traced.page
-    and (session.game.is_loose(page) or was_played_here)
-    and sound_alike(march.parts[page].bars[session.bar], traced.notes(session.bar, march))
-}
 
 pub view Tracer() {
   <section class="panel tracer" tabindex="-1">
@@ -77,28 +66,27 @@ view Readers(traced: Tracing) {
 }
 
 view Verdict(traced: Tracing) {
-  live march = session.game.march
-  live line = traced.notes(session.bar, @march)
+  live line = traced.notes(session.bar, session.game.march)
   live fitting = @line.count(note => is_in_blend(note, session.heard))
-  live lookalikes = session.game.seats().filter(page => could_pass_for(page, traced))
 
   <p class="verdict" role="status" class.fits={@fitting == @line.size}>
     "{@fitting} of {@line.size} notes fit."
   </p>
-  if @fitting == @line.size {
-    if not @lookalikes.is_empty() {
+  if session.shown_turn is some(turn) and traced.finding(session.game, turn) is some(finding) {
+    for i, doubt in finding.doubts key i {
       <p class="caution">
-        "Careful: it has the same shape as {words.players(session.game, @lookalikes)} in this bar."
+        match doubt {
+          :same_shape(
+            pages
+          ) => "Careful: it has the same shape as {words.players(session.game, pages)} in this bar."
+          :same_shift => {
+            {words.players(session.game, finding.readers)}
+            " share this shift, so cue them apart to be sure."
+          }
+        }
       </p>
     }
-    // A stray page can't be on its owner's stand.
-    readers = traced.readers(@suspects, @march).filter(seat => holder_now(seat) != traced.page)
-    if readers.size > 1 {
-      <p class="caution">
-        "{words.players(session.game, readers)} share this shift, so cue them apart to be sure."
-      </p>
-    }
-    for seat in readers {
+    for seat in finding.readers {
       holder = holder_now(seat)
       if holder != seat {
         <p class="moved">"What the {name(seat)} played has since gone to the {name(holder)}."</p>
