@@ -32,12 +32,12 @@ pub fn Tracing.readers(self, seats: [Int], march: March) -> List<Int> {
 }
 
 // Why a tracing that fits may still mislead.
-pub type Doubt = same_shape(pages: List<Int>) | same_shift
+pub type Doubt = same_shape(pages: List<Int>) | coincidence | same_shift(seats: List<Int>)
 
-// What a tracing that fits has to say: who seems to have played its page, and why they may not
-// have.
+// Who seems to have played a traced page.
 pub data Finding { readers: List<Int>, doubts: List<Doubt> }
 
+// There's only a finding if the page is still astray, and fits that turn's cue.
 pub fn Tracing.finding(self, game: Game, turn: Int) -> Finding? {
   cue = try game.cue_at(turn)
   if not game.is_loose(@page) or not @fits(cue, game.march) { return none }
@@ -50,8 +50,13 @@ pub fn Tracing.finding(self, game: Game, turn: Int) -> Finding? {
 
   var doubts = List<Doubt>()
   lookalikes = game.seats().filter(page => @could_be(page, cue, game, turn))
-  if not lookalikes.is_empty() { doubts.push(:same_shape(lookalikes)) }
-  if readers.size > 1 { doubts.push(:same_shift) }
+  if not lookalikes.is_empty() {
+    doubts.push(:same_shape(lookalikes))
+  } else if @could_be_coincidence(cue, game, turn) {
+    doubts.push(:coincidence)
+  }
+
+  if readers.size > 1 { doubts.push(:same_shift(readers)) }
   Finding { readers, doubts }
 }
 
@@ -66,4 +71,26 @@ fn Tracing.could_be(self, page: Int, cue: Cue, game: Game, turn: Int) -> Bool {
   page != @page
     and (game.is_loose(page) or was_played_here)
     and sound_alike(game.march.parts[page].bars[cue.bar], @notes(cue.bar, game.march))
+}
+
+// Whether each of its notes is also in some other tracing that fits.
+fn Tracing.could_be_coincidence(self, cue: Cue, game: Game, turn: Int) -> Bool {
+  explained = cue.seats
+    .flat_map(seat => possible_readings(seat, game, turn))
+    .filter(other => other != self and other.fits(cue, game.march))
+    .flat_map(other => other.notes(cue.bar, game.march))
+  @notes(cue.bar, game.march).all(note => explained.has(note))
+}
+
+// The stray pages that a seat may have played at a turn, going by the swaps and the pegs.
+fn possible_readings(seat: Int, game: Game, turn: Int) -> List<Tracing> {
+  holder = game.follow_page(seat, turn)
+  pages: List<Int> = if game.is_loose(holder) {
+    game.seats().filter(page => page != holder and game.is_loose(page))
+  } else {
+    [holder]
+  }
+
+  shift = game.instrument(seat).shift
+  pages.filter(page => page != seat).map(page => Tracing { page, shift })
 }

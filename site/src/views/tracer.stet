@@ -1,6 +1,6 @@
 // The tracing paper's controls, and what the player may conclude from how well it fits.
 import icons { Icon }
-import ../rules/tracing { Tracing, is_in_blend }
+import ../rules/tracing { Doubt, Tracing, is_in_blend }
 import ../session
 import ../words
 
@@ -13,6 +13,16 @@ fn holder_now(seat: Int) -> Int {
 live suspects = session.compared.filter(seat => session.game.is_loose(holder_now(seat)))
 
 fn name(seat: Int) -> Text { session.game.instrument(seat).label }
+
+fn names(seats: [Int]) -> Text { words.players(session.game, seats) }
+
+fn warning(doubt: Doubt) -> Text {
+  match doubt {
+    :same_shape(pages) => "Careful: it has the same shape as {names(pages)} in this bar."
+    :coincidence => "Careful: these notes could all be from other pages. Try another bar."
+    :same_shift(seats) => "{names(seats)} share this shift, so cue them apart to be sure."
+  }
+}
 
 pub view Tracer() {
   <section class="panel tracer" tabindex="-1">
@@ -73,19 +83,7 @@ view Verdict(traced: Tracing) {
     "{@fitting} of {@line.size} notes fit."
   </p>
   if session.shown_turn is some(turn) and traced.finding(session.game, turn) is some(finding) {
-    for i, doubt in finding.doubts key i {
-      <p class="caution">
-        match doubt {
-          :same_shape(
-            pages
-          ) => "Careful: it has the same shape as {words.players(session.game, pages)} in this bar."
-          :same_shift => {
-            {words.players(session.game, finding.readers)}
-            " share this shift, so cue them apart to be sure."
-          }
-        }
-      </p>
-    }
+    for i, doubt in finding.doubts key i { <p class="caution">{warning(doubt)}</p> }
     for seat in finding.readers {
       holder = holder_now(seat)
       if holder != seat {
