@@ -100,3 +100,11 @@ test "the tracing starts on its part, and follows a drag until that's let go" {
   tab.point_at(css(".frame"), 200.0, 20.0)
   expect pitch_of(tab, first_note) == 72.0 - 19.0 and tab.texts(css(".shift")) == ["−19"]
 }
+
+test "a note's name, which a mouse finds by hovering, can be read by keyboard" {
+  tab = open_quartet()
+  choose(tab, ["Cornet", "Horn", "Tuba"])
+  cue_bar(tab, 8)
+  tab.press_in(css("summary"), "enter")
+  expect tab.has_text(css("details[open]"), "E♭3 on beat 1")
+}
