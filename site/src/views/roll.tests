@@ -108,3 +108,20 @@ test "a note's name, which a mouse finds by hovering, can be read by keyboard" {
   tab.press_in(css("summary"), "enter")
   expect tab.has_text(css("details[open]"), "E♭3 on beat 1")
 }
+
+test "all the text that hovering shows can be put on the screen by keyboard" {
+  tab = open_quartet()
+  choose(tab, ["Cornet", "Horn", "Tuba"])
+  cue_bar(tab, 3)
+  tab.click("Trace the Horn part")
+  if each(false, true) { swap_pages(tab, "Flute", "Cornet") }
+  hovers = List.filled_by(
+    tab.count(css("main :has(> title)")),
+    i => tab.name_of(css("main :nth-child({i + 1} of :has(> title))")),
+  )
+  expect hovers.size == tab.count(css(".heard")) and tab.count(css("[title]")) == 0
+
+  tab.press_in(css("summary"), "enter")
+  shown = tab.texts(css("p")).join("\n")
+  expect hovers.all(hover => not hover.is_empty() and shown.contains(hover))
+}
