@@ -1,4 +1,5 @@
 // The sentences and labels that the page works out.
+import ./rules/blend { Tone }
 import ./rules/game { Game }
 import ./rules/notes { Note, pitch_name, steps_per_beat }
 
@@ -24,3 +25,5 @@ pub fn note_label(note: Note) -> Text {
   beat = "{note.start / steps_per_beat + 1}{beat_fractions[note.start % steps_per_beat]}"
   "{pitch_name(note.pitch)} on beat {beat}"
 }
+
+pub fn note_labels(tones: [Tone]) -> Text { tones.map(tone => note_label(tone.note)).join(", ") }

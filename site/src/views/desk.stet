@@ -26,6 +26,7 @@ pub view Desk() {
     <tabs.Panel id="bars" class="bar">
       <Roll/>
       <Legend/>
+      <NoteNames/>
     </tabs.Panel>
   </section>
 }
@@ -59,4 +60,16 @@ view Legend() {
       <i class="key-scored"></i>"Hear the score"
     </button>
   </div>
+}
+
+// The picture names a note only under a mouse.
+view NoteNames() {
+  <details>
+    <summary>"Name the notes heard"</summary>
+    if session.heard.is_empty() {
+      <p>"No cue is on show."</p>
+    } else {
+      <p>{words.note_labels(session.heard)}</p>
+    }
+  </details>
 }

@@ -3,7 +3,7 @@
 .roll {
   display: block;
   width: 100%;
-  height: clamp(300px, 100svh - 446px, 560px);
+  height: clamp(300px, 100svh - 470px, 560px);
   overflow: visible;
   user-select: none;
   --part: var(--ink);

@@ -23,7 +23,7 @@ pub view Roll() {
   live description = if session.heard.is_empty() {
     "The score of bar {session.bar + 1}"
   } else {
-    "Heard: {session.heard.map(tone => words.note_label(tone.note)).join(", ")}"
+    "Heard: {words.note_labels(session.heard)}"
   }
 
   <div class="frame">
