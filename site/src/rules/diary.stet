@@ -51,8 +51,7 @@ pub fn Diary.write(edit self, played: Game) {
 
   claim @latest() == some((played.wind, played.number))
 
-  // Saving never loses a turn: whatever game was saved here before, the save still leads through
-  // it.
+  // Saving never loses a turn that was saved before.
   claim every saved: Game {
     if (old self).has_saved(saved) {
       @entry(saved.wind, saved.number) is some(now)
