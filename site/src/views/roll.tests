@@ -1,5 +1,5 @@
 import test_tabs { BrowserTab, css, open_tab }
-import ../helpers { QuietSpeaker, choose, cue_bar, open_quartet, swap_pages }
+import ../helpers { QuietSpeaker, choose, cue_bar, finish_quartet, open_quartet, swap_pages }
 import ../sound/speaker { Speaker }
 
 with test_tabs, Speaker = QuietSpeaker {}
@@ -124,4 +124,44 @@ test "all the text that hovering shows can be put on the screen by keyboard" {
   tab.press_in(css("summary"), "enter")
   shown = tab.texts(css("p")).join("\n")
   expect hovers.all(hover => not hover.is_empty() and shown.contains(hover))
+}
+
+fn expect_starts_in_sight(tab: BrowserTab, screen_height: Int) {
+  expect tab.attribute(css(".playhead"), "x") == "0.00%"
+  for box in tab.bounding_boxes(css(".roll, .heard")) {
+    expect 0.0 <= box.y and box.y + box.height <= F64(screen_height)
+  }
+}
+
+test "a cue starts in sight on a small screen, from the podium and from the notebook" {
+  set_time_limit(120s)
+  (width, height) = each((390, 664), (844, 340), (1366, 650))
+  tab = open_tab("/?wind=gale&march=17")
+  tab.resize(width, height)
+  choose(tab, ["Flute", "Cornet", "Tuba"])
+  tab.click("Cue bar 1")
+  expect tab.count(css(".heard")) == 12
+  expect_starts_in_sight(tab, height)
+
+  tab.scroll_by(css(".roll"), 0.0, 5000.0)
+  tab.click(css(".entry"))
+  expect_starts_in_sight(tab, height)
+}
+
+test "a cue scrolls nothing if the picture is in sight" {
+  set_time_limit(120s)
+  tab = open_tab("/?wind=gale&march=17")
+  tab.resize(1440, 900)
+  choose(tab, ["Flute", "Cornet", "Tuba"])
+  boxes = tab.bounding_boxes(css("h1, .roll"))
+  tab.click("Cue bar 1")
+  expect tab.count(css(".playhead")) == 1 and tab.bounding_boxes(css("h1, .roll")) == boxes
+}
+
+test "the finished march starts in sight on a phone" {
+  set_time_limit(120s)
+  tab = open_quartet()
+  tab.resize(390, 664)
+  finish_quartet(tab)
+  expect_starts_in_sight(tab, 664)
 }
