@@ -163,6 +163,17 @@ for (const [delay, hold] of [
     await assertSilentOnceReleased(tab);
   });
 
+  for (const dialog of ["How to play", "New march"]) {
+    testInTab(`a sound that's ${delay} doesn't start behind ${dialog}`, async tab => {
+      await tab.prepare(hold);
+      await cueLastBar(tab);
+      await tab.click(`button[aria-label='${dialog}']`);
+      await tab.waitFor("dialog[open]");
+      await assertSilentOnceReleased(tab);
+      assert.equal(await tab.run(() => document.querySelectorAll(".playhead").length), 0);
+    });
+  }
+
   testInTab(`the picture goes on without a sound that spends too long ${delay}`, async tab => {
     await tab.prepare(hold);
     await cueLastBar(tab);

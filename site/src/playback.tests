@@ -182,3 +182,10 @@ test "at every step of every kind of playing, the notes that are lit are those t
 
   expect_lit_as_heard(tab)
 }
+
+test "a playing that has started carries on under a dialog" {
+  tab = open_quartet()
+  tab.click("Hear the score")
+  tab.click("How to play")
+  expect tab.count(css(".playhead")) == 1
+}

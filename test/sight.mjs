@@ -1,0 +1,177 @@
+#!/usr/bin/env node
+// Checks that the built page has the whole picture in plain sight at each playing's first note.
+import assert from "node:assert/strict";
+import { testInTab } from "./chromium.mjs";
+
+// This runs in the page. It waits for the frame that has the first note, and says where the
+// picture is then, and what else is drawn in the same place.
+async function lookAtFirstNote() {
+  do await new Promise(requestAnimationFrame);
+  while (!document.querySelector(".playhead[x='0.00%']"));
+
+  const picture = document.querySelector(".roll");
+  const { top, right, bottom, left } = picture.getBoundingClientRect();
+  const covers = [...document.querySelectorAll("*")].filter(other => {
+    if (other.contains(picture) || picture.contains(other) || !other.checkVisibility()) return false;
+    if (other.closest(".bandstand")) return false; // That cuts off whatever leaves it.
+    const box = other.getBoundingClientRect();
+    if (box.height === 0) return false;
+    return box.left < right && left < box.right && box.top < bottom && top < box.bottom;
+  });
+  return {
+    above: top,
+    below: innerHeight - bottom,
+    beside: Math.min(left, innerWidth - right),
+    covers: covers.map(cover => cover.outerHTML),
+  };
+}
+
+async function assertStartsInSight(tab, how) {
+  const seen = await tab.run(lookAtFirstNote);
+  assert.ok(Math.min(seen.above, seen.below, seen.beside) >= 0, `${how}: ${JSON.stringify(seen)}`);
+  assert.deepEqual(seen.covers, []);
+  return seen;
+}
+
+async function open(tab, width, height) {
+  const screen = { width, height, deviceScaleFactor: 1, mobile: false };
+  await tab.send("Emulation.setDeviceMetricsOverride", screen);
+  await tab.visit("/?wind=breeze&march=4");
+  for (const key of "234") await press(tab, key);
+}
+
+async function press(tab, key) {
+  for (const type of ["keyDown", "keyUp"]) await tab.send("Input.dispatchKeyEvent", { type, key });
+}
+
+const scrollTo = (tab, top) => tab.run(top => scrollTo({ top, behavior: "instant" }), top);
+const scrolled = tab => tab.run(() => scrollY);
+
+const places = {
+  "the top": tab => scrollTo(tab, 0),
+  "the foot": tab => scrollTo(tab, 9999),
+  "the picture": tab =>
+    tab.run(() => scrollBy(0, document.querySelector(".roll").getBoundingClientRect().top - 2)),
+};
+
+// Every way to start a playing, in an order that finishes the march. The last click starts it.
+const starts = [
+  ["button.cue"],
+  ["button:has(.key-heard)"],
+  ["button:has(.key-scored)"],
+  ["button.entry"],
+  [".part.horn", ".readers .cornet", ".offer"],
+  ["button.march"],
+  [".seat.flute .stand", ".seat.cornet .stand"],
+  [".seat.flute .stand", ".seat.tuba .stand"],
+  ["button.march"],
+];
+
+// The first is the smallest that README.md promises.
+for (const [width, height] of [
+  [320, 240],
+  [390, 664],
+  [844, 340],
+  [1366, 650],
+]) {
+  for (const [sound, from] of [
+    ["on", "the top"],
+    ["on", "the picture"],
+    ["off", "the top"],
+    ["off", "the foot"],
+  ]) {
+    const setting = `${width} by ${height}, from ${from}, sound ${sound}`;
+    testInTab(`every playing scrolls just into sight at ${setting}`, async tab => {
+      await open(tab, width, height);
+      if (sound === "off") await tab.click("[aria-label='Turn the sound off']");
+
+      // Otherwise the browser scrolls too, to hold the view still when a line wraps above it.
+      await tab.run(() => (document.body.style.overflowAnchor = "none"));
+      for (const clicks of starts) {
+        for (const control of clicks.slice(0, -1)) await tab.click(control);
+        await places[from](tab);
+        const before = await scrolled(tab);
+        await tab.click(clicks.at(-1));
+        const { above, below } = await assertStartsInSight(tab, clicks);
+
+        // Either the page hasn't moved, or a pixel less would have cut the picture off.
+        const moved = (await scrolled(tab)) - before;
+        assert.ok(moved === 0 || (moved > 0 ? below : above) <= 1, `${clicks} scrolled too far.`);
+        await press(tab, "Escape");
+        await tab.waitFor(".roll:not(:has(.playhead))");
+      }
+    });
+  }
+}
+
+for (const sound of ["on", "off"]) {
+  testInTab(`a cue that cuts itself off comes back into sight, sound ${sound}`, async tab => {
+    await open(tab, 844, 340);
+    if (sound === "off") await tab.click("[aria-label='Turn the sound off']");
+    for (const key of "cchss") {
+      await scrollTo(tab, 0);
+      await press(tab, key);
+      await assertStartsInSight(tab, key);
+    }
+  });
+}
+
+testInTab("the march leaves the focus alone, and lets the player scroll away", async tab => {
+  await open(tab, 844, 340);
+  await tab.click(".seat.flute .stand");
+  await tab.click(".seat.cornet .stand");
+  await tab.waitFor("button.march:enabled");
+  await tab.run(() => document.querySelector("button.march").focus());
+  await tab.click("button.march");
+  await assertStartsInSight(tab, "The march");
+  await scrollTo(tab, 0);
+  await tab.run(() => window.releaseTimers());
+  await tab.waitFor("[role=tab]:nth-of-type(n + 3)[aria-selected=true]");
+  assert.equal(await scrolled(tab), 0);
+  assert.ok(await tab.run(() => document.activeElement.matches("button.march")));
+});
+
+testInTab("the last swap hands the focus on to the next march's button", async tab => {
+  await open(tab, 844, 340);
+  for (const other of ["cornet", "horn", "tuba"]) {
+    await tab.click(".seat.flute .stand");
+    await tab.click(`.seat.${other} .stand`);
+  }
+  await tab.waitFor(".finale");
+  await assertStartsInSight(tab, "The march");
+  assert.equal(await tab.run(() => document.activeElement.textContent), "Next: a gust");
+});
+
+// These two run in the page.
+function fillStorage() {
+  Storage.prototype.setItem = () => {
+    throw new DOMException("Full.", "QuotaExceededError");
+  };
+}
+
+function keepSoundAsleep() {
+  AudioContext.prototype.resume = () => new Promise(() => {});
+}
+
+for (const [width, height] of [
+  [320, 240],
+  [390, 664],
+  [844, 340],
+]) {
+  testInTab(`no message covers the picture at ${width} by ${height}`, async tab => {
+    await tab.prepare(fillStorage);
+    await open(tab, width, height);
+    await tab.click("[aria-label='Copy a link to this march']");
+    await tab.waitFor(".toast");
+    await tab.click("button.cue");
+    await assertStartsInSight(tab, "The cue");
+    assert.match(await tab.run(() => document.body.innerText), /couldn.t be saved/);
+  });
+}
+
+testInTab("a cue that has waited in vain for the sound starts in sight", async tab => {
+  await tab.prepare(keepSoundAsleep);
+  await open(tab, 320, 240);
+  await tab.click("button.cue");
+  await assertStartsInSight(tab, "The cue");
+});
