@@ -53,6 +53,9 @@ dialog h2 { font-size: 1.4rem }
   min-width: 0;
 }
 
+/* A toast stays under the header as the page scrolls, so that it can't cover the picture. */
+.toasts { position: absolute !important; --toasts-inset: 2.75rem 1rem auto auto }
+
 @media (prefers-reduced-motion: reduce) {
   *, ::before, ::after { animation: none !important; transition: none !important }
 }

@@ -10,6 +10,7 @@ import ./views/desk { Desk }
 import ./views/header { Header }
 import ./views/notebook { Notebook }
 import ./views/podium { Podium }
+import ./views/save_notices { SaveNotices }
 import ./views/score { Score }
 import ./views/tracer { Tracer }
 
@@ -21,6 +22,7 @@ claim never uses Speaker.play except [playback.play]
 view Page() {
   <main on.keydown={keys.press(event)}>
     <Header/>
+    <SaveNotices/>
     // Each march gets a new bandstand, so that all its pages blow in.
     <Bandstand key="{session.game.wind.name} {session.game.number}"/>
     <Podium/>

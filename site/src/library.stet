@@ -6,8 +6,9 @@ import ./rules/diary { Diary }
 import ./rules/game { Game, MarchNumber, march_count }
 import ./rules/wind { Wind }
 
-live saved = storage.slot("diary", Diary(), from_text: Diary.read)
+live saved = storage.slot("diary", Diary(), from_text: Diary.read, shows_notice: false)
 pub live diary = @saved.value
+pub live has_save_failed = @saved.has_failed
 
 pub fn save(game: Game) { @saved.change(it => it.write(game)) }
 

@@ -21,6 +21,9 @@ pub var position: Position? = none
 // This is set a moment before there's a position, while the sound is being made.
 pub var piece: Piece? = none
 
+// This goes up at each playing's first note, even if it cuts off one that's just the same.
+pub var start_count = 0
+
 live muting = storage.slot("muted", false, shows_notice: false, on.outside_change: stop())
 pub live is_muted = @muting.value
 
@@ -30,6 +33,7 @@ pub action play(what: Piece, tones: List<Tone>) {
   fall_silent()
   @piece = what
   if not @is_muted { _ = await Speaker.play(tones, F64(what.step_ms) / 1000.0) }
+  @start_count += 1
 
   // Each step is timed from the start, so that late timers can't add up.
   started = Clock.monotonic()
@@ -46,6 +50,10 @@ pub action play(what: Piece, tones: List<Tone>) {
 pub fn stop() {
   play.stop()
   fall_silent()
+}
+
+pub fn stop_unless_started() {
+  if @position is none { stop() }
 }
 
 fn fall_silent() {

@@ -24,6 +24,13 @@ pub view Header() {
   var is_helping = false
   live game = session.game
 
+  // A playing that's still waiting for its sound mustn't start behind a dialog.
+  task make_way_for_dialog {
+    run while @is_choosing_wind or @is_helping
+
+    playback.stop_unless_started()
+  }
+
   <header>
     <h1>"Whose Page Is That"</h1>
     <p class="billing">

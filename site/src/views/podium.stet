@@ -1,4 +1,5 @@
 // What has just happened, what to do next, and the button that gives a cue.
+import browser
 import icons { Icon }
 import ../library
 import ../playback
@@ -54,7 +55,12 @@ pub view Podium() {
 view NextButton() {
   live wind = session.game.wind.stronger()
 
-  <button class="primary cue" autofocus on.click={library.go_to_new_march(@wind)}>
+  // `autofocus` would scroll the page as the march starts, even with the picture in sight.
+  <button
+    class="primary cue"
+    on.mount={element.focus(prevent_scroll: true)}
+    on.click={library.go_to_new_march(@wind)}
+  >
     <Icon name={icons.wind}/>"Next: a {@wind.name}"
   </button>
 }

@@ -1,9 +1,11 @@
-.frame { padding-left: 22px }
+/* A page scrolls by whole pixels, and this margin makes it round toward showing all the picture. */
+.frame { padding-left: 22px; scroll-margin-block: 0.5px }
 
 .roll {
   display: block;
   width: 100%;
   height: clamp(300px, 100svh - 470px, 560px);
+  max-height: calc(100svh - 4px);
   overflow: visible;
   user-select: none;
   --part: var(--ink);

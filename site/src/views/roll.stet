@@ -10,6 +10,13 @@ import ./plot { Contour, Head, Scale, Tail }
 // The scale stays the same for a whole game, so that one cue can be compared with another.
 live scale = Scale.for_march(session.game.march)
 
+// Only a playing's first note does this, so the player is free to scroll away afterward.
+task come_into_sight {
+  restart on playback.start_count
+
+  if playback.position is not none { Window.scroll_into_view("picture") }
+}
+
 // Where a drag of the tracing began, and its shift at the time.
 data Grip { y: F64, shift: Int }
 
@@ -26,7 +33,7 @@ pub view Roll() {
     "Heard: {words.note_labels(session.heard)}"
   }
 
-  <div class="frame">
+  <div id="picture" class="frame">
     <svg
       class="roll"
       role="img"
