@@ -24,3 +24,41 @@ test "a cue during the march is for the chosen bar" {
   expect tab.name_of(css(".roll")) == heard and tab.attribute(css(".playhead"), "x") == "0.00%"
   expect tab.texts(css(".tally b, button.entry")) == ["1 point", "Bar 2: Flute, Horn and Tuba"]
 }
+
+test "whatever is playing, the button names the chosen bar, and only that is paid for" {
+  set_time_limit(120s)
+  tab = open_quartet()
+  choose(tab, ["Flute", "Horn", "Tuba"])
+  cue_bar(tab, 6)
+  tab.click("Bar 3")
+  swap_pages(tab, "Flute", "Cornet")
+  piece = playback.Piece.all[each(0..playback.Piece.all.size)]
+  match piece {
+    :cue => tab.click("Cue bar 3")
+    :score => tab.click("Hear the score")
+    :taste => {}
+    :march => tab.click("Play the march 1 of 4")
+  }
+
+  for _ in 0..piece.bars {
+    wait(2s)
+    expect tab.count(css(".playhead")) == 1 and tab.texts(css("button.cue")) == ["Cue bar 3"]
+  }
+
+  cue_by_button_or_key(tab)
+  expect tab.texts(css(".tally b, button.entry"))
+    == ["2 points", "Bar 3: Flute, Horn and Tuba", "Bar 6: Flute, Horn and Tuba"]
+}
+
+test "a bar can be chosen during the march, even the one that's passing" {
+  tab = open_quartet()
+  choose(tab, ["Flute", "Horn", "Tuba"])
+  swap_pages(tab, "Flute", "Cornet")
+  tab.click("Play the march 1 of 4")
+  wait(3s)
+  expect tab.is_visible("The score, bar 2")
+  number = each(2, 7)
+  tab.click("Bar {number}")
+  tab.press("c")
+  expect tab.texts(css("button.entry")) == ["Bar {number}: Flute, Horn and Tuba"]
+}
