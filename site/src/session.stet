@@ -15,7 +15,9 @@ pub var group: List<Int> = []
 // The seat whose page has been picked up, to be swapped.
 pub var lifted: Int? = none
 
-var chosen_bar: Bar = 0
+// The bar that the next cue is for.
+pub var chosen_bar: Bar = 0
+
 var chosen_turn: Int? = none
 
 pub var tracing: Tracing? = none
@@ -23,6 +25,7 @@ pub var tracing: Tracing? = none
 // While the restored parts are playing, the picture shows them in place of what was chosen.
 pub live is_performing = playback.piece is some(:march | :taste)
 
+// The bar that's on show.
 pub live bar: Bar = if playback.piece == :march {
   playback.position?.bar else 0
 } else {
@@ -90,7 +93,7 @@ pub fn choose_bar(chosen: Bar) {
 
 pub fn give_cue() {
   if not @can_cue { return }
-  turn = @game.cue_or_recall(@group, @bar)
+  turn = @game.cue_or_recall(@group, @chosen_bar)
   recall_cue(turn)
 }
 

@@ -1,5 +1,6 @@
 // The listener's desk: a tab for each bar of the march, and the picture of the chosen one.
 import widgets/tabs
+import ../playback
 import ../rules/march { Bar }
 import ../session
 import ../words
@@ -11,6 +12,12 @@ const bars: List<Bar> = [0, 1, 2, 3, 4, 5, 6, 7]
 // Every part as it's scored fits in this.
 const thumbnail_scale = Scale { lowest: 35, highest: 99 }
 
+// The march selects each bar as it passes, and a tab that's selected already sends neither
+// `on.select` nor its click. A press on any other tab goes on to choose that one.
+fn choose_passing_bar() {
+  if playback.piece == :march { session.choose_bar(session.bar) }
+}
+
 pub view Desk() {
   <section class="panel desk" aria-label="The march">
     <tabs.Tabs
@@ -20,6 +27,8 @@ pub view Desk() {
       items={bars}
       selected={session.bar}
       on.select={session.choose_bar(value)}
+      on.pointerup={if event.button == 0 and not event.target_is_self { choose_passing_bar() }}
+      on.keydown={if event.key is "Enter" | " " { choose_passing_bar() }}
     >
       view label(bar) { <Thumbnail bar={bar}/> }
     </tabs.Tabs>

@@ -98,7 +98,7 @@ view Rehearsal() {
     </button>
     <button class="primary cue" disabled={not session.can_cue} on.click={session.give_cue()}>
       <Icon name={icons.wand}/>
-      if @wanted > 0 { "Choose {@wanted} more" } else { "Cue bar {session.bar + 1}" }
+      if @wanted > 0 { "Choose {@wanted} more" } else { "Cue bar {session.chosen_bar + 1}" }
     </button>
   </div>
 }

@@ -58,7 +58,7 @@ test "a bar can be chosen during the march, even the one that's passing" {
   wait(3s)
   expect tab.is_visible("The score, bar 2")
   number = each(2, 7)
-  tab.click("Bar {number}")
+  if each(true, false) { tab.click("Bar {number}") } else { tab.press_in("Bar {number}", "enter") }
   tab.press("c")
   expect tab.texts(css("button.entry")) == ["Bar {number}: Flute, Horn and Tuba"]
 }
