@@ -51,3 +51,24 @@ test "a finger can tap two pages, and a drag that's interrupted swaps nothing" {
   tab.tap("Page on Cornet's stand")
   expect tab.texts(css(".sheet")) == ["?", "♪", "?", "?"]
 }
+
+test "a second click that slips still swaps the two pages" {
+  set_time_limit(120s)
+  tab = open_quartet()
+  tab.click("Page on Flute's stand")
+  tab.point_at("Page on Cornet's stand", 18.0, 20.0)
+  tab.pointer_down()
+  tab.point_at("Page on Cornet's stand", 26.0, 20.0)
+  tab.pointer_up()
+  expect tab.texts(css(".sheet, .tally b")) == ["?", "♪", "?", "?", "0 points"]
+  expect tab.count(css(".stand[aria-pressed=true]")) == 0
+}
+
+test "a drag swaps the dragged page, and not the one that was in hand" {
+  set_time_limit(120s)
+  tab = open_quartet()
+  tab.click("Page on Flute's stand")
+  tab.drag("Page on Cornet's stand", "Page on Horn's stand")
+  expect tab.texts(css(".entry")) == ["Cornet and Horn: Horn pegged"]
+  expect tab.count(css(".stand[aria-pressed=true]")) == 0
+}
