@@ -1,4 +1,4 @@
-import test_tabs { css }
+import test_tabs { BrowserTab, css }
 import ../helpers { QuietSpeaker, open_quartet }
 import ../sound/speaker { Speaker }
 
@@ -71,4 +71,41 @@ test "a drag swaps the dragged page, and not the one that was in hand" {
   tab.drag("Page on Cornet's stand", "Page on Horn's stand")
   expect tab.texts(css(".entry")) == ["Cornet and Horn: Horn pegged"]
   expect tab.count(css(".stand[aria-pressed=true]")) == 0
+}
+
+// Presses near the left of a page, and moves through these distances from its edge.
+fn press_and_wander(tab: BrowserTab, target: Str, path: [F64], is_finger: Bool) {
+  if is_finger {
+    tab.finger_down(target, 5.0, 20.0)
+    for x in path { tab.finger_move(target, x, 20.0) }
+    tab.finger_up()
+  } else {
+    tab.point_at(target, 5.0, 20.0)
+    tab.pointer_down()
+    for x in path { tab.point_at(target, x, 20.0) }
+    tab.pointer_up()
+  }
+}
+
+// The browser takes the first of these for a finger's tap, and the last goes over another stand.
+const slips: List<List<F64>> = [[13.0], [40.0], [200.0, 20.0]]
+
+test "any press that's let go on the same page is one click on it, whatever is in hand" {
+  set_time_limit(120s)
+  tab = open_quartet()
+  path = slips[each(0..slips.size)]
+  is_finger = each(false, true)
+  for (name, in_hand) in [("Horn", 1), ("Horn", 0), ("Flute", 1), ("Cornet", 0)] {
+    press_and_wander(tab, "Page on {name}'s stand", path, is_finger)
+    expect tab.count(css(".stand[aria-pressed=true]")) == in_hand
+  }
+
+  expect tab.texts(css(".entry")) == ["Flute and Cornet: Cornet pegged"]
+
+  // The next press counts too, by key or by pointer.
+  press_and_wander(tab, "Page on Flute's stand", path, is_finger)
+  tab.press_in("Page on Horn's stand", "enter")
+  press_and_wander(tab, "Page on Flute's stand", path, is_finger)
+  press_and_wander(tab, "Page on Tuba's stand", [], is_finger)
+  expect tab.texts(css(".sheet, .tally b")) == ["♪", "♪", "♪", "♪", "0 points"]
 }
