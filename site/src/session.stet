@@ -12,8 +12,11 @@ pub var game = library.requested_game()
 // The seats that the next cue is for, in order.
 pub var group: List<Int> = []
 
-// The seat whose page has been picked up, to be swapped.
-pub var lifted: Int? = none
+// The seat whose page is in hand, to be swapped. A drag may turn out to be a click that slipped, so
+// it only hides the page that was picked up before.
+var picked: Int? = none
+var dragged: Int? = none
+pub live lifted: Int? = @dragged else @picked
 
 // The bar that the next cue is for.
 pub var chosen_bar: Bar = 0
@@ -77,8 +80,8 @@ task keep_up_with_save {
 fn open(next: Game) {
   @game = next
   @group = []
-  @lifted = none
   @tracing = none
+  put_page_down()
   choose_bar(
     if next.turns.last_where(turn => turn is :cue(_)) is some(:cue(cue)) { cue.bar } else { 0 }
   )
@@ -132,15 +135,24 @@ fn set_group(seats: List<Int>) {
 
 // The first page that's touched is picked up, and the second is swapped with it.
 pub fn touch_page(seat: Int) {
-  match @lifted {
-    none => lift_page(seat)
+  match @picked {
+    none => @picked = seat
     some(first) => swap(first, seat)
   }
 }
 
-pub fn lift_page(seat: Int) { @lifted = seat }
+pub fn drag_page(seat: Int) { @dragged = seat }
 
-pub fn put_page_down() { @lifted = none }
+// A page that's let go where it was has only been touched.
+pub fn drop_page(seat: Int) {
+  from = @dragged.take() else return
+  if seat == from { touch_page(seat) } else { swap(from, seat) }
+}
+
+pub fn put_page_down() {
+  @picked = none
+  @dragged = none
+}
 
 pub fn swap(a: Int, b: Int) {
   put_page_down()

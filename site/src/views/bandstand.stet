@@ -8,26 +8,45 @@ import ../words
 import ./figures { Figure }
 import ./park { Park }
 
-fn seat_at(point: dragging.Point) -> Int? {
-  session.game.seats().first_where(seat => {
-    box = page.rect("#seat-{seat}") else return false
-    box.x <= point.x < box.x + box.width and box.y <= point.y < box.y + box.height
-  })
+fn is_over(selector: Str, point: dragging.Point) -> Bool {
+  box = page.rect(selector) else return false
+  box.x <= point.x < box.x + box.width and box.y <= point.y < box.y + box.height
 }
 
-fn drop_page(point: dragging.Point) {
-  if session.lifted is some(from) and seat_at(point) is some(to) { session.swap(from, to) }
-  session.put_page_down()
+// Any part of another seat will do, but the one that a page came from needs it let go on the page.
+fn takes_drop(seat: Int, point: dragging.Point) -> Bool {
+  if session.lifted != seat { return is_over("#seat-{seat}", point) }
+  is_over("#seat-{seat} .stand", point) or is_over("#seat-{seat} .sheet", point)
 }
 
 pub view Bandstand() {
-  live drag = dragging.drag<Int>(
-    on.lift: session.lift_page(value),
-    on.drop: drop(),
-    on.cancel: session.put_page_down(),
-  )
+  // The browser follows only some drags with a click, so it's the drop that counts.
+  var was_dragged = false
+  live drag =
+    dragging.drag<Int>(on.lift: lift(value), on.drop: drop(), on.cancel: session.put_page_down())
 
-  fn drop() { drop_page(@drag.pointer) }
+  fn press(seat: Int, event: PointerEvent) {
+    @was_dragged = false
+    if session.game.is_loose(seat) { @drag.begin(seat, event.handle, on_handle: true) }
+  }
+
+  fn lift(seat: Int) {
+    @was_dragged = true
+    session.drag_page(seat)
+  }
+
+  fn drop() {
+    match session.game.seats().first_where(seat => takes_drop(seat, @drag.pointer)) {
+      some(seat) => session.drop_page(seat)
+      none => session.put_page_down()
+    }
+  }
+
+  fn click(seat: Int, event: PointerEvent) {
+    is_by_key = event.click_count == 0
+    if is_by_key or not @was_dragged { session.touch_page(seat) }
+    @was_dragged = false
+  }
 
   <section class="bandstand" aria-label="The band" class.dragging={@drag.is_lifted}>
     <Park is_windy={not session.game.is_finished()}/>
@@ -35,12 +54,7 @@ pub view Bandstand() {
       for seat in 0..session.game.size() {
         <div id="seat-{seat}" class="seat {session.game.instrument(seat).name}">
           <Musician seat={seat}/>
-          <Stand
-            seat={seat}
-            on.pointerdown={
-              if session.game.is_loose(seat) { @drag.begin(seat, event.handle, on_handle: true) }
-            }
-          />
+          <Stand seat={seat} on.pointerdown={press(seat, event)} on.click={click(seat, event)}/>
         </div>
       }
     </div>
@@ -104,7 +118,6 @@ view Stand(seat: Int, ...button) {
     aria-label={if @is_pegged { "{@name}'s page, pegged" } else { "Page on {@name}'s stand" }}
     aria-pressed={session.lifted == seat}
     disabled={@is_pegged}
-    on.click={session.touch_page(seat)}
     ...
   >
     // A new key makes a new element, which flies in from where the page last was.
