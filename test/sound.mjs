@@ -182,6 +182,44 @@ for (const [delay, hold] of [
   });
 }
 
+// This runs in the page. It presses a button, and says whether notes are lit so long afterward.
+async function isLitAfter(ms, button) {
+  document.querySelector(button).click();
+  await new Promise(requestAnimationFrame);
+  await new Promise(resolve => setTimeout(resolve, ms));
+  return document.querySelector(".sounding") !== null;
+}
+
+const hearScore = "button:has(.key-scored)";
+const hasNotice = tab => tab.run(() => document.body.innerText.includes("sound isn't working"));
+
+async function openWithTape(tab, hold) {
+  await tab.prepare(hold);
+  await tab.prepare(connectTape);
+  await tab.visit("/?wind=breeze&march=4");
+  await tab.click("[role=tab]:nth-of-type(8)");
+}
+
+testInTab("sound that doesn't wake is waited for once, and heard when it has woken", async tab => {
+  await openWithTape(tab, holdWaking);
+  assert.ok(!(await hasNotice(tab)));
+  await tab.click(hearScore);
+  await pictureStarts(tab);
+  assert.ok(await tab.run(isLitAfter, 0, hearScore), "It waited again.");
+  assert.ok(await hasNotice(tab));
+
+  await tab.run(() => window.releaseSound());
+  await tab.waitFor("main:not(:has(.no-sound))");
+  await waitASecond(tab);
+  await tab.run(() => window.rollTapeTo(1));
+  await tab.click(hearScore);
+  await pictureStarts(tab);
+  assert.ok(!(await hasNotice(tab)));
+  const tape = await finishTape(tab);
+  assert.equal(peak(between(tape, 0, 1)), 0);
+  assert.deepEqual(pitchesIn(between(tape, 1, 1.5)), [53, 65, 72]);
+});
+
 // The tape stands still while the picture plays on, as a phone's sound does during a call.
 testInTab("music that's held up doesn't come back after the picture has ended", async tab => {
   await hearHalfASecond(tab);
