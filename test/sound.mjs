@@ -140,10 +140,12 @@ testInTab("a new playing takes the place of the one before", async tab => {
   assert.deepEqual(pitchesIn(between(tape, 0.9, 1.4)), [65, 72]);
 });
 
-for (const [delay, hold] of [
+const delays = [
   ["being made", holdWorkers],
   ["waking", holdWaking],
-]) {
+];
+
+for (const [delay, hold] of delays) {
   testInTab(`the picture waits while the sound is ${delay}`, async tab => {
     await tab.prepare(hold);
     await cueLastBar(tab);
@@ -193,32 +195,44 @@ async function isLitAfter(ms, button) {
 const hearScore = "button:has(.key-scored)";
 const hasNotice = tab => tab.run(() => document.body.innerText.includes("sound isn't working"));
 
-async function openWithTape(tab, hold) {
-  await tab.prepare(hold);
+async function openWithTape(tab) {
   await tab.prepare(connectTape);
   await tab.visit("/?wind=breeze&march=4");
   await tab.click("[role=tab]:nth-of-type(8)");
 }
 
-testInTab("sound that doesn't wake is waited for once, and heard when it has woken", async tab => {
-  await openWithTape(tab, holdWaking);
-  assert.ok(!(await hasNotice(tab)));
-  await tab.click(hearScore);
-  await pictureStarts(tab);
-  assert.ok(await tab.run(isLitAfter, 0, hearScore), "It waited again.");
-  assert.ok(await hasNotice(tab));
+for (const [delay, hold] of delays) {
+  testInTab(`sound that's stuck ${delay} is waited for once, and heard afterward`, async tab => {
+    await tab.prepare(hold);
+    await openWithTape(tab);
+    assert.ok(!(await hasNotice(tab)));
+    assert.ok(await tab.run(isLitAfter, 5000, hearScore), "It waited for over five seconds.");
+    for (const name of ["flute", "cornet", "horn"]) await tab.click(`.seat.${name} .musician`);
+    await tab.click(".seat.flute .stand");
+    for (const button of [hearScore, "button.cue", ".cornet .stand", "button.march", hearScore]) {
+      assert.ok(await tab.run(isLitAfter, 0, button), `${button} waited again.`);
+      assert.ok(await hasNotice(tab));
+    }
 
-  await tab.run(() => window.releaseSound());
-  await tab.waitFor("main:not(:has(.no-sound))");
-  await waitASecond(tab);
-  await tab.run(() => window.rollTapeTo(1));
-  await tab.click(hearScore);
-  await pictureStarts(tab);
-  assert.ok(!(await hasNotice(tab)));
-  const tape = await finishTape(tab);
-  assert.equal(peak(between(tape, 0, 1)), 0);
-  assert.deepEqual(pitchesIn(between(tape, 1, 1.5)), [53, 65, 72]);
-});
+    await tab.run(() => window.releaseSound());
+    await tab.waitFor("main:not(:has(.no-sound))");
+    await waitASecond(tab);
+    await tab.run(() => window.rollTapeTo(1));
+    await tab.click(hearScore);
+    await pictureStarts(tab);
+    assert.ok(!(await hasNotice(tab)));
+    const tape = await finishTape(tab);
+    assert.equal(peak(between(tape, 0, 1)), 0);
+    assert.deepEqual(pitchesIn(between(tape, 1, 1.5)), [65, 72]);
+  });
+
+  testInTab(`pressing again doesn't prolong the wait for sound stuck ${delay}`, async tab => {
+    await tab.prepare(hold);
+    await openWithTape(tab);
+    await tab.run(isLitAfter, 2500, hearScore);
+    assert.ok(await tab.run(isLitAfter, 2500, hearScore), "The wait began again.");
+  });
+}
 
 // The tape stands still while the picture plays on, as a phone's sound does during a call.
 testInTab("music that's held up doesn't come back after the picture has ended", async tab => {
@@ -256,5 +270,20 @@ for (const call of [
     await tab.cue(["flute", "cornet", "horn"], 8);
     await tab.waitFor(".playhead, [role=alert] button");
     assert.equal(await tab.run(() => document.querySelectorAll(".heard.sounding").length), 3);
+    assert.ok(await hasNotice(tab));
   });
 }
+
+// This runs in the page, and has the tape take so long to refuse each time that it's woken.
+function refuseWakingAfter(ms) {
+  const get = () => new Promise((_, reject) => setTimeout(() => reject(new DOMException()), ms));
+  Object.defineProperty(window, "waking", { get, configurable: true });
+}
+
+testInTab("a refusal that's slow to come is waited for once", async tab => {
+  await openWithTape(tab);
+  await tab.run(refuseWakingAfter, 3000);
+  await tab.click(hearScore);
+  await pictureStarts(tab);
+  assert.ok(await tab.run(isLitAfter, 0, hearScore), "It waited again.");
+});
