@@ -174,4 +174,6 @@ testInTab("a cue that has waited in vain for the sound starts in sight", async t
   await open(tab, 320, 240);
   await tab.click("button.cue");
   await assertStartsInSight(tab, "The cue");
+  const foot = await tab.run(() => document.querySelector(".no-sound").getBoundingClientRect().bottom);
+  assert.ok(foot <= 240, "The notice is out of sight.");
 });

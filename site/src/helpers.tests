@@ -6,6 +6,7 @@ import ./sound/speaker { Speaker }
 pub data QuietSpeaker {}
 
 pub QuietSpeaker is Speaker {
+  fn wake(self) -> Speaker.wake { :awake }
   fn play(self, _tones: List<Tone>, _step_seconds: F64) -> Speaker.play { :started }
   fn stop(self) {}
 }

@@ -4,6 +4,7 @@ import ./rules/blend { Tone }
 import ./rules/march { bar_count }
 import ./rules/notes { Note, steps_per_bar }
 import ./sound/speaker { Speaker }
+import ./sound/waking
 
 // A cue and its score are taken slowly. A taste is one bar of the march, played when a page is
 // found.
@@ -32,7 +33,12 @@ pub action play(what: Piece, tones: List<Tone>) {
 
   fall_silent()
   @piece = what
-  if not @is_muted { _ = await Speaker.play(tones, F64(what.step_ms) / 1000.0) }
+  if not @is_muted and await waking.wait_for_sound() {
+    asked = Clock.monotonic()
+    answer = await Speaker.play(tones, F64(what.step_ms) / 1000.0)
+    if answer != :started { waking.note_failure(asked) }
+  }
+
   @start_count += 1
 
   // Each step is timed from the start, so that late timers can't add up.

@@ -6,17 +6,27 @@ import worker
 import ../rules/blend { Tone }
 import ./synth
 
+// This leaves time to light the notes within five seconds.
+pub const patience = 4500ms
+
 pub port Speaker {
+  // Answers once the browser is ready to make sound, or with `silent` if it refuses. It makes none.
+  wake() within forever -> awake | silent
+
   // Answers once the sound has started, or with `silent` if this browser can't make any.
-  play(tones: List<Tone>, step_seconds: F64) within 5s -> started | silent
+  play(tones: List<Tone>, step_seconds: F64) within patience -> started | silent
   stop()
 }
 
 pub data WebAudio {}
 
+// Whatever the browser throws is a panic, which mustn't take the picture with it.
 pub WebAudio is Speaker {
+  fn wake(self) -> Speaker.wake {
+    await tasks.isolated(() => await warm_up()) catch _ { :silent }
+  }
+
   fn play(self, tones: List<Tone>, step_seconds: F64) -> Speaker.play {
-    // Whatever the browser throws is a panic, which mustn't take the picture with it.
     await tasks.isolated(() => await perform(tones, step_seconds)) catch _ { :silent }
   }
 
@@ -30,6 +40,13 @@ var output: Output? = none
 
 // The volume control of what's playing.
 var fader: GainNode? = none
+
+fn warm_up() -> Speaker.wake {
+  if await ready_output() is none { return :silent }
+
+  // The synthesizer's worker has to be downloaded, which can get stuck too.
+  if await worker.run(() => true) is none { :silent } else { :awake }
+}
 
 fn perform(tones: List<Tone>, step_seconds: F64) -> Speaker.play {
   opened = await ready_output() else return :silent

@@ -1,11 +1,20 @@
-/* A page scrolls by whole pixels, and this margin makes it round toward showing all the picture. */
-.frame { padding-left: 22px; scroll-margin-block: 0.5px }
+.frame {
+  display: grid;
+  grid-template: minmax(0, 1fr) auto / minmax(0, 1fr);
+  height: clamp(300px, 100svh - 470px, 560px);
+  max-height: calc(100svh - 4px);
+  padding-left: 22px;
+  /* A page scrolls by whole pixels, and this makes it round toward showing all of the picture. */
+  scroll-margin-block: 0.5px;
+}
+
+/* The picture gives up a line to this, so it's in sight, and neither covers nor moves anything. */
+.no-sound { font-size: 0.76rem; font-weight: bold; text-align: center }
 
 .roll {
   display: block;
   width: 100%;
-  height: clamp(300px, 100svh - 470px, 560px);
-  max-height: calc(100svh - 4px);
+  height: 100%;
   overflow: visible;
   user-select: none;
   --part: var(--ink);
@@ -33,5 +42,5 @@ text { font-size: 11px; font-weight: bold; fill: var(--part); stroke: var(--pape
 .fit { stroke: var(--gold); stroke-width: 15; stroke-opacity: 0.5 }
 
 @media (max-width: 640px) {
-  .roll { height: 290px }
+  .frame { height: 290px }
 }

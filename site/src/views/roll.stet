@@ -4,6 +4,7 @@ import ../rules/blend { Tone }
 import ../rules/notes { Note, pitch_name, steps_per_bar, steps_per_beat }
 import ../rules/tracing { Tracing, is_in_blend }
 import ../session
+import ../sound/waking
 import ../words
 import ./plot { Contour, Head, Scale, Tail }
 
@@ -57,6 +58,11 @@ pub view Roll() {
         <rect class="playhead" x={plot.x(F64(now.step))} width={plot.x(1.0)} height="100%"/>
       }
     </svg>
+    <div role="status">
+      if waking.has_failed and not playback.is_muted {
+        <p class="no-sound warning">"The sound isn't working. Follow the picture."</p>
+      }
+    </div>
   </div>
 }
 
