@@ -1,4 +1,4 @@
-import test_tabs { css, open_blank_tab, open_tab }
+import test_tabs { BrowserTab, css, open_blank_tab, open_tab, role }
 import ./helpers { QuietSpeaker, choose, cue_bar, finish_quartet, open_quartet, swap_pages }
 import ./sound/speaker { Speaker }
 
@@ -190,4 +190,30 @@ test "whatever is wrong with one entry, the others open as they were left" {
   expect tab.address() == "/?wind=squall&march=21" and tab.count(css(".entry")) == 3
   tab.visit("/?wind=breeze&march=4")
   expect tab.count(css(".entry")) == 4
+}
+
+fn open_with_save(text: Str?) -> BrowserTab {
+  tab = open_blank_tab()
+  tab.store(:local, "diary", text)
+  tab.visit("/?wind=breeze&march=4")
+  tab
+}
+
+fn loss_notices(tab: BrowserTab) -> Int {
+  tab.count(role(:alert), showing: "saved games couldn't be read")
+}
+
+const one_swap = `{"entries":[{"wind":"breeze","number":4,"moves":[{"swap":[0,1]}]}]}`
+
+test "a save that lacks its last brace is reported, and not again after a reload" {
+  tab = open_with_save(one_swap.first_bytes(one_swap.size - 1))
+  expect tab.count(css(".entry")) == 0 and loss_notices(tab) == 1
+  tab.reload()
+  expect loss_notices(tab) == 0
+}
+
+test "a first visit, or a good save, gets no notice" {
+  saves: List<Text?> = [none, one_swap, first_diary, `{ "entries": [] }`]
+  tab = open_with_save(saves[each(0..4)])
+  expect tab.count(role(:alert)) == 0
 }
