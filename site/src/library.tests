@@ -217,3 +217,60 @@ test "a first visit, or a good save, gets no notice" {
   tab = open_with_save(saves[each(0..4)])
   expect tab.count(role(:alert)) == 0
 }
+
+// These spoil the whole text, its list, one game in it, or one move.
+const damages: List<(Text, Text)> = [
+  (one_swap, ""),
+  (one_swap, `null`),
+  (`entries`, `entriez`),
+  (`"breeze"`, `"typhoon"`),
+  (`[{"wind"`, `[7,{"wind"`),
+  (`[0,1]`, `[0,9]`),
+  (`[0,1]}`, `[0,1]},{"cue":[[0,2],0]}`),
+]
+
+test "whatever is left out of a save, and whenever, it's reported once and play goes on" {
+  set_time_limit(120s)
+  (sound, spoiled) = damages[each(0..damages.size)]
+  damaged = one_swap.replace(sound, spoiled)
+  when = each("before the visit", "during it", "while the tab is frozen")
+  tab = open_with_save(if when == "before the visit" { damaged } else { none })
+  if when != "before the visit" {
+    tab.store(:local, "diary", damaged, is_heard: when == "during it")
+  }
+
+  swap_pages(tab, "Horn", "Tuba")
+  expect tab.is_visible("Tuba's page, pegged") and loss_notices(tab) == 1
+
+  tab.click("Dismiss")
+  swap_pages(tab, "Flute", "Horn")
+  expect loss_notices(tab) == 0
+  tab.reload()
+  expect loss_notices(tab) == 0
+}
+
+test "damage that hasn't been saved over is still reported only once" {
+  tab = open_quartet()
+  is_full = each(false, true)
+  tab.store(:local, "diary", "not a diary", is_heard: not is_full)
+  if is_full {
+    tab.set_storage_full(true)
+    tab.reload()
+  }
+
+  expect loss_notices(tab) == 1
+  tab.click("Dismiss")
+  if not is_full { tab.reload() }
+  swap_pages(tab, "Flute", "Cornet")
+  expect loss_notices(tab) == 0
+}
+
+test "a game's forbidden move is reported when that game is opened" {
+  tab = open_quartet()
+  tab.click("New march")
+  tab.click(css(".wind", showing: "Gust"))
+  tab.store(:local, "diary", one_swap.replace(`[0,1]`, `[0,9]`))
+  expect loss_notices(tab) == 0
+  tab.back()
+  expect loss_notices(tab) == 1
+}
