@@ -2,15 +2,44 @@
 // same puzzle, and Back returns to the one before.
 import router
 import storage
-import ./rules/diary { Diary }
+import ./rules/diary { Diary, Loss, loss_in }
 import ./rules/game { Game, MarchNumber, march_count }
 import ./rules/wind { Wind }
 
-live saved = storage.slot("diary", Diary(), from_text: Diary.read, shows_notice: false)
+pub const save_key = "diary"
+
+live saved = storage.slot(save_key, Diary(), from_text: Diary.read, shows_notice: false)
 pub live diary = @saved.value
 pub live has_save_failed = @saved.has_failed
 
-pub fn save(game: Game) { @saved.change(it => it.write(game)) }
+// What's been left out of the save, until the player dismisses the notice.
+pub var loss: Loss? = none
+
+// The damaged text that this tab has reported, and not yet saved over.
+live reported = storage.slot<Text?>("reported", none, area: :session, shows_notice: false)
+
+// The game that this tab saved last, and the text that it wrote, which needn't be checked again.
+var last_save: (Wind, MarchNumber, Text?)? = none
+
+fn saved_text() -> Text? { Storage.get(:local, save_key) }
+
+pub fn report_loss(game: Game) {
+  text = saved_text() else return
+  if @reported.value == text or @last_save == some((game.wind, game.number, some(text))) { return }
+  @loss = loss_in(text, game.wind, game.number) else return
+  @reported.set(text)
+}
+
+pub fn dismiss_loss() { @loss = none }
+
+pub fn save(game: Game) {
+  // Saving wipes out any sign of damage.
+  report_loss(game)
+  @saved.change(it => it.write(game))
+  if @has_save_failed { return }
+  @last_save = (game.wind, game.number, saved_text())
+  if @reported.value is not none { @reported.set(none) }
+}
 
 pub fn best_points(wind: Wind) -> Int? { @diary.best_points(wind) }
 

@@ -234,7 +234,7 @@ test "whatever is left out of a save, and whenever, it's reported once and play 
   (sound, spoiled) = damages[each(0..damages.size)]
   damaged = one_swap.replace(sound, spoiled)
   when = each("before the visit", "during it", "while the tab is frozen")
-  tab = open_with_save(if when == "before the visit" { damaged } else { none })
+  tab = open_with_save(if when == "before the visit" { damaged } else { one_swap })
   if when != "before the visit" {
     tab.store(:local, "diary", damaged, is_heard: when == "during it")
   }

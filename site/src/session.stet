@@ -1,5 +1,6 @@
 // The game that's being played, and what the player has picked out in it.
 import router
+import storage
 import ./library
 import ./playback
 import ./rules/blend { Tone }
@@ -75,6 +76,9 @@ task keep_up_with_save {
   if saved.turns == @game.turns { return }
   if @game.carries_on_from(saved) { library.save(@game) } else { open(saved) }
 }
+
+// Damage doesn't always change the diary that's read.
+live other_tabs = storage.watch(library.save_key, on.outside_change: library.report_loss(@game))
 
 // A game that's under way opens at its latest cue.
 fn open(next: Game) {

@@ -164,6 +164,31 @@ fn salvaged(text: Str) -> Diary? {
 
 pub proof fn reads_back(diary: Diary) { claim Diary.read(json.encode(diary)) == diary }
 
+pub type Loss = all | part
+
+// Unlike a Diary, this isn't read from a text that has no list of games.
+data Listed is Json { entries: List<Entry> }
+
+// How much of a saved text is left out when this game is opened from it.
+pub fn loss_in(text: Str, wind: Wind, number: MarchNumber) -> Loss? {
+  listed = json.try_decode<Listed>(text) else {
+    return if salvaged(text)?.latest() is none { :all } else { :part }
+  }
+
+  diary = Diary { entries: listed.entries }
+  if diary.is_cut_short(wind, number) { :part } else { none }
+}
+
+fn Diary.is_cut_short(self, wind: Wind, number: MarchNumber) -> Bool {
+  // A game that was saved as it was played raises no false alarm.
+  claim every played: Game {
+    if played.wind == wind and played.number == number and @has_saved(played) { not result }
+  }
+
+  at = @find(wind, number) else return false
+  @resume(wind, number).turns.size < @entries[at].moves.size
+}
+
 pub fn Diary.latest(self) -> (Wind, MarchNumber)? {
   entry = try @entries.last()
   (entry.wind, entry.number)
