@@ -189,3 +189,27 @@ test "a playing that has started carries on under a dialog" {
   tab.click("How to play")
   expect tab.count(css(".playhead")) == 1
 }
+
+fn cue_bar_3_and_add_cornet() -> BrowserTab {
+  tab = open_quartet()
+  choose(tab, ["Flute", "Horn", "Tuba"])
+  cue_bar(tab, 3)
+  choose(tab, ["Cornet"])
+  tab
+}
+
+test "the score that's heard is the one that's drawn, though the group has changed" {
+  tab = cue_bar_3_and_add_cornet()
+  tab.click("Hear the score")
+  expect voices() == ["flute", "horn", "tuba"]
+  expect tab.texts(css(".scored text")) == ["Flute", "Horn", "Tuba"]
+  expect_lit_as_heard(tab)
+}
+
+test "a page that's found is heard and drawn with all those that were found before" {
+  tab = cue_bar_3_and_add_cornet()
+  swap_pages(tab, "Flute", "Cornet")
+  swap_pages(tab, "Flute", "Horn")
+  expect voices() == ["cornet", "horn"] and tab.texts(css(".caption")) == ["Bar 3: Cornet and Horn"]
+  expect_lit_as_heard(tab)
+}
