@@ -74,6 +74,43 @@ test "a clear bar leaves no doubt about any page" {
   expect count_sure_swaps(played, 0) == 4
 }
 
+// Whether this seat's shift and its page's shape are both one of a kind, and it sounds a note that
+// these seats could get in no other way.
+fn is_beyond_doubt(played: Game, seat: Int, seats: [Int], bar: Bar) -> Bool {
+  page = played.stands.pages[seat]
+  sounded = played.march.parts[page].read_by(played.instrument(seat), bar)
+  var rivals = List<Note>()
+  for reader in seats {
+    for other, part in played.march.parts {
+      if (reader, other) == (seat, page) { continue }
+      line = part.read_by(played.instrument(reader), bar)
+      if other != page and sound_alike(line, sounded) { return false }
+      rivals.extend(line)
+    }
+  }
+
+  sounded.any(note => not rivals.has(note))
+}
+
+test "a fit that's beyond doubt never gets a warning" {
+  set_time_limit(5m)
+  wind = Wind.all[each(0..4)]
+  var tried = 0
+  for number in 1..=game.march_count {
+    var played = Game(wind, number)
+    seats = [0, 1, 3].map(step => (number + step) % played.size()).sorted()
+    bar = number % 7
+    played.cue(seats, bar)
+    for seat in seats.filter(seat => is_beyond_doubt(played, seat, seats, bar)) {
+      traced = Tracing { page: played.stands.pages[seat], shift: played.instrument(seat).shift }
+      expect traced.finding(played, 0) == Finding { readers: [seat], doubts: [] }
+      tried += 1
+    }
+  }
+
+  expect tried > game.march_count
+}
+
 // The bar in which the fewest of these pages are alike.
 fn clearest_bar(piece: March, pages: [Int]) -> Bar {
   bars: List<Bar> = [0, 1, 2, 3, 4, 5, 6, 7]

@@ -90,3 +90,13 @@ test "a fit that's pieced together from other pages' notes comes with a warning"
   tab.click("Swap Horn and Cornet")
   expect tab.is_visible("Neither page belongs there.") and cautions == 1
 }
+
+test "a clear fit in a gale comes with no warning" {
+  tab = open_tab("/?wind=gale&march=17")
+  choose(tab, ["Flute", "Cornet", "Tuba"])
+  cue_bar(tab, 1)
+  tab.click("Trace the Cornet part")
+  tab.click("Read by Tuba")
+  expect tab.texts(css(".verdict, .caution, .offer"))
+    == ["4 of 4 notes fit.", "Swap Tuba and Cornet"]
+}
