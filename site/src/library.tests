@@ -274,3 +274,30 @@ test "a game's forbidden move is reported when that game is opened" {
   tab.back()
   expect loss_notices(tab) == 1
 }
+
+// A save that has every march of this wind but no. 500.
+fn all_but_500(wind: Str) -> Text {
+  numbers = List.filled_by(999, i => i + 1).filter(number => number != 500)
+  entries = numbers.map(number => `{"wind":"` + wind + `","number":` + "{number}" + `,"moves":[]}`)
+  `{"entries":[` + entries.join(",") + `]}`
+}
+
+test "a new march is the only one that's never been opened, every time" {
+  set_time_limit(120s)
+  tab = open_blank_tab()
+  for _ in 0..3 {
+    tab.store(:local, "diary", all_but_500("breeze"), is_heard: false)
+    tab.visit("/?wind=breeze&march=4")
+    tab.click("New march")
+    tab.click(css(".wind", showing: "Breeze"))
+    expect tab.address() == "/?wind=breeze&march=500"
+  }
+}
+
+test "the march after a finished one has never been opened either" {
+  set_time_limit(120s)
+  tab = open_with_save(all_but_500("gust"))
+  finish_quartet(tab)
+  tab.click("Next: a gust")
+  expect tab.address() == "/?wind=gust&march=500"
+}

@@ -210,7 +210,15 @@ pub fn Diary.best_points(self, wind: Wind) -> Int? {
 
 // The first march from `start` on that hasn't been opened, or `start` if they all have.
 pub fn Diary.unplayed(self, wind: Wind, start: MarchNumber) -> MarchNumber {
+  claim every number: MarchNumber {
+    if @entry(wind, number) is none { @entry(wind, result) is none }
+  }
+
   for ahead in 0..march_count {
+    invariant every passed: MarchNumber {
+      if (passed - start + march_count) % march_count < ahead { @entry(wind, passed) is not none }
+    }
+
     number = (start - 1 + ahead) % march_count + 1
     if @find(wind, number) is none { return number }
   }

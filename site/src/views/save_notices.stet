@@ -4,7 +4,7 @@ import ../library
 import ../rules/diary { Loss }
 
 table message(loss: Loss) -> Str {
-  :all => "Your saved games couldn't be read, and have been left out."
+  :all  => "Your saved games couldn't be read, and have been left out."
   :part => "Part of your saved games couldn't be read. The rest has been kept."
 }
 
