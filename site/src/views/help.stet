@@ -56,8 +56,9 @@ pub view Help(on.close) {
       </li>
     </ol>
     <p>
-      "A cue costs 1 point, and a swap that helps nobody costs {points_per_miss}. Listening "
-      "again is free. Every note is drawn, so you can play with the sound off."
+      "A cue costs 1 point, and a swap that helps nobody costs {points_per_miss}. Only swapping "
+      "straight back is free, so undo a miss before you make another swap. Listening again costs "
+      "nothing. Every note is drawn, so you can play with the sound off."
     </p>
     <details>
       <summary>"Keys"</summary>

@@ -52,3 +52,14 @@ test "an old cue comes back as it was heard" {
   expect tab.name_of(css(".roll")) == first and tab.is_visible("The score, bar 3")
   expect tab.texts(css(".tally b")) == ["2 points"]
 }
+
+test "undoing two misses in turn totals 6 points, as the help warns" {
+  tab = open_quartet()
+  for (a, b) in [("Flute", "Horn"), ("Cornet", "Tuba"), ("Cornet", "Tuba"), ("Flute", "Horn")] {
+    swap_pages(tab, a, b)
+  }
+
+  expect tab.texts(css(".tally b")) == ["6 points"]
+  tab.click("How to play")
+  expect tab.has_text(css("dialog"), "Only swapping straight back is free")
+}
