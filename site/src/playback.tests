@@ -213,3 +213,18 @@ test "a page that's found is heard and drawn with all those that were found befo
   expect voices() == ["cornet", "horn"] and tab.texts(css(".caption")) == ["Bar 3: Cornet and Horn"]
   expect_lit_as_heard(tab)
 }
+
+test "sound that's refused at once is reported, and tried again at the next playing" {
+  tab = open_quartet()
+  if each(true, false) {
+    Speaker.wake.answer_next(:silent)
+  } else {
+    Speaker.play.answer_next(:silent)
+  }
+
+  tab.click("Hear the score")
+  expect tab.count(css(".playhead, .no-sound")) == 2
+  plays = Speaker.play.calls.size
+  tab.click("Hear the score")
+  expect Speaker.play.calls.size == plays + 1 and tab.count(css(".no-sound")) == 0
+}

@@ -158,10 +158,13 @@ test "a cue scrolls nothing if the picture is in sight" {
   expect tab.count(css(".playhead")) == 1 and tab.bounding_boxes(css("h1, .roll")) == boxes
 }
 
-test "the finished march starts in sight on a phone" {
+test "the finished march starts in sight on a phone, and so does the next one's score" {
   set_time_limit(120s)
   tab = open_quartet()
   tab.resize(390, 664)
   finish_quartet(tab)
+  expect_starts_in_sight(tab, 664)
+  tab.click("Next: a gust")
+  tab.press("s")
   expect_starts_in_sight(tab, 664)
 }
