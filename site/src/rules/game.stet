@@ -234,6 +234,25 @@ pub fn Game.follow_page(self, seat: Int, since_turn: Int) -> Int {
   holder
 }
 
+// Where the page that this seat holds was before each turn, and then where it is now. This too is
+// known to anyone who has watched the swaps.
+pub fn Game.trail(self, seat: Int) -> List<Int> {
+  require 0 <= seat < @size()
+  claim result.size == @history.size
+  claim every at, holder in result { @history[at].pages.get(holder) == @stands.pages[seat] }
+
+  var trail = List.filled(@turns.size + 1, seat), holder = seat
+  for at, turn in reverse @turns {
+    if turn is :swap(swap) {
+      if holder == swap.a { holder = swap.b } else if holder == swap.b { holder = swap.a }
+    }
+
+    trail[at] = holder
+  }
+
+  trail
+}
+
 pub fn Game.has_moved_since(self, turn: Int, seats: [Int]) -> Bool {
   require 0 <= turn <= @turns.size and every seat in seats { 0 <= seat < @size() }
   claim result == any seat in seats { @stands.pages[seat] != @history[turn].pages[seat] }
