@@ -1,6 +1,7 @@
 // Steps that the page tests share.
-import test_tabs { BrowserTab, css, open_tab }
+import test_tabs { BrowserTab, css, open_tab, role }
 import ./rules/blend { Tone }
+import ./rules/instrument { Instrument }
 import ./sound/speaker { Speaker }
 
 pub data QuietSpeaker {}
@@ -14,6 +15,9 @@ pub QuietSpeaker is Speaker {
 // In this march the flute holds the cornet's page, the cornet the horn's, the horn the tuba's, and
 // the tuba the flute's.
 pub fn open_quartet() -> BrowserTab { open_tab("/?wind=breeze&march=4") }
+
+// Here the flute holds the euphonium's page, the cornet the horn's, and the tuba the cornet's.
+pub fn open_gale() -> BrowserTab { open_tab("/?wind=gale&march=17") }
 
 pub fn choose(tab: BrowserTab, names: [Str]) {
   for name in names { tab.click(css(".plate", showing: name)) }
@@ -32,4 +36,20 @@ pub fn finish_quartet(tab: BrowserTab) {
 pub fn swap_pages(tab: BrowserTab, a: Str, b: Str) {
   tab.press_in("Page on {a}'s stand", "enter")
   tab.press_in("Page on {b}'s stand", "enter")
+}
+
+pub fn slip_of(holder: Str) -> Text { css(".slip[aria-label^=\"Pencil on {holder}'s page\"]") }
+
+// Pencils each of these names in on the page that's on this stand, or rubs it out if it's there.
+pub fn toggle_marks(tab: BrowserTab, holder: Str, names: [Str]) {
+  tab.click(slip_of(holder))
+  for name in names { tab.click(role(:menuitemcheckbox, name)) }
+  tab.press("tab")
+}
+
+// What's written under each stray page, as in "Flute: Cornet, Horn". Bare pages are left out.
+pub fn marks_shown(tab: BrowserTab) -> List<Text> {
+  Instrument.all.flat_map(holder => {
+    tab.texts(css(".seat.{holder.name} .names")).map(names => "{holder.label}: {names}")
+  })
 }

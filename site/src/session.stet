@@ -6,9 +6,11 @@ import ./playback
 import ./rules/blend { Tone }
 import ./rules/game { Cue, Game }
 import ./rules/march { Bar }
+import ./rules/pencil { Pencil }
 import ./rules/tracing { Tracing }
 
 pub var game = library.requested_game()
+pub var pencil = Pencil()
 
 // The seats that the next cue is for, in order.
 pub var group: List<Int> = []
@@ -63,6 +65,7 @@ task follow_address {
   restart on router.url
 
   open(library.requested_game())
+  @pencil = Pencil()
   library.save(@game)
   library.put_in_address(@game)
 }
@@ -170,6 +173,8 @@ pub fn swap(a: Int, b: Int) {
     playback.play(:taste, blend.scored(@game.stands.home_seats(), @chosen_bar, @game.march))
   }
 }
+
+pub fn set_mark(seat: Int, name: Int, is_marked: Bool) { @pencil.set(@game, seat, name, is_marked) }
 
 pub fn toggle_tracing(page: Int) {
   if @is_performing { playback.stop() }

@@ -19,6 +19,10 @@ pub fn players(game: Game, seats: [Int]) -> Text {
   listed(seats.map(seat => "{game.instrument(seat).label}"))
 }
 
+pub fn marks(game: Game, names: [Int]) -> Text {
+  if names.is_empty() { "no marks" } else { "marked {players(game, names)}" }
+}
+
 const beat_fractions: List<Text> = ["", "¼", "½", "¾"]
 
 pub fn note_label(note: Note) -> Text {

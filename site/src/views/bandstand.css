@@ -22,7 +22,8 @@
   --across: var(--seats);
   --seat-width: min(180px, 98cqw / var(--across));
   --figure-width: min(120px, var(--seat-width) * 0.9);
-  --deck: 36px;
+  --slip: 32px;
+  --deck: calc(36px + var(--slip));
   --row: calc(var(--figure-width) * 130 / 110 + var(--deck));
   position: relative;
   display: grid;
@@ -38,11 +39,11 @@
 
 .musician {
   display: grid;
-  grid-template-rows: 1fr var(--deck);
+  grid-template-rows: 1fr calc(var(--deck) - var(--slip));
   place-items: center;
   gap: 0;
   width: 100%;
-  height: 100%;
+  height: calc(100% - var(--slip));
   padding: 0;
   background: none;
   cursor: pointer;

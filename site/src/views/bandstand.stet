@@ -6,6 +6,7 @@ import ../rules/instrument { Instrument }
 import ../session
 import ../words
 import ./figures { Figure }
+import ./marks { Marks }
 import ./park { Park }
 
 fn is_over(selector: Str, point: dragging.Point) -> Bool {
@@ -55,6 +56,7 @@ pub view Bandstand() {
         <div id="seat-{seat}" class="seat {session.game.instrument(seat).name}">
           <Musician seat={seat}/>
           <Stand seat={seat} on.pointerdown={press(seat, event)} on.click={click(seat, event)}/>
+          if session.game.is_loose(seat) { <Marks seat={seat}/> }
         </div>
       }
     </div>
@@ -112,10 +114,12 @@ view Musician(seat: Int) {
 view Stand(seat: Int, ...button) {
   live is_pegged = session.game.stands.is_home(seat)
   live name = session.game.instrument(seat).label
+  live marks = session.pencil.names_on(session.game, seat)
 
   <button
     class="plain stand"
     aria-label={if @is_pegged { "{@name}'s page, pegged" } else { "Page on {@name}'s stand" }}
+    aria-description={if @marks.is_empty() { none } else { words.marks(session.game, @marks) }}
     aria-pressed={session.lifted == seat}
     disabled={@is_pegged}
     ...

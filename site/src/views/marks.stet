@@ -1,0 +1,47 @@
+// The slip of paper under a stray page, which shows its pencil marks and opens a menu of names.
+import icons { Icon }
+import widgets/menus
+import ../playback
+import ../rules/pencil { offered }
+import ../session
+import ../words
+
+pub view Marks(seat: Int) {
+  live names = session.pencil.names_on(session.game, seat)
+  live page = "{session.game.instrument(seat).label}'s page"
+
+  <menus.Menu
+    class="plain slip"
+    aria-label="Pencil on {@page}, {words.marks(session.game, @names)}"
+    popup_label="Whose {@page} may be"
+  >
+    view label() { <Writing names={@names}/> }
+    <Choices seat={seat} names={@names}/>
+  </menus.Menu>
+}
+
+// The names cover their count, unless they don't fit.
+view Writing(names: [Int]) {
+  if names.is_empty() {
+    <Icon name={icons.pencil}/>
+  } else {
+    <span class="writing">
+      <span class="count">{names.size.with_noun("name", "names")}</span>
+      <span class="names">{names.map(name => session.game.instrument(name).label).join(", ")}</span>
+    </span>
+  }
+}
+
+view Choices(seat: Int, names: [Int]) {
+  // A playing that's still waiting for its sound mustn't start behind the menu.
+  task make_way_for_menu { playback.stop_unless_started() }
+
+  for name in offered(session.game, seat) {
+    <menus.CheckboxItem
+      checked={names.has(name)}
+      on.click={session.set_mark(seat, name, not names.has(name))}
+    >
+      {session.game.instrument(name).label}
+    </menus.CheckboxItem>
+  }
+}
