@@ -4,6 +4,7 @@ import router
 import storage
 import ./rules/diary { Diary, Loss, loss_in }
 import ./rules/game { Game, MarchNumber, march_count }
+import ./rules/pencil { Pencil }
 import ./rules/wind { Wind }
 
 pub const save_key = "diary"
@@ -32,14 +33,21 @@ pub fn report_loss(game: Game) {
 
 pub fn dismiss_loss() { @loss = none }
 
-pub fn save(game: Game) {
+pub fn save(game: Game, pencil: Pencil) {
   // Saving wipes out any sign of damage.
   report_loss(game)
-  @saved.change(it => it.write(game))
+  @saved.change(it => {
+    it.write(game)
+    it.write_pencil(game.wind, game.number, pencil)
+  })
+
   if @has_save_failed { return }
   @last_save = (game.wind, game.number, saved_text())
   if @reported.value is not none { @reported.set(none) }
 }
+
+// A tab that was frozen hasn't heard what the others have saved.
+pub fn read_again() { @saved.read_again() }
 
 pub fn best_points(wind: Wind) -> Int? { @diary.best_points(wind) }
 

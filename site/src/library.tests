@@ -1,5 +1,8 @@
 import test_tabs { BrowserTab, css, open_blank_tab, open_tab, role }
-import ./helpers { QuietSpeaker, choose, cue_bar, finish_quartet, open_quartet, swap_pages }
+import ./helpers {
+  QuietSpeaker, choose, cue_bar, finish_quartet, marks_shown, open_quartet, swap_pages,
+  toggle_marks,
+}
 import ./sound/speaker { Speaker }
 
 with test_tabs, Speaker = QuietSpeaker {}
@@ -300,4 +303,104 @@ test "the march after a finished one has never been opened either" {
   finish_quartet(tab)
   tab.click("Next: a gust")
   expect tab.address() == "/?wind=gust&march=500"
+}
+
+test "marks are shared by tabs and saved with their game, but a link doesn't carry them" {
+  set_time_limit(120s)
+  tabs = [open_quartet(), open_quartet()]
+  toggle_marks(tabs[0], "Flute", ["Cornet"])
+  expect marks_shown(tabs[1]) == ["Flute: Cornet"]
+  swap_pages(tabs[1], "Flute", "Tuba")
+  for tab in tabs {
+    expect tab.is_visible("Flute's page, pegged") and marks_shown(tab) == ["Tuba: Cornet"]
+    tab.reload()
+    expect marks_shown(tab) == ["Tuba: Cornet"] and loss_notices(tab) == 0
+    tab.click("New march")
+    tab.click(css(".wind", showing: "Breeze"))
+    expect marks_shown(tab).is_empty()
+    tab.back()
+    expect marks_shown(tab) == ["Tuba: Cornet"]
+  }
+
+  expect marks_shown(open_tab(tabs[0].address(), browser: "another")).is_empty()
+  toggle_marks(tabs[0], "Tuba", ["Cornet"])
+  expect tabs.all(tab => marks_shown(tab).is_empty())
+  swap_pages(tabs[1], "Cornet", "Horn")
+  for tab in tabs { tab.reload() }
+  expect tabs.all(tab => marks_shown(tab).is_empty())
+}
+
+test "a mark from another tab leaves this one's group, tracing and playing alone" {
+  tabs = [open_quartet(), open_quartet()]
+  choose(tabs[0], ["Flute", "Horn", "Tuba"])
+  cue_bar(tabs[0], 2)
+  tabs[0].click("Trace the Horn part")
+  toggle_marks(tabs[1], "Flute", ["Cornet"])
+  expect tabs[0].count(css(".traced, .playhead")) == 2 and tabs[0].is_enabled("Cue bar 2")
+}
+
+// The page on the horn's stand bears Tuba. This is how marks were first saved.
+const one_mark = `{"entries":[{"wind":"breeze","number":4,"moves":[{"swap":[0,1]}],`
+  + `"pencil":{"marks":[{"page":2,"name":3}],"strokes":1}}]}`
+
+test "a tab that was frozen neither loses the marks made meanwhile nor brings old ones back" {
+  tab = open_with_save(one_mark)
+  meanwhile = one_mark.replace(`2,"name":3}],"strokes":1`, `3,"name":2}],"strokes":3`)
+  tab.store(:local, "diary", meanwhile, is_heard: false)
+  is_marking = each(true, false)
+  if is_marking {
+    toggle_marks(tab, "Flute", ["Horn"])
+  } else {
+    choose(tab, ["Flute", "Horn", "Tuba"])
+    cue_bar(tab, 1)
+  }
+
+  if each(true, false) { tab.reload() }
+  expected: List<Text> = if is_marking { ["Flute: Horn", "Tuba: Horn"] } else { ["Tuba: Horn"] }
+  expect marks_shown(tab) == expected
+}
+
+// These are from a tab with another march, and from one that made a move in this one.
+const saves_over: List<Text> = [
+  `{"entries":[{"wind":"gust","number":1,"moves":[]}]}`,
+  one_swap.replace(`[0,1]}`, `[0,1]},{"cue":[[0,1,2],0]}`),
+]
+
+test "a mark is saved again if another tab saves over it at the same moment" {
+  tab = open_with_save(one_swap)
+  toggle_marks(tab, "Horn", ["Tuba"])
+  tab.store(:local, "diary", saves_over[each(0..saves_over.size)])
+  expect marks_shown(tab) == ["Horn: Tuba"]
+  tab.reload()
+  expect marks_shown(tab) == ["Horn: Tuba"] and tab.is_visible("Cornet's page, pegged")
+}
+
+test "marks stay on their pages when there's no room to save them" {
+  tab = open_quartet()
+  tab.set_storage_full(true)
+  toggle_marks(tab, "Flute", ["Cornet", "Horn"])
+  swap_pages(tab, "Flute", "Tuba")
+  toggle_marks(tab, "Horn", ["Tuba"])
+  expect marks_shown(tab) == ["Horn: Tuba", "Tuba: Cornet, Horn"]
+
+  tab.set_storage_full(false)
+  toggle_marks(tab, "Tuba", ["Horn"])
+  tab.reload()
+  expect marks_shown(tab) == ["Horn: Tuba", "Tuba: Cornet"]
+}
+
+test "an open game's marks, like its moves, outlast a ruined save and go into the next" {
+  tab = open_with_save(one_mark)
+  tab.store(:local, "diary", "not a diary", is_heard: each(true, false))
+  toggle_marks(tab, "Flute", ["Horn"])
+  tab.reload()
+  expect marks_shown(tab) == ["Flute: Horn", "Horn: Tuba"]
+  expect tab.is_visible("Cornet's page, pegged")
+}
+
+test "a mark is saved even if the count of changes can go no higher" {
+  tab = open_with_save(one_mark.replace(`"strokes":1`, "\"strokes\":{Int.max_value()}"))
+  toggle_marks(tab, "Flute", ["Horn"])
+  tab.reload()
+  expect marks_shown(tab) == ["Flute: Horn", "Horn: Tuba"]
 }

@@ -10,7 +10,7 @@ import ./rules/pencil { Pencil }
 import ./rules/tracing { Tracing }
 
 pub var game = library.requested_game()
-pub var pencil = Pencil()
+pub var pencil = saved_pencil()
 
 // The seats that the next cue is for, in order.
 pub var group: List<Int> = []
@@ -65,8 +65,8 @@ task follow_address {
   restart on router.url
 
   open(library.requested_game())
-  @pencil = Pencil()
-  library.save(@game)
+  @pencil = saved_pencil()
+  library.save(@game, @pencil)
   library.put_in_address(@game)
 }
 
@@ -77,7 +77,23 @@ task keep_up_with_save {
 
   saved = library.diary.resume(@game.wind, @game.number)
   if saved.turns == @game.turns { return }
-  if @game.carries_on_from(saved) { library.save(@game) } else { open(saved) }
+  if @game.carries_on_from(saved) { library.save(@game, @pencil) } else { open(saved) }
+}
+
+task keep_up_with_saved_marks {
+  restart on library.diary
+
+  if not take_in_saved_marks() { library.save(@game, @pencil) }
+}
+
+fn saved_pencil() -> Pencil { library.diary.pencil(@game.wind, @game.number) }
+
+// Returns false if this tab's marks are newer than those in the save.
+fn take_in_saved_marks() -> Bool {
+  saved = saved_pencil()
+  if saved.strokes < @pencil.strokes { return false }
+  @pencil = saved
+  true
 }
 
 // Damage doesn't always change the diary that's read.
@@ -174,7 +190,12 @@ pub fn swap(a: Int, b: Int) {
   }
 }
 
-pub fn set_mark(seat: Int, name: Int, is_marked: Bool) { @pencil.set(@game, seat, name, is_marked) }
+pub fn set_mark(seat: Int, name: Int, is_marked: Bool) {
+  library.read_again()
+  _ = take_in_saved_marks()
+  @pencil.set(@game, seat, name, is_marked)
+  library.save(@game, @pencil)
+}
 
 pub fn toggle_tracing(page: Int) {
   if @is_performing { playback.stop() }

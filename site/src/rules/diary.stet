@@ -3,12 +3,19 @@
 import json { Json }
 import ./game { Game, MarchNumber, Turn, march_count }
 import ./march { Bar }
+import ./pencil { Pencil }
 import ./wind { Wind }
 
 type Move = cue(seats: List<Int>, bar: Bar) | swap(a: Int, b: Int)
 
-// Only a finished game has points.
-data Entry { wind: Wind, number: MarchNumber, moves: List<Move>, points: Int? }
+// Only a finished game has points, and only one that has been marked has a pencil.
+data Entry {
+  wind: Wind,
+  number: MarchNumber,
+  moves: List<Move>,
+  points: Int?,
+  pencil: Pencil? = none,
+}
 
 // The game that was open most recently is last.
 pub type Diary { entries: List<Entry> = [] }
@@ -72,6 +79,9 @@ pub fn Diary.write(edit self, played: Game) {
     }
   }
 
+  // Saving a move never loses or changes a mark.
+  claim @pencil(played.wind, played.number) == (old self).pencil(played.wind, played.number)
+
   is_behind = not played.carries_on_from(@resume(played.wind, played.number))
   prove every saved: Game {
     if game.grows_into(saved, played) and saved.is_finished() { played.turns == saved.turns }
@@ -82,10 +92,39 @@ pub fn Diary.write(edit self, played: Game) {
   var entry = entry_for(played)
   if @find(played.wind, played.number) is some(at) {
     earlier = @entries.remove(at)
-    if is_behind { entry = earlier }
+    if is_behind { entry = earlier } else { entry.pencil = earlier.pencil }
   }
 
   @entries.push(entry)
+}
+
+pub fn Diary.pencil(self, wind: Wind, number: MarchNumber) -> Pencil {
+  at = @find(wind, number) else return Pencil()
+  @entries[at].pencil else Pencil()
+}
+
+// A saved game keeps whichever marks are newer, without those that its moves have rubbed out.
+pub fn Diary.write_pencil(edit self, wind: Wind, number: MarchNumber, penciled: Pencil) {
+  spec before = (old self).pencil(wind, number)
+  spec newer = if penciled.strokes >= before.strokes { penciled } else { before }
+  claim if @entry(wind, number) is not none {
+    @pencil(wind, number) == newer.tidied((old self).resume(wind, number))
+  }
+
+  // Saving marks changes nothing else, in this game or in any other.
+  claim @entries.size == old @entries.size
+  claim every at, entry in old @entries {
+    if at == (old self).find(wind, number) {
+      Entry { ..@entries[at], pencil: entry.pencil } == entry
+    } else {
+      @entries[at] == entry
+    }
+  }
+
+  at = @find(wind, number) else return
+  saved = @pencil(wind, number)
+  kept = if penciled.strokes >= saved.strokes { penciled } else { saved }
+  @entries[at].pencil = if kept == Pencil() { none } else { kept.tidied(@resume(wind, number)) }
 }
 
 fn move_of(turn: Turn) -> Move {

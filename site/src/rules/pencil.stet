@@ -1,13 +1,20 @@
 // Pencil marks, which say whose the player thinks that each stray page may be.
+import json { Json }
 import ./game { Game }
 
 // A page is known by the seat where the gust left it, so a mark travels with it through every swap
 // and doesn't say whose it is. `name` is a musician's seat.
 pub data Mark { page: Int, name: Int }
 
-pub data Pencil { marks: List<Mark> }
+type Strokes = Int where it >= 0
 
-pub fn Pencil.new() -> Pencil { Pencil { marks: [] } }
+// `strokes` counts the player's changes, and so says which of two copies is the newer.
+pub data Pencil { marks: List<Mark>, strokes: Strokes }
+
+Mark is Json
+Pencil is Json
+
+pub fn Pencil.new() -> Pencil { Pencil { marks: [], strokes: 0 } }
 
 // Whether the page that's on this seat's stand may bear this name.
 pub spec fn may_bear(game: Game, seat: Int, name: Int) -> Bool {
@@ -61,6 +68,23 @@ pub fn Pencil.set(edit self, game: Game, seat: Int, name: Int, is_marked: Bool) 
   mark = Mark { page: game.trail(seat)[0], name }
   @marks.retain(other => other != mark)
   if is_marked and offered(game, seat).has(name) { @marks.push(mark) }
+
+  // Only a damaged save has a count that can't go up.
+  @strokes = @strokes.checked_add(1) else @strokes
+}
+
+// Just the marks that are on this game's pages.
+pub fn Pencil.tidied(self, game: Game) -> Pencil {
+  claim result.strokes == @strokes
+  claim every seat: Int {
+    every name: Int { result.bears(game, seat, name) == @bears(game, seat, name) }
+  }
+
+  marks = @marks.filter(mark => {
+    0 <= mark.page < game.size() and offered(game, game.follow_page(mark.page, 0)).has(mark.name)
+  })
+
+  Pencil { ..self, marks }
 }
 
 // Whatever is played in between, a page keeps just those of its marks that it may still bear.
