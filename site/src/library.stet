@@ -1,5 +1,6 @@
 // Finds games and keeps them. The address names the open one, so a link gives a friend the very
 // same puzzle, and Back returns to the one before.
+import json
 import router
 import storage
 import ./rules/diary { Diary, Loss, loss_in }
@@ -41,9 +42,18 @@ pub fn save(game: Game, pencil: Pencil) {
     it.write_pencil(game.wind, game.number, pencil)
   })
 
-  if @has_save_failed { return }
+  if @has_save_failed or not wipe_out_damage() { return }
   @last_save = (game.wind, game.number, saved_text())
   if @reported.value is not none { @reported.set(none) }
+}
+
+// The slot writes nothing if the diary is just as it was read, which would leave the damage to be
+// reported again. This keeps a copy where the slot would have. It returns false if there's no room.
+fn wipe_out_damage() -> Bool {
+  damaged = @reported.value else return true
+  if saved_text() != damaged { return true }
+  _ = Storage.set(:local, "{save_key}.replaced", damaged)
+  Storage.set(:local, save_key, json.encode(@diary))
 }
 
 // A tab that was frozen hasn't heard what the others have saved.

@@ -404,3 +404,33 @@ test "a mark is saved even if the count of changes can go no higher" {
   tab.reload()
   expect marks_shown(tab) == ["Flute: Horn", "Horn: Tuba"]
 }
+
+test "an older save opens with no marks, and a spoiled mark is reported once" {
+  tab = open_with_save(one_swap)
+  expect tab.is_visible("Cornet's page, pegged")
+  expect marks_shown(tab).is_empty() and loss_notices(tab) == 0
+  toggle_marks(tab, "Horn", ["Tuba"])
+  expect tab.stored(:local, "diary") == one_mark
+
+  is_heard = each(false, true)
+  tab.store(
+    :local,
+    "diary",
+    one_mark.replace(`"name":3`, each(`"name":9`, `"name":"oboe"`)),
+    is_heard: is_heard,
+  )
+  if not is_heard { tab.reload() }
+  for notices in [1, 0] {
+    expect tab.is_visible("Cornet's page, pegged")
+    expect marks_shown(tab).is_empty() and loss_notices(tab) == notices
+    tab.reload()
+  }
+}
+
+test "an unreadable game is reported once, even if no move is made before the next visit" {
+  damaged = one_swap.replace(`[{"wind"`, `[7,{"wind"`)
+  tab = open_with_save(damaged)
+  expect loss_notices(tab) == 1 and tab.stored(:local, "diary.replaced") == damaged
+  tab.reload()
+  expect loss_notices(tab) == 0 and loss_notices(open_quartet()) == 0
+}

@@ -198,7 +198,22 @@ data Unread is Json { entries: List<json.RawJson> }
 // An entry that's damaged, or is from a later version of the page, mustn't lose the others.
 fn salvaged(text: Str) -> Diary? {
   unread = try json.try_decode<Unread>(text)
-  Diary { entries: unread.entries.filter_map(entry => json.try_decode<Entry>(entry.text())) }
+  Diary { entries: unread.entries.filter_map(entry => salvaged_entry(entry.text())) }
+}
+
+data UnreadEntry is Json {
+  wind: Wind,
+  number: MarchNumber,
+  moves: List<Move>,
+  points: Int?,
+  pencil: json.RawJson?,
+}
+
+// Damage to an entry's marks mustn't lose its moves.
+fn salvaged_entry(text: Str) -> Entry? {
+  UnreadEntry { wind, number, moves, points, pencil } = try json.try_decode<UnreadEntry>(text)
+  readable = if pencil is some(unread) { Pencil.salvaged(unread.text()) } else { none }
+  Entry { wind, number, moves, points, pencil: readable }
 }
 
 pub proof fn reads_back(diary: Diary) { claim Diary.read(json.encode(diary)) == diary }
@@ -215,7 +230,16 @@ pub fn loss_in(text: Str, wind: Wind, number: MarchNumber) -> Loss? {
   }
 
   diary = Diary { entries: listed.entries }
-  if diary.is_cut_short(wind, number) { :part } else { none }
+  if diary.is_cut_short(wind, number) or diary.has_forbidden_mark(wind, number) {
+    :part
+  } else {
+    none
+  }
+}
+
+fn Diary.has_forbidden_mark(self, wind: Wind, number: MarchNumber) -> Bool {
+  saved = @pencil(wind, number)
+  not saved.marks.is_empty() and saved.tidied(@resume(wind, number)) != saved
 }
 
 fn Diary.is_cut_short(self, wind: Wind, number: MarchNumber) -> Bool {

@@ -1,4 +1,5 @@
 import ./march { March }
+import ./pencil { Mark }
 import ./stands { Stands }
 
 fn finished_quartet() -> Game {
@@ -62,4 +63,59 @@ test "a finished game whose save is damaged keeps the moves that are made again"
   played.swap(0, 2)
   diary.write(played)
   expect diary.resume(:breeze, 4).turns.size == 2
+}
+
+// The cornet is pegged, and the page on the horn's stand bears Tuba.
+const marks = `[{"page":2,"name":3}]`
+
+const marked_save = `{"entries":[{"wind":"breeze","number":4,"moves":[{"swap":[0,1]}],`
+  + `"pencil":{"marks":`
+  + marks
+  + `,"strokes":5}}]}`
+
+// Opens and saves a damaged text as the page does, and returns the marks that are left.
+fn marks_after_repair(text: Str) -> List<Mark> {
+  expect loss_in(text, :breeze, 4) == :part
+  var diary = Diary.read(text) else panic("the whole save was lost")
+  resumed = diary.resume(:breeze, 4)
+  expect resumed.turns.size == 1
+  opened = copy diary.pencil(:breeze, 4)
+  diary.write(resumed)
+  diary.write_pencil(:breeze, 4, opened)
+  expect loss_in(json.encode(diary), :breeze, 4) is none
+  diary.pencil(:breeze, 4).marks
+}
+
+// These can't be read, or are outside the band, or are ruled out by a peg or a stand.
+const wrong_marks: List<Text> = [
+  `null`, `7`, `{}`, `{"page":3,"name":"horn"}`, `{"page":3,"name":2.5}`, `{"page":3,"name":4}`,
+  `{"page":3,"name":-1}`, `{"page":4,"name":2}`, `{"page":-1,"name":2}`, `{"page":3,"name":1}`,
+  `{"page":0,"name":2}`, `{"page":3,"name":3}`, `{"page":1,"name":0}`,
+]
+
+test "a damaged mark is reported, and loses no move and no other mark" {
+  expect loss_in(marked_save, :breeze, 4) is none
+  damaged =
+    marked_save.replace(`"marks":[`, `"marks":[` + wrong_marks[each(0..wrong_marks.size)] + ",")
+  expect marks_after_repair(damaged) == [Mark { page: 2, name: 3 }]
+}
+
+test "marks that aren't even a list are reported, and lose no move" {
+  spoiled = each(marks, `{"marks":` + marks + `,"strokes":5}`)
+  expect marks_after_repair(marked_save.replace(spoiled, each(`7`, `"none"`, `{}`))).is_empty()
+}
+
+test "a damaged count of changes loses no mark" {
+  damaged = marked_save.replace(`,"strokes":5`, each("", `,"strokes":-1`, `,"strokes":"many"`))
+  expect marks_after_repair(damaged) == [Mark { page: 2, name: 3 }]
+}
+
+test "a mark that a move rubs out leaves the save, and raises no alarm" {
+  var diary = json.decode<Diary>(marked_save)
+  var played = diary.resume(:breeze, 4)
+  played.swap(2, 3)
+  diary.write(played)
+  diary.write_pencil(:breeze, 4, Pencil())
+  expect diary.pencil(:breeze, 4).marks.is_empty()
+  expect loss_in(json.encode(diary), :breeze, 4) is none
 }

@@ -16,6 +16,16 @@ Pencil is Json
 
 pub fn Pencil.new() -> Pencil { Pencil { marks: [], strokes: 0 } }
 
+data Unread is Json { marks: List<json.RawJson>, strokes: json.RawJson? }
+
+// What can be read of a saved pencil, since one damaged mark mustn't lose the others.
+pub fn Pencil.salvaged(text: Str) -> Pencil? {
+  unread = try json.try_decode<Unread>(text)
+  strokes = if unread.strokes is some(count) { json.try_decode<Strokes>(count.text()) } else { none }
+  marks = unread.marks.filter_map(mark => json.try_decode<Mark>(mark.text()))
+  Pencil { marks, strokes: strokes else 0 }
+}
+
 // Whether the page that's on this seat's stand may bear this name.
 pub spec fn may_bear(game: Game, seat: Int, name: Int) -> Bool {
   pages = game.stands.pages
