@@ -7,3 +7,6 @@
 .verdict { font-weight: bold }
 .fits { color: var(--success-text, var(--success)) }
 .offer, .offer:hover { border-color: #b9831c; background: #ffdf7e; color: #33230f }
+.choices { display: flex; gap: 0.25rem }
+.choices button { height: auto; min-height: 1.7rem; padding-inline: 0.45rem }
+.offer { flex: 1; white-space: normal }

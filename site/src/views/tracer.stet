@@ -1,5 +1,6 @@
 // The tracing paper's controls, and what the player may conclude from how well it fits.
 import icons { Icon }
+import ../rules/pencil { offered }
 import ../rules/tracing { Doubt, Tracing, is_in_blend }
 import ../session
 import ../words
@@ -89,9 +90,29 @@ view Verdict(traced: Tracing) {
       if holder != seat {
         <p class="moved">"What the {name(seat)} played has since gone to the {name(holder)}."</p>
       }
-      <button class="small offer" on.click={session.swap(holder, traced.page)}>
-        <Icon name={icons.arrow_left_right}/>"Swap {name(holder)} and {name(traced.page)}"
-      </button>
+      <Offer holder={holder} owner={traced.page}/>
     }
+  }
+}
+
+view Offer(holder: Int, owner: Int) {
+  live can_mark = offered(session.game, holder).has(owner)
+  live is_marked = session.pencil.names_on(session.game, holder).has(owner)
+
+  <div class="choices">
+    <button class="small offer" on.click={session.swap(holder, owner)}>
+      <Icon name={icons.arrow_left_right}/>"Swap {name(holder)} and {name(owner)}"
+    </button>
+    <button
+      class="small pencil"
+      aria-description="{name(owner)} on {name(holder)}'s page"
+      disabled={not @can_mark}
+      on.click={session.set_mark(holder, owner, true)}
+    >
+      <Icon name={if @is_marked { icons.check } else { icons.pencil }}/>"Pencil it in"
+    </button>
+  </div>
+  if not @can_mark {
+    <p class="muted">"That page has already been on the {name(owner)}'s stand."</p>
   }
 }

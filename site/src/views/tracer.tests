@@ -1,5 +1,7 @@
 import test_tabs { BrowserTab, css, open_tab }
-import ../helpers { QuietSpeaker, choose, cue_bar, open_quartet, swap_pages }
+import ../helpers {
+  QuietSpeaker, choose, cue_bar, marks_shown, open_quartet, swap_pages, toggle_marks,
+}
 import ../sound/speaker { Speaker }
 
 with test_tabs, Speaker = QuietSpeaker {}
@@ -99,4 +101,36 @@ test "a clear fit in a gale comes with no warning" {
   tab.click("Read by Tuba")
   expect tab.texts(css(".verdict, .caution, .offer"))
     == ["4 of 4 notes fit.", "Swap Tuba and Cornet"]
+}
+
+test "Pencil it in adds the traced name to the page that the swap would send home" {
+  tab = tracing_horn_in(2)
+  swap_pages(tab, "Cornet", "Tuba")
+  toggle_marks(tab, "Tuba", ["Flute"])
+  tab.click("Read by Cornet")
+  for _ in 0..2 {
+    tab.click("Pencil it in")
+    expect marks_shown(tab) == ["Tuba: Flute, Horn"] and tab.count(css(".entry")) == 2
+  }
+}
+
+test "each of two offers has its own Pencil it in, and marks change neither offer nor warning" {
+  tab = open_tab("/?wind=gust&march=2")
+  choose(tab, ["Clarinet", "Cornet", "Horn"])
+  cue_bar(tab, 1)
+  tab.click("Trace the Tuba part")
+  tab.click("Read by Cornet")
+  before = tab.texts(css(".tracer"))
+  tab.click(css(".choices:last-child .pencil"))
+  expect marks_shown(tab) == ["Cornet: Tuba"] and tab.texts(css(".tracer")) == before
+}
+
+// The horn's page is like the flute's in the last bar, and visits the flute's stand.
+test "a name that's ruled out can't be penciled in, even if its tracing fits" {
+  tab = tracing_horn_in(8)
+  for other in ["Horn", "Cornet", "Cornet"] { swap_pages(tab, "Flute", other) }
+  tab.click("Trace the Flute part")
+  tab.click("Read by Cornet")
+  expect tab.is_enabled("Swap Cornet and Flute") and tab.is_disabled("Pencil it in")
+  expect tab.is_visible("That page has already been on the Flute's stand.")
 }
