@@ -3,12 +3,13 @@ import widgets/shortcuts { Command }
 import ./playback
 import ./session
 
-pub type Shortcut = musician(seat: Int) | cue | hear_cue | hear_score | stop
+pub type Shortcut = musician(seat: Int) | cue | hear_cue | hear_score | hear_tracing | stop
 
 pub const commands: List<Command<Shortcut>> = [
   Command { id: :cue, label: "Give the cue", keys: "c" },
   Command { id: :hear_cue, label: "Hear the cue again", keys: "h" },
   Command { id: :hear_score, label: "Hear the score", keys: "s" },
+  Command { id: :hear_tracing, label: "Hear the tracing", keys: "t" },
   Command { id: :stop, label: "Stop the music, and put a page down", keys: "escape" },
 ]
 
@@ -28,6 +29,7 @@ pub fn press(event: KeyEvent) {
     :cue => session.give_cue()
     :hear_cue => session.replay_cue()
     :hear_score => session.play_score()
+    :hear_tracing => session.play_tracing()
     :stop => {
       playback.stop()
       session.put_page_down()

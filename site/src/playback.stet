@@ -6,11 +6,12 @@ import ./rules/notes { Note, steps_per_bar }
 import ./sound/speaker { Speaker }
 import ./sound/waking
 
-// A cue and its score are taken slowly. A taste is one bar of the march, played when a page is
-// found.
+// A cue, and whatever is compared with one, is taken slowly. A taste is one bar of the march,
+// played when a page is found.
 pub table Piece | bars: Int | step_ms: Int {
   cue           | 1         | 180
   score         | 1         | 180
+  tracing       | 1         | 180
   taste         | 1         | 130
   march         | bar_count | 130
 }
@@ -19,8 +20,9 @@ pub data Position { bar: Int, step: Int }
 
 pub var position: Position? = none
 
-// This is set a moment before there's a position, while the sound is being made.
+// These are set a moment before there's a position, while the sound is being made.
 pub var piece: Piece? = none
+pub var played: List<Tone> = []
 
 // This goes up at each playing's first note, even if it cuts off one that's just the same.
 pub var start_count = 0
@@ -33,6 +35,7 @@ pub action play(what: Piece, tones: List<Tone>) {
 
   fall_silent()
   @piece = what
+  @played = tones
   if not @is_muted and await waking.wait_for_sound() {
     asked = Clock.monotonic()
     answer = await Speaker.play(tones, F64(what.step_ms) / 1000.0)

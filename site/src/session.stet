@@ -59,6 +59,15 @@ pub live heard: List<Tone> = if @is_performing {
   @shown_cue?.tones else []
 }
 
+pub live traced_tones: List<Tone> = @tracing?.tones(@bar, @game.march) else []
+
+// The picture follows the tracing, and nothing may play on unseen.
+task stop_if_outdated {
+  run while playback.piece == :tracing and playback.played != @traced_tones
+
+  playback.stop()
+}
+
 pub live can_cue = @game.is_group(@group) and not @game.is_finished()
 
 task follow_address {
@@ -138,6 +147,12 @@ pub fn play_score() {
   // Stopping a performance changes what's on show, so it has to come first.
   playback.stop()
   playback.play(:score, blend.scored(@compared, @bar, @game.march))
+}
+
+pub fn play_tracing() {
+  if @tracing is none { return }
+  playback.stop()
+  playback.play(:tracing, @traced_tones)
 }
 
 pub fn play_march() {

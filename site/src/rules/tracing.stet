@@ -23,6 +23,14 @@ pub fn Tracing.notes(self, bar: Bar, march: March) -> List<Note> {
   shifted(march.parts[@page].bars[bar], @shift)
 }
 
+// A tracing is nobody's, so it's heard in the soft tone.
+pub fn Tracing.tones(self, bar: Bar, march: March) -> List<Tone> {
+  claim notes.is_shift_of(march.parts[@page].bars[bar], result.map(tone => tone.note), @shift)
+  claim every tone in result { tone.voice is none }
+
+  @notes(bar, march).map(note => Tone { note, voice: none })
+}
+
 // A tone in someone's own voice is accounted for, so it can't be from a stray page.
 pub fn is_in_blend(note: Note, tones: [Tone]) -> Bool { tones.has(Tone { note, voice: none }) }
 

@@ -29,6 +29,7 @@
 .key-scored { height: 11px; background: linear-gradient(90deg, #1f7fc4, #d03a34, #cf7a0a); opacity: 0.5 }
 
 details { margin: 0; padding: 0; border: 0; font-size: 0.82rem }
+details p + p { margin-top: 0.3rem }
 summary { width: fit-content; min-height: 24px; padding: 0 }
 
 @media (max-width: 500px) {

@@ -1,6 +1,7 @@
 // The listener's desk: a tab for each bar of the march, and the picture of the chosen one.
 import widgets/tabs
 import ../playback
+import ../rules/blend { Tone }
 import ../rules/march { Bar }
 import ../session
 import ../words
@@ -80,5 +81,10 @@ view NoteNames() {
     } else {
       <p>{words.note_labels(session.heard)}</p>
     }
+    <Named label="The tracing" tones={session.traced_tones}/>
   </details>
+}
+
+view Named(label: Str, tones: [Tone]) {
+  if not tones.is_empty() { <p class="named"><b>"{label}: "</b>{words.note_labels(tones)}</p> }
 }

@@ -36,6 +36,7 @@ test "whatever is playing, the button names the chosen bar, and only that is pai
   match piece {
     :cue => tab.click("Cue bar 3")
     :score => tab.click("Hear the score")
+    :tracing => for button in ["Trace the Horn part", "Hear the tracing"] { tab.click(button) }
     :taste => {}
     :march => tab.click("Play the march 1 of 4")
   }

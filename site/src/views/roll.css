@@ -38,6 +38,7 @@ text { font-size: 11px; font-weight: bold; fill: var(--part); stroke: var(--pape
 .has-tracing { cursor: ns-resize; touch-action: none }
 .has-tracing .scored { opacity: 0.5 }
 .traced { fill: var(--part); stroke: var(--part); stroke-width: 2 }
+.glow { stroke: var(--gold); stroke-width: 26 }
 .gap { fill: var(--paper); stroke: none }
 .fit { stroke: var(--gold); stroke-width: 15; stroke-opacity: 0.5 }
 

@@ -131,6 +131,11 @@ view TracedPart(traced: Tracing) {
   live line = traced.notes(session.bar, session.game.march)
 
   <g class="traced {session.game.instrument(traced.page).name}">
+    for i, note in @line key i {
+      if playback.piece == :tracing and playback.is_sounding(note) {
+        <g class="sounding"><Tail class="glow" note={note} scale={@scale}/></g>
+      }
+    }
     <Contour notes={@line} scale={@scale} head_radius={8.0}/>
     for i, note in @line key i {
       <Head
@@ -147,8 +152,9 @@ view HeardTone(tone: Tone) {
   live note = tone.note
   live unison =
     session.heard.count(other => (other.note.start, other.note.pitch) == (@note.start, @note.pitch))
+  live is_played = playback.piece is some(:cue | :taste | :march)
 
-  <g class="heard" class.sounding={playback.piece != :score and playback.is_sounding(@note)}>
+  <g class="heard" class.sounding={@is_played and playback.is_sounding(@note)}>
     <title>{words.note_label(@note)}</title>
     <g class={tone.voice?.name}>
       <Tail class="tail" note={@note} scale={@scale}/>

@@ -27,7 +27,12 @@ fn warning(doubt: Doubt) -> Text {
 
 pub view Tracer() {
   <section class="panel tracer" tabindex="-1">
-    <h2>"Tracing paper"</h2>
+    <header>
+      <h2>"Tracing paper"</h2>
+      <button class="small hear-tracing" disabled={session.tracing is none} on.click={session.play_tracing()}>
+        "Hear the tracing"
+      </button>
+    </header>
     if session.tracing is some(traced) {
       <Readers traced={traced}/>
       if session.shown_cue is none {
