@@ -9,8 +9,8 @@ import ./stands { Stands }
 pub data Tone { note: Note, voice: Instrument? }
 
 // Musicians only play out in their own voices once they have their own pages.
-fn played_from(seat: Int, bar: Bar, march: March, stands: Stands) -> List<Tone> {
-  spec written = march.parts[stands.pages[seat]].bars[bar]
+pub fn played_from(seat: Int, page: Int, bar: Bar, march: March) -> List<Tone> {
+  spec written = march.parts[page].bars[bar]
   spec player = march.parts[seat].instrument
   claim result.size == written.size
   claim every i, tone in result {
@@ -20,30 +20,33 @@ fn played_from(seat: Int, bar: Bar, march: March, stands: Stands) -> List<Tone> 
   }
 
   claim every tone in result {
-    if stands.pages[seat] == seat { tone.voice == player } else { tone.voice is none }
+    if page == seat { tone.voice == player } else { tone.voice is none }
   }
 
   reader = march.parts[seat].instrument
-  voice = if stands.is_home(seat) { some(reader) } else { none }
-  march.parts[stands.pages[seat]].read_by(reader, bar).map(note => Tone { note, voice })
+  voice = if page == seat { some(reader) } else { none }
+  march.parts[page].read_by(reader, bar).map(note => Tone { note, voice })
 }
 
 // These seats play a bar of whichever pages they hold. The tones are sorted, so that not even their
 // order says who played what.
 pub fn heard(seats: [Int], bar: Bar, march: March, stands: Stands) -> List<Tone> {
-  claim is_permutation(result, seats.flat_map(seat => played_from(seat, bar, march, stands)))
+  claim is_permutation(
+    result,
+    seats.flat_map(seat => played_from(seat, stands.pages[seat], bar, march)),
+  )
   claim every i in 1..result.size {
     rank(result[i - 1]) < rank(result[i]) or result[i - 1] == result[i]
   }
 
-  var tones = seats.flat_map(seat => played_from(seat, bar, march, stands))
+  var tones = seats.flat_map(seat => played_from(seat, stands.pages[seat], bar, march))
   tones.sort_by(rank)
   tones
 }
 
 // Different tones mustn't tie, or they'd stay in the order of their players' seats. A stray note
 // comes after the same one in a pegged musician's voice, so that it's drawn on top.
-fn rank(tone: Tone) -> (Int, Int, Int, Int) {
+pub fn rank(tone: Tone) -> (Int, Int, Int, Int) {
   voice = if tone.voice is some(instrument) { Int(instrument) } else { Instrument.all.size }
   (tone.note.start, tone.note.pitch, tone.note.length, voice)
 }
@@ -56,7 +59,8 @@ pub proof fn only_players_matter(seats: [Int], bar: Bar, march: March, one: Stan
 
   if heard(seats, bar, march, other) returns tones {
     prove every seat in seats {
-      played_from(seat, bar, march, one) == played_from(seat, bar, march, other)
+      played_from(seat, one.pages[seat], bar, march)
+        == played_from(seat, other.pages[seat], bar, march)
     }
 
     permutation_sorted(heard(seats, bar, march, one), tones, (a, b) => rank(a) < rank(b))
