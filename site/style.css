@@ -10,6 +10,7 @@
   --ink: #25304a;
   --rule: #e0d5bc;
   --gold: #e8b23a;
+  --unheard: #c2185b;
 }
 
 html, body { background: var(--ground); color: var(--ink) }
@@ -32,7 +33,7 @@ dialog h2 { font-size: 1.4rem }
 .tuba { --part: #2f8a45 }
 
 @media (prefers-color-scheme: dark) {
-  :root { --ground: #171a26; --paper: #222738; --ink: #f3ecda; --rule: #3a4159 }
+  :root { --ground: #171a26; --paper: #222738; --ink: #f3ecda; --rule: #3a4159; --unheard: #ff8ab5 }
   .piccolo { --part: #e07fcb }
   .flute { --part: #5db2ef }
   .clarinet { --part: #a68ff2 }

@@ -53,3 +53,24 @@ pub fn marks_shown(tab: BrowserTab) -> List<Text> {
     tab.texts(css(".seat.{holder.name} .names")).map(names => "{holder.label}: {names}")
   })
 }
+
+// Opens the picture's list of notes by keyboard, and reads one line, which is blank if it's missing.
+pub fn named(tab: BrowserTab, label: Str) -> Text {
+  tab.press_in(css("summary"), "enter")
+  lines = tab.texts(css("details[open] .named", showing: "{label}: "))
+  tab.press_in(css("summary"), "enter")
+  lines.join("").replace("{label}: ", "")
+}
+
+// Cues three in the gale's first bar, and gives each one's page a single name, of which Flute's is
+// wrong. The tenor sax's part is like the euphonium's in that bar, and not in the fifth.
+pub fn guess_at_gale() -> BrowserTab {
+  tab = open_gale()
+  choose(tab, ["Flute", "Cornet", "Tuba"])
+  cue_bar(tab, 1)
+  for (holder, name) in [("Flute", "Tenor sax"), ("Cornet", "Horn"), ("Tuba", "Cornet")] {
+    toggle_marks(tab, holder, [name])
+  }
+
+  tab
+}

@@ -1,6 +1,6 @@
 import test_tabs { BrowserTab, css, wait }
 import ./helpers {
-  QuietSpeaker, choose, cue_bar, finish_quartet, open_gale, open_quartet, swap_pages,
+  QuietSpeaker, choose, cue_bar, finish_quartet, named, open_gale, open_quartet, swap_pages,
 }
 import ./words
 
@@ -241,12 +241,6 @@ fn expect_soft_at_cue_pace(labels: Str) {
   expect Speaker.play.calls[Speaker.play.calls.size - 1].args.step_seconds == 0.18
 }
 
-// The picture's list of notes has to be open.
-fn named(tab: BrowserTab, label: Str) -> List<Text> {
-  tab.texts(css(".named"))
-    .filter_map(line => line.strip_prefix("{label}: ").map(rest => Text(rest)))
-}
-
 const cornet_read_by_tuba = "F3 on beat 1, A♭3 on beat 3, B♭3 on beat 3¾, A♭3 on beat 4"
 
 test "a tracing is heard alone where it lies, with no cue, and stops if it's slid" {
@@ -260,8 +254,7 @@ test "a tracing is heard alone where it lies, with no cue, and stops if it's sli
   tab.click("Hear the tracing")
   expect_soft_at_cue_pace(cornet_read_by_tuba)
   expect_lit_as_heard(tab)
-  tab.press_in(css("summary"), "enter")
-  expect named(tab, "The tracing") == [cornet_read_by_tuba]
+  expect named(tab, "The tracing") == cornet_read_by_tuba
 
   tab.type("Shift in semitones", "-20")
   tab.press_in("Shift in semitones", "t")

@@ -5,6 +5,7 @@ import ./library
 import ./playback
 import ./rules/blend { Tone }
 import ./rules/game { Cue, Game }
+import ./rules/guess { guessed, unmatched }
 import ./rules/march { Bar }
 import ./rules/pencil { Pencil }
 import ./rules/tracing { Tracing }
@@ -58,6 +59,12 @@ pub live heard: List<Tone> = if @is_performing {
 } else {
   @shown_cue?.tones else []
 }
+
+// The cue on show as the marks have it, the heard notes that this leaves, and its own that weren't
+// heard.
+pub live guess: List<Tone> = if @shown_turn is some(turn) { guessed(turn, @game, @pencil) } else { [] }
+pub live left: List<Tone> = unmatched(@shown_cue?.tones else [], @guess)
+pub live unheard: List<Tone> = unmatched(@guess, @heard)
 
 pub live traced_tones: List<Tone> = @tracing?.tones(@bar, @game.march) else []
 

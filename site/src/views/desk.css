@@ -22,6 +22,12 @@
 .restored { stroke: var(--part); transition: stroke 1s }
 .bar { margin: 0; padding: 0.5rem 0 0 }
 
+.reckoning { margin-top: 0.4rem; font-size: 0.82rem; line-height: 1.2 }
+.reckoning span { display: inline-block; margin-right: 0.4rem }
+.reckoning span::before { content: ""; display: inline-block; width: 9px; height: 9px; margin-right: 0.3rem }
+.key-accounted::before { border-radius: 50%; background: var(--ink); opacity: 0.45 }
+.key-unheard::before { border: 2px solid var(--unheard); rotate: 45deg }
+
 .legend { display: flex; flex-wrap: wrap; align-items: center; gap: 0.3rem 0.4rem; margin-top: 0.5rem }
 .caption { flex: 1 1 12rem; font-size: 0.82rem; line-height: 1.2 }
 .legend i { display: inline-block; width: 22px; border-radius: 6px }

@@ -35,6 +35,7 @@ pub view Desk() {
     </tabs.Tabs>
     <tabs.Panel id="bars" class="bar">
       <Roll/>
+      <Reckoning/>
       <Legend/>
       <NoteNames/>
     </tabs.Panel>
@@ -51,6 +52,19 @@ view Thumbnail(bar: Bar) {
       </g>
     }
   </svg>
+}
+
+view Reckoning() {
+  live accounted = session.heard.size - session.left.size
+  live unheard = session.unheard.size.with_noun("guessed note wasn't", "guessed notes weren't")
+
+  <p class="reckoning" role="status">
+    if session.shown_cue is not none {
+      <span class="key-accounted">"{@accounted} of {session.heard.size} notes accounted for."</span>
+      " "
+      <span class="key-unheard">"{@unheard} heard."</span>
+    }
+  </p>
 }
 
 view Legend() {
@@ -81,6 +95,9 @@ view NoteNames() {
     } else {
       <p>{words.note_labels(session.heard)}</p>
     }
+    <Named label="My guess" tones={session.guess}/>
+    <Named label="Guessed but not heard" tones={session.unheard}/>
+    <Named label="What's left" tones={session.left}/>
     <Named label="The tracing" tones={session.traced_tones}/>
   </details>
 }

@@ -29,6 +29,13 @@ text { font-size: 11px; font-weight: bold; fill: var(--part); stroke: var(--pape
 .has-blend .band { opacity: 0.27 }
 .tail { stroke: var(--part); stroke-width: 4; opacity: 0.65 }
 .head { fill: var(--part); stroke: var(--paper) }
+.accounted:not(.sounding) .head { opacity: 0.45 }
+.accounted:not(.sounding) .tail { opacity: 0.33 }
+
+.unheard { --part: var(--unheard) }
+.unheard svg { overflow: visible }
+.unheard .tail { stroke-width: 3; stroke-dasharray: 1 5; opacity: 1 }
+.diamond { fill: var(--paper); stroke: var(--part); stroke-width: 2 }
 
 .playhead { fill: var(--gold); opacity: 0.2; pointer-events: none }
 .sounding .band { stroke-width: 16; opacity: 1 }

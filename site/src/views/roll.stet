@@ -1,6 +1,7 @@
 // The picture of one bar, with what was heard laid over what the score asks for.
 import ../playback
 import ../rules/blend { Tone }
+import ../rules/guess { is_matched }
 import ../rules/notes { Note, pitch_name, steps_per_bar, steps_per_beat }
 import ../rules/tracing { Tracing, is_in_blend }
 import ../session
@@ -53,7 +54,10 @@ pub view Roll() {
       <Grid/>
       for seat in session.compared { <ScoredPart seat={seat}/> }
       if session.tracing is some(traced) { <TracedPart traced={traced}/> }
-      for i, tone in session.heard key i { <HeardTone tone={tone}/> }
+      for i, tone in session.unheard key i { <UnheardNote note={tone.note}/> }
+      for i, tone in session.heard key i {
+        <HeardTone tone={tone} is_accounted_for={is_matched(i, session.heard, session.guess)}/>
+      }
       if playback.position is some(now) {
         <rect class="playhead" x={plot.x(F64(now.step))} width={plot.x(1.0)} height="100%"/>
       }
@@ -148,13 +152,22 @@ view TracedPart(traced: Tracing) {
   </g>
 }
 
-view HeardTone(tone: Tone) {
+// How many of these tones have their heads in the same place as this note's.
+fn in_unison(note: Note, tones: [Tone]) -> Int {
+  tones.count(other => (other.note.start, other.note.pitch) == (note.start, note.pitch))
+}
+
+view HeardTone(tone: Tone, is_accounted_for: Bool) {
   live note = tone.note
-  live unison =
-    session.heard.count(other => (other.note.start, other.note.pitch) == (@note.start, @note.pitch))
+  live unison = in_unison(@note, session.heard)
+  live left = in_unison(@note, session.left)
   live is_played = playback.piece is some(:cue | :taste | :march)
 
-  <g class="heard" class.sounding={@is_played and playback.is_sounding(@note)}>
+  <g
+    class="heard"
+    class.accounted={is_accounted_for}
+    class.sounding={@is_played and playback.is_sounding(@note)}
+  >
     <title>{words.note_label(@note)}</title>
     <g class={tone.voice?.name}>
       <Tail class="tail" note={@note} scale={@scale}/>
@@ -163,5 +176,23 @@ view HeardTone(tone: Tone) {
     if @unison > 1 {
       <text x={plot.head_x(@note)} y={@scale.y(@note.pitch)} dx="4" dy="14">"×{@unison}"</text>
     }
+    // Otherwise the note that's left would hide that its twin is accounted for.
+    if not is_accounted_for and 0 < @left < @unison {
+      <text x={plot.head_x(@note)} y={@scale.y(@note.pitch)} dx="-4" dy="25">"{@left} left"</text>
+    }
+  </g>
+}
+
+// A guessed note that matches nothing has a hollow diamond for its head, and a dotted tail.
+view UnheardNote(note: Note) {
+  live unison = in_unison(note, session.unheard)
+
+  <g class="unheard">
+    <title>"{words.note_label(note)}, guessed but not heard"</title>
+    <Tail class="tail" note={note} scale={@scale}/>
+    <svg x={plot.head_x(note)} y={@scale.y(note.pitch)}>
+      <path class="diamond" d="M-8 0l8-8l8 8l-8 8z"/>
+      if @unison > 1 { <text dx="6" dy="-6">"×{@unison}"</text> }
+    </svg>
   </g>
 }

@@ -1,5 +1,9 @@
 import test_tabs { BrowserTab, css, open_tab }
-import ../helpers { QuietSpeaker, choose, cue_bar, finish_quartet, open_quartet, swap_pages }
+import ../helpers {
+  QuietSpeaker, choose, cue_bar, finish_quartet, guess_at_gale, named, open_quartet, swap_pages,
+  toggle_marks,
+}
+import ../rules/game { Game }
 import ../sound/speaker { Speaker }
 
 with test_tabs, Speaker = QuietSpeaker {}
@@ -167,4 +171,52 @@ test "the finished march starts in sight on a phone, and so does the next one's 
   tab.click("Next: a gust")
   tab.press("s")
   expect_starts_in_sight(tab, 664)
+}
+
+test "a wrong guess is drawn where it would have sounded, and the rest of the cue is faint" {
+  set_time_limit(120s)
+  tab = guess_at_gale()
+  expect tab.count(css(".accounted")) == 12 and tab.count(css(".unheard")) == 0
+  cue_bar(tab, 5)
+  expect tab.texts(css(".reckoning"))
+    == ["9 of 12 notes accounted for. 4 guessed notes weren't heard."]
+  expect tab.count(css(".accounted")) == 9 and tab.count(css(".unheard")) == 4
+  expect [1, 2, 3].map(
+    n => pitch_of(tab, ".roll > :nth-child({n} of .heard:not(.accounted)) .tail")
+  ) == [74.0, 70.0, 65.0]
+
+  // The flute sounds what's written.
+  written = Game(:gale, 17).march.parts[6].bars[4]
+  expect [1, 2, 3, 4].map(n => pitch_of(tab, ".roll > :nth-child({n} of .unheard) .tail"))
+    == written.map(note => F64(note.pitch))
+  expect named(tab, "Guessed but not heard") == written.map(words.note_label).join(", ")
+
+  tab.click("Bar 2")
+  expect tab.count(css(".unheard, .reckoning span")) == 0
+}
+
+test "a guessed note accounts for only one of two in unison" {
+  tab = open_quartet()
+  choose(tab, ["Flute", "Horn", "Tuba"])
+  cue_bar(tab, 8)
+  expect named(tab, "What's left")
+    == "E♭3 on beat 1, G4 on beat 1, G4 on beat 1, E♭3 on beat 4, G4 on beat 4, G4 on beat 4"
+  toggle_marks(tab, "Flute", ["Cornet"])
+  expect tab.texts(css(".reckoning"))
+    == ["2 of 6 notes accounted for. 0 guessed notes weren't heard."]
+  expect named(tab, "What's left") == "E♭3 on beat 1, G4 on beat 1, E♭3 on beat 4, G4 on beat 4"
+  expect tab.count(css(".accounted")) == 2 and tab.count(css(".heard text", text: "1 left")) == 2
+
+  toggle_marks(tab, "Horn", ["Tuba"])
+  expect named(tab, "What's left") == "E♭3 on beat 1, E♭3 on beat 4"
+  expect tab.count(css(".accounted")) == 4 and tab.count(css(".heard text", text: "1 left")) == 0
+}
+
+test "a found page's bar isn't faint, though a cue's pegged notes are" {
+  tab = open_quartet()
+  swap_pages(tab, "Flute", "Cornet")
+  expect tab.count(css(".heard")) == 5 and tab.count(css(".accounted, .reckoning span")) == 0
+  choose(tab, ["Cornet", "Horn", "Tuba"])
+  cue_bar(tab, 8)
+  expect tab.count(css(".accounted")) == 2 and tab.count(css(".accounted .cornet")) == 2
 }
