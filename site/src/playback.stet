@@ -12,6 +12,8 @@ pub table Piece | bars: Int | step_ms: Int {
   cue           | 1         | 180
   score         | 1         | 180
   tracing       | 1         | 180
+  guess         | 1         | 180
+  left          | 1         | 180
   taste         | 1         | 130
   march         | bar_count | 130
 }

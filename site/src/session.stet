@@ -68,9 +68,14 @@ pub live unheard: List<Tone> = unmatched(@guess, @heard)
 
 pub live traced_tones: List<Tone> = @tracing?.tones(@bar, @game.march) else []
 
-// The picture follows the tracing, and nothing may play on unseen.
+// The picture follows the tracing and the marks, and nothing may play on unseen.
 task stop_if_outdated {
-  run while playback.piece == :tracing and playback.played != @traced_tones
+  run while match playback.piece {
+    some(:tracing) => playback.played != @traced_tones
+    some(:guess) => playback.played != @guess
+    some(:left) => playback.played != @left
+    else => false
+  }
 
   playback.stop()
 }
@@ -160,6 +165,14 @@ pub fn play_tracing() {
   if @tracing is none { return }
   playback.stop()
   playback.play(:tracing, @traced_tones)
+}
+
+pub fn play_guess() {
+  if not @guess.is_empty() { playback.play(:guess, @guess) }
+}
+
+pub fn play_left() {
+  if not @left.is_empty() { playback.play(:left, @left) }
 }
 
 pub fn play_march() {

@@ -30,6 +30,7 @@
 
 .legend { display: flex; flex-wrap: wrap; align-items: center; gap: 0.3rem 0.4rem; margin-top: 0.5rem }
 .caption { flex: 1 1 12rem; font-size: 0.82rem; line-height: 1.2 }
+.listening { display: flex; flex-wrap: wrap; gap: 0.3rem 0.4rem }
 .legend i { display: inline-block; width: 22px; border-radius: 6px }
 .key-heard { height: 5px; background: var(--ink) }
 .key-scored { height: 11px; background: linear-gradient(90deg, #1f7fc4, #d03a34, #cf7a0a); opacity: 0.5 }
@@ -41,5 +42,6 @@ summary { width: fit-content; min-height: 24px; padding: 0 }
 @media (max-width: 500px) {
   .word { font-size: 0 }
   .caption { flex-basis: 100% }
-  .legend button { flex: 1 }
+  .listening { flex: 1 }
+  .listening button { flex: 1 1 40% }
 }

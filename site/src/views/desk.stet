@@ -77,12 +77,20 @@ view Legend() {
         <em>", before pages moved"</em>
       }
     </p>
-    <button class="small" disabled={session.shown_cue is none} on.click={session.replay_cue()}>
-      <i class="key-heard"></i>"Hear the cue"
-    </button>
-    <button class="small" on.click={session.play_score()}>
-      <i class="key-scored"></i>"Hear the score"
-    </button>
+    <div class="listening">
+      <button class="small" disabled={session.shown_cue is none} on.click={session.replay_cue()}>
+        <i class="key-heard"></i>"Hear the cue"
+      </button>
+      <button class="small" on.click={session.play_score()}>
+        <i class="key-scored"></i>"Hear the score"
+      </button>
+      <button class="small hear-guess" disabled={session.guess.is_empty()} on.click={session.play_guess()}>
+        "Hear my guess"
+      </button>
+      <button class="small hear-left" disabled={session.left.is_empty()} on.click={session.play_left()}>
+        "Hear what's left"
+      </button>
+    </div>
   </div>
 }
 

@@ -1,5 +1,5 @@
 import test_tabs { BrowserTab, css, wait }
-import ../helpers { QuietSpeaker, choose, cue_bar, open_quartet, swap_pages }
+import ../helpers { QuietSpeaker, choose, cue_bar, open_quartet, swap_pages, toggle_marks }
 import ../sound/speaker { Speaker }
 
 with test_tabs, Speaker = QuietSpeaker {}
@@ -30,6 +30,7 @@ test "whatever is playing, the button names the chosen bar, and only that is pai
   tab = open_quartet()
   choose(tab, ["Flute", "Horn", "Tuba"])
   cue_bar(tab, 6)
+  toggle_marks(tab, "Horn", ["Tuba"])
   tab.click("Bar 3")
   swap_pages(tab, "Flute", "Cornet")
   piece = playback.Piece.all[each(0..playback.Piece.all.size)]
@@ -37,6 +38,8 @@ test "whatever is playing, the button names the chosen bar, and only that is pai
     :cue => tab.click("Cue bar 3")
     :score => tab.click("Hear the score")
     :tracing => for button in ["Trace the Horn part", "Hear the tracing"] { tab.click(button) }
+    :guess => for button in ["Cue bar 3", "Hear my guess"] { tab.click(button) }
+    :left => for button in ["Cue bar 3", "Hear what's left"] { tab.click(button) }
     :taste => {}
     :march => tab.click("Play the march 1 of 4")
   }

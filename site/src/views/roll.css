@@ -40,6 +40,7 @@ text { font-size: 11px; font-weight: bold; fill: var(--part); stroke: var(--pape
 .playhead { fill: var(--gold); opacity: 0.2; pointer-events: none }
 .sounding .band { stroke-width: 16; opacity: 1 }
 .sounding .tail { stroke-width: 7; opacity: 1 }
+.sounding .diamond { fill: var(--gold); stroke-width: 3; scale: 1.25 }
 .sounding .head { stroke: var(--gold); stroke-width: 7; paint-order: stroke }
 
 .has-tracing { cursor: ns-resize; touch-action: none }

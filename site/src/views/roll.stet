@@ -161,7 +161,12 @@ view HeardTone(tone: Tone, is_accounted_for: Bool) {
   live note = tone.note
   live unison = in_unison(@note, session.heard)
   live left = in_unison(@note, session.left)
-  live is_played = playback.piece is some(:cue | :taste | :march)
+  live is_played = match playback.piece {
+    some(:cue | :taste | :march) => true
+    some(:guess) => is_accounted_for
+    some(:left) => not is_accounted_for
+    some(:score | :tracing) | none => false
+  }
 
   <g
     class="heard"
@@ -187,7 +192,7 @@ view HeardTone(tone: Tone, is_accounted_for: Bool) {
 view UnheardNote(note: Note) {
   live unison = in_unison(note, session.unheard)
 
-  <g class="unheard">
+  <g class="unheard" class.sounding={playback.piece == :guess and playback.is_sounding(note)}>
     <title>"{words.note_label(note)}, guessed but not heard"</title>
     <Tail class="tail" note={note} scale={@scale}/>
     <svg x={plot.head_x(note)} y={@scale.y(note.pitch)}>
