@@ -25,12 +25,29 @@ pub fn Scale.rows(self) -> F64 { F64(@highest - @lowest + 1) }
 
 pub fn Scale.y(self, pitch: Int) -> Text { percent((F64(@highest - pitch) + 0.5) / @rows()) }
 
+// This many lines of text fit in the shortest picture.
+const text_lines = 21
+
+// Gives each seat's name a row near the pitch that it asks for, and a line of text from any other.
+pub fn Scale.spread(self, wanted: [(Int, Int)]) -> Map<Int, Int> {
+  gap = (@highest - @lowest + 1).ceil_div(text_lines)
+  var rows = Map<Int, Int>(), ceiling = @highest
+  for i, (seat, pitch) in wanted.sorted_by(((_, pitch)) => -pitch) {
+    floor = @lowest + gap * (wanted.size - 1 - i)
+    row = max(floor, min(pitch, ceiling))
+    rows[seat] = row
+    ceiling = row - gap
+  }
+
+  rows
+}
+
 pub fn x(step: F64) -> Text { percent(step / F64(steps_per_bar)) }
 
 pub fn head_x(note: Note) -> Text { x(F64(note.start) + 0.35) }
 
 // A tail stops a little short, to leave a gap before the next note.
-fn tail_x(note: Note) -> Text { x(F64(note.start + note.length) - 0.3) }
+pub fn tail_x(note: Note) -> Text { x(F64(note.start + note.length) - 0.3) }
 
 fn percent(fraction: F64) -> Text { "{(fraction * 100.0).to_fixed(2)}%" }
 

@@ -3,7 +3,7 @@
   grid-template: minmax(0, 1fr) auto / minmax(0, 1fr);
   height: clamp(300px, 100svh - 470px, 560px);
   max-height: calc(100svh - 4px);
-  padding-left: 22px;
+  padding-inline: 22px 68px;
   /* A page scrolls by whole pixels, and this makes it round toward showing all of the picture. */
   scroll-margin-block: 0.5px;
 }
@@ -22,6 +22,8 @@
 
 text { font-size: 11px; font-weight: bold; fill: var(--part); stroke: var(--paper); stroke-width: 3; paint-order: stroke }
 .octave { font-weight: normal; fill: var(--muted-foreground); text-anchor: end; dominant-baseline: central }
+.name { dominant-baseline: central }
+.thread { stroke: var(--part); opacity: 0.6; translate: 7px }
 .rule { stroke: var(--rule); opacity: 0.28; shape-rendering: crispEdges }
 .rule.strong { opacity: 1 }
 
@@ -44,12 +46,12 @@ text { font-size: 11px; font-weight: bold; fill: var(--part); stroke: var(--pape
 .sounding .head { stroke: var(--gold); stroke-width: 7; paint-order: stroke }
 
 .has-tracing { cursor: ns-resize; touch-action: none }
-.has-tracing .scored { opacity: 0.5 }
+.has-tracing .scored > g { opacity: 0.5 }
 .traced { fill: var(--part); stroke: var(--part); stroke-width: 2 }
 .glow { stroke: var(--gold); stroke-width: 26 }
 .gap { fill: var(--paper); stroke: none }
 .fit { stroke: var(--gold); stroke-width: 15; stroke-opacity: 0.5 }
 
 @media (max-width: 640px) {
-  .frame { height: 290px }
+  .frame { height: 290px; margin-inline: -0.4rem -0.5rem }
 }

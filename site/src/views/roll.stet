@@ -89,24 +89,11 @@ view Grid() {
   }
 }
 
-const label_width = 66
-
-// Parts that begin close together have their names side by side, each in the first free column.
-fn label_column(seat: Int) -> Int {
-  var placed = List<(Note, Int)>()
-  for other in session.compared {
-    first = session.game.march.parts[other].as_scored(session.bar).first() else continue
-    near = placed.filter(
-      ((note, _)) => note.start == first.start and (note.pitch - first.pitch).abs() <= 2
-    )
-    var column = 0
-    while near.any(((_, taken)) => taken == column) { column += 1 }
-    if other == seat { return column }
-    placed.push((first, column))
-  }
-
-  0
-}
+// The pitch at which each seat's name is written.
+live name_rows = @scale.spread(session.compared.filter_map(seat => {
+  last = try session.game.march.parts[seat].as_scored(session.bar).last()
+  (seat, last.pitch)
+}))
 
 view ScoredPart(seat: Int) {
   live part = session.game.march.parts[seat]
@@ -118,15 +105,18 @@ view ScoredPart(seat: Int) {
         <Tail class="band" note={note} scale={@scale}/>
       </g>
     }
-    if not session.is_performing and @line.first() is some(first) {
-      <text
-        x={plot.head_x(first)}
-        y={@scale.y(first.pitch)}
-        dx={label_width * label_column(seat) - 4}
-        dy="-10"
-      >
-        {@part.instrument.label}
-      </text>
+    // A name goes in the margin, where no note can be, and a thread leads to it from its last note.
+    if not session.is_performing
+        and @line.last() is some(last)
+        and @name_rows.get(seat) is some(row) {
+      <line
+        class="thread"
+        x1={plot.tail_x(last)}
+        y1={@scale.y(last.pitch)}
+        x2="100%"
+        y2={@scale.y(row)}
+      />
+      <text class="name" x="100%" y={@scale.y(row)} dx="10">{@part.instrument.label}</text>
     }
   </g>
 }

@@ -3,7 +3,9 @@ import ../helpers {
   QuietSpeaker, choose, cue_bar, finish_quartet, guess_at_gale, named, open_quartet, swap_pages,
   toggle_marks,
 }
-import ../rules/game { Game }
+import ../rules/game { Game, MarchNumber }
+import ../rules/march { Bar }
+import ../rules/wind { Wind }
 import ../sound/speaker { Speaker }
 
 with test_tabs, Speaker = QuietSpeaker {}
@@ -219,4 +221,42 @@ test "a found page's bar isn't faint, though a cue's pegged notes are" {
   choose(tab, ["Cornet", "Horn", "Tuba"])
   cue_bar(tab, 8)
   expect tab.count(css(".accounted")) == 2 and tab.count(css(".accounted .cornet")) == 2
+}
+
+test "every name has a row of its own inside the picture" (
+  wind: Wind,
+  number: MarchNumber,
+  bar: Bar,
+) {
+  march = Game(wind, number).march
+  whole = Scale.for_march(march)
+  ends = List.filled_by(
+    march.parts.size,
+    seat => (seat, (march.parts[seat].as_scored(bar).last() else panic("a silent bar")).pitch),
+  )
+  rows = whole.spread(ends).values().sorted()
+  expect rows.size == march.parts.size and rows.all(row => whole.lowest <= row <= whole.highest)
+  for i in 1..rows.size {
+    expect F64(rows[i] - rows[i - 1]) / whole.rows() >= 1.0 / 21.0
+  }
+}
+
+test "no note or other name is drawn over a part's name" {
+  set_time_limit(120s)
+  tab = guess_at_gale()
+  tab.resize(each(390, 1366), 664)
+  for button in ["Trace the Cornet part", "Read by Tuba"] { tab.click(button) }
+  expect tab.texts(css(".name")) == ["Flute", "Cornet", "Tuba"]
+  for others in ["", "1356789"] {
+    for key in others.chars { tab.press("{key}") }
+    tab.press("c")
+    names = tab.bounding_boxes(css(".name"))
+    frame = tab.bounding_box(css(".desk"))
+    notes = tab.bounding_boxes(css(".band, .heard, .unheard, .traced"))
+    expect names.size == 3 + others.size
+    for i, name in names {
+      expect not (notes + names[..i]).any(other => other.overlaps(name))
+      expect name.x + name.width <= frame.x + frame.width
+    }
+  }
 }
