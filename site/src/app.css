@@ -17,6 +17,7 @@ main {
   .workspace { grid-template: "desk desk" "score tracer" "score notebook" 1fr / 1fr 1fr }
 }
 
+/* On a phone, the tracing paper comes straight after the picture. */
 @media (max-width: 640px) {
-  .workspace { grid-template: "desk" "score" "tracer" "notebook" / minmax(0, 1fr) }
+  .workspace { grid-template: "score" "desk" "tracer" "notebook" / minmax(0, 1fr) }
 }

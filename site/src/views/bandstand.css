@@ -35,6 +35,10 @@
     0 0 / 100% var(--row);
 }
 
+@media (pointer: coarse) {
+  .seats { --slip: 40px }
+}
+
 .seat { position: relative }
 
 .musician {

@@ -42,6 +42,10 @@ summary { width: fit-content; min-height: 24px; padding: 0 }
 @media (max-width: 500px) {
   .word { font-size: 0 }
   .caption { flex-basis: 100% }
-  .listening { flex: 1 }
-  .listening button { flex: 1 1 40% }
+
+  /* These share one row, so that the tracing paper's controls fit on screen with the picture. */
+  .desk { padding-bottom: 0.25rem }
+  .listening { flex: 1; gap: 0.25rem }
+  .listening button { position: relative; flex: 1 1 0; height: 2.4rem; padding-inline: 0.3rem; font-size: 0.76rem; line-height: 1.1; white-space: normal }
+  .legend i { position: absolute; inset: auto 25% 1px; width: auto; height: 4px }
 }

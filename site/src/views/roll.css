@@ -1,7 +1,7 @@
 .frame {
   display: grid;
   grid-template: minmax(0, 1fr) auto / minmax(0, 1fr);
-  height: clamp(300px, 100svh - 470px, 560px);
+  height: clamp(300px, 100svh - 520px, 560px);
   max-height: calc(100svh - 4px);
   padding-inline: 22px 68px;
   /* A page scrolls by whole pixels, and this makes it round toward showing all of the picture. */

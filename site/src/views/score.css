@@ -28,7 +28,7 @@
   .part { font-size: 0.68rem }
 }
 
-/* On a phone the cards share one row, so that the tracing paper stays near the picture. */
+/* On a phone the cards share one row, so that the picture stays near the band. */
 @media (max-width: 640px) {
   .parts, .parts:has(> :nth-child(7)) { grid: 62px / auto-flow minmax(76px, 1fr); overflow-x: auto }
 }

@@ -8,6 +8,13 @@ header { display: flex; flex-wrap: wrap; align-items: center; justify-content: s
 .verdict { font-weight: bold }
 .fits { color: var(--success-text, var(--success)) }
 .offer, .offer:hover { border-color: #b9831c; background: #ffdf7e; color: #33230f }
-.choices { display: flex; gap: 0.25rem }
-.choices button { height: auto; min-height: 1.7rem; padding-inline: 0.45rem }
-.offer { flex: 1; white-space: normal }
+.choices { display: flex; flex-wrap: wrap; gap: 0.25rem }
+.choices button { flex: auto; gap: 0.25rem; padding-inline: 0.35rem }
+
+/* On a phone, ten readers take only two rows, so that they fit on screen with the picture. */
+@media (max-width: 640px) {
+  .tracer { padding-top: 0.4rem; gap: 0.3rem }
+  .readers { display: grid; grid-template-columns: repeat(auto-fill, minmax(64px, 1fr)); gap: 0.2rem }
+  .readers button { display: block; height: 2.25rem; padding: 0; font-size: 0.7rem; line-height: 1.15 }
+  .readers span { display: block }
+}

@@ -29,7 +29,11 @@ pub view Tracer() {
   <section class="panel tracer" tabindex="-1">
     <header>
       <h2>"Tracing paper"</h2>
-      <button class="small hear-tracing" disabled={session.tracing is none} on.click={session.play_tracing()}>
+      <button
+        class="small hear-tracing"
+        disabled={session.tracing is none}
+        on.click={session.play_tracing()}
+      >
         "Hear the tracing"
       </button>
     </header>
@@ -64,7 +68,7 @@ view Readers(traced: Tracing) {
         aria-pressed={reader.shift == traced.shift}
         on.click={session.slide_tracing(reader.shift)}
       >
-        "{reader.label} {words.signed(reader.shift)}"
+        "{reader.label} "<span>{words.signed(reader.shift)}</span>
       </button>
     }
   </div>

@@ -1,4 +1,4 @@
-import test_tabs { BrowserTab, css, open_tab }
+import test_tabs { BrowserTab, css, open_blank_tab, open_tab }
 import ../helpers {
   QuietSpeaker, choose, cue_bar, marks_shown, open_quartet, swap_pages, toggle_marks,
 }
@@ -133,4 +133,26 @@ test "a name that's ruled out can't be penciled in, even if its tracing fits" {
   tab.click("Read by Cornet")
   expect tab.is_enabled("Swap Cornet and Flute") and tab.is_disabled("Pencil it in")
   expect tab.is_visible("That page has already been on the Flute's stand.")
+}
+
+// The keys choose case 3's three, the nine who have the longest caption, or the whole band.
+test "on a phone, the picture and the tracing's controls are on screen together" {
+  set_time_limit(120s)
+  tab = open_blank_tab()
+  if each(true, false) { tab.add_touch_screen() }
+  tab.visit("/?wind=gale&march=17")
+  tab.resize(390, 664)
+  keys = each("240", "123467890", "1234567890")
+  for key in keys.chars { tab.press("{key}") }
+  tab.press("c")
+  swap_pages(tab, "Flute", "Tuba")
+  tab.click("Trace the Euphonium part")
+  expect tab.count(css(".readers button")) == keys.size and tab.count(css(".caption em")) == 1
+
+  tab.scroll_by(css(".roll"), 0.0, tab.bounding_box(css(".roll")).y - 1.0)
+  tab.click("Hear the tracing")
+  for box in tab.bounding_boxes(css(".roll, .name, .readers button, .slider, .hear-tracing")) {
+    expect 0.0 <= box.y and box.y + box.height <= 664.0
+    expect 0.0 <= box.x and box.x + box.width <= 390.0
+  }
 }
