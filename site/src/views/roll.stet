@@ -169,11 +169,10 @@ view HeardTone(tone: Tone, is_accounted_for: Bool) {
       <Head class="head" note={@note} scale={@scale} r="4.5"/>
     </g>
     if @unison > 1 {
-      <text x={plot.head_x(@note)} y={@scale.y(@note.pitch)} dx="4" dy="14">"×{@unison}"</text>
-    }
-    // Otherwise the note that's left would hide that its twin is accounted for.
-    if not is_accounted_for and 0 < @left < @unison {
-      <text x={plot.head_x(@note)} y={@scale.y(@note.pitch)} dx="-4" dy="25">"{@left} left"</text>
+      <text x={plot.head_x(@note)} y={@scale.y(@note.pitch)} dx="4" dy="14">
+        // A note that's left would otherwise hide that its twin is accounted for.
+        if 0 < @left < @unison { "{@left}/{@unison}" } else { "×{@unison}" }
+      </text>
     }
   </g>
 }

@@ -207,11 +207,13 @@ test "a guessed note accounts for only one of two in unison" {
   expect tab.texts(css(".reckoning"))
     == ["2 of 6 notes accounted for. 0 guessed notes weren't heard."]
   expect named(tab, "What's left") == "E♭3 on beat 1, G4 on beat 1, E♭3 on beat 4, G4 on beat 4"
-  expect tab.count(css(".accounted")) == 2 and tab.count(css(".heard text", text: "1 left")) == 2
+  expect tab.count(css(".accounted")) == 2
+    and tab.texts(css(".heard text")) == ["1/2", "1/2", "1/2", "1/2"]
 
   toggle_marks(tab, "Horn", ["Tuba"])
   expect named(tab, "What's left") == "E♭3 on beat 1, E♭3 on beat 4"
-  expect tab.count(css(".accounted")) == 4 and tab.count(css(".heard text", text: "1 left")) == 0
+  expect tab.count(css(".accounted")) == 4
+    and tab.texts(css(".heard text")) == ["×2", "×2", "×2", "×2"]
 }
 
 test "a found page's bar isn't faint, though a cue's pegged notes are" {
