@@ -32,6 +32,7 @@ test "the cue and the score can each be heard again, and light up as they sound"
   tab.click("Hear the score")
   expect last_played().map(tone => tone.note.pitch) == [65, 65, 65, 65, 53, 53]
   expect tab.count(css(".scored .sounding")) == 3 and tab.count(css(".heard.sounding")) == 0
+  expect named(tab, "The score") == words.note_labels(last_played())
 
   tab.click("Hear the cue")
   expect last_played().map(tone => tone.note.pitch) == [51, 67, 70, 51, 67, 70]

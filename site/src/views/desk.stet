@@ -107,6 +107,7 @@ view NoteNames() {
     <Named label="Guessed but not heard" tones={session.unheard}/>
     <Named label="What's left" tones={session.left}/>
     <Named label="The tracing" tones={session.traced_tones}/>
+    <Named label="The score" tones={blend.scored(session.compared, session.bar, session.game.march)}/>
   </details>
 }
 
