@@ -40,3 +40,13 @@ test "clicking about at random breaks nothing" {
   set_time_limit(180s)
   open_quartet().run_random_steps(60)
 }
+
+test "the help explains the pencil, and lists the keys for its playings" {
+  tab = open_quartet()
+  tab.click("How to play")
+  expect tab.has_text(css("dialog"), "Marks travel with their page.")
+  tab.click(css("dialog summary"))
+  for label in ["Hear the tracing", "Hear my guess", "Hear what's left"] {
+    expect tab.has_text(css("dialog dl"), label)
+  }
+}

@@ -1,4 +1,5 @@
 .help { width: min(36rem, 100vw - 1.5rem); font-size: 0.92rem }
+h3 { margin: 0; font: bold 1.1rem var(--font-heading) }
 h2 { outline: none }
 p, ol, details, .samples { margin-block: 0.7rem }
 li + li { margin-top: 0.35rem }

@@ -60,6 +60,25 @@ pub view Help(on.close) {
       "straight back is free, so undo a miss before you make another swap. Listening again costs "
       "nothing. Every note is drawn, so you can play with the sound off."
     </p>
+    <h3>"The pencil"</h3>
+    <p>
+      "Press the pencil under a stray page to write in whose it may be, or to rub a name out. "
+      "Marks travel with their page. It can't belong to a pegged musician, or to anyone whose "
+      "stand it has been on, so those names are rubbed out for you."
+    </p>
+    <p>
+      <b>"Hear the tracing"</b>
+      " plays the traced part alone, where it lies. "
+      <b>"Hear my guess"</b>
+      " plays the cue as it would have been if your marks were right. Only pegged pages and those "
+      "with exactly one name join in. "
+      <b>"Hear what's left"</b>
+      " plays the notes that your guess doesn't account for."
+    </p>
+    <p>
+      "Notes that are accounted for turn faint, and 1/2 means that one of two in unison is left. "
+      "A hollow diamond is a guessed note that wasn't heard. None of this costs a point."
+    </p>
     <details>
       <summary>"Keys"</summary>
       <p>"The number keys choose musicians, from left to right."</p>
