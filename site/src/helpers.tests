@@ -54,7 +54,8 @@ pub fn marks_shown(tab: BrowserTab) -> List<Text> {
   })
 }
 
-// Opens the picture's list of notes by keyboard, and reads one line, which is blank if it's missing.
+// Opens the picture's list of notes by keyboard, and reads one line, which is blank if it's
+// missing.
 pub fn named(tab: BrowserTab, label: Str) -> Text {
   tab.press_in(css("summary"), "enter")
   lines = tab.texts(css("details[open] .named", showing: "{label}: "))

@@ -3,7 +3,15 @@ import widgets/shortcuts { Command }
 import ./playback
 import ./session
 
-pub type Shortcut = musician(seat: Int) | cue | hear_cue | hear_score | hear_tracing | hear_guess | hear_left | stop
+pub type Shortcut =
+  | musician(seat: Int)
+  | cue
+  | hear_cue
+  | hear_score
+  | hear_tracing
+  | hear_guess
+  | hear_left
+  | stop
 
 pub const commands: List<Command<Shortcut>> = [
   Command { id: :cue, label: "Give the cue", keys: "c" },

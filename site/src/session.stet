@@ -62,7 +62,12 @@ pub live heard: List<Tone> = if @is_performing {
 
 // The cue on show as the marks have it, the heard notes that this leaves, and its own that weren't
 // heard.
-pub live guess: List<Tone> = if @shown_turn is some(turn) { guessed(turn, @game, @pencil) } else { [] }
+pub live guess: List<Tone> = if @shown_turn is some(turn) {
+  guessed(turn, @game, @pencil)
+} else {
+  []
+}
+
 pub live left: List<Tone> = unmatched(@shown_cue?.tones else [], @guess)
 pub live unheard: List<Tone> = unmatched(@guess, @heard)
 

@@ -58,11 +58,6 @@ pub proof fn only_players_matter(seats: [Int], bar: Bar, march: March, one: Stan
   claim if heard(seats, bar, march, other) returns tones { tones == heard(seats, bar, march, one) }
 
   if heard(seats, bar, march, other) returns tones {
-    prove every seat in seats {
-      played_from(seat, one.pages[seat], bar, march)
-        == played_from(seat, other.pages[seat], bar, march)
-    }
-
     permutation_sorted(heard(seats, bar, march, one), tones, (a, b) => rank(a) < rank(b))
   }
 }

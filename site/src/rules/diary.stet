@@ -107,8 +107,8 @@ pub fn Diary.pencil(self, wind: Wind, number: MarchNumber) -> Pencil {
 pub fn Diary.write_pencil(edit self, wind: Wind, number: MarchNumber, penciled: Pencil) {
   spec before = (old self).pencil(wind, number)
   spec newer = if penciled.strokes >= before.strokes { penciled } else { before }
-  claim if @entry(wind, number) is not none {
-    @pencil(wind, number) == newer.tidied((old self).resume(wind, number))
+  claim if @entry(wind, number) is not none and (old self).resume(wind, number) returns played {
+    if newer.tidied(played) returns tidy { @pencil(wind, number) == tidy }
   }
 
   // Saving marks changes nothing else, in this game or in any other.

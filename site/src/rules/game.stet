@@ -105,7 +105,11 @@ pub fn Game.new(wind: Wind, number: MarchNumber) -> Game {
 
 pub fn Game.size(self) -> Size { @march.parts.size }
 
-pub fn Game.seats(self) -> List<Int> { List.filled_by(@size(), seat => seat) }
+pub fn Game.seats(self) -> List<Int> {
+  claim result == range_list(0, @size())
+
+  List.filled_by(@size(), seat => seat)
+}
 
 pub fn Game.instrument(self, seat: Int) -> Instrument { @march.parts[seat].instrument }
 
@@ -242,8 +246,13 @@ pub fn Game.trail(self, seat: Int) -> List<Int> {
   claim every at, holder in result { @history[at].pages.get(holder) == @stands.pages[seat] }
 
   var trail = List.filled(@turns.size + 1, seat), holder = seat
-  for at, turn in reverse @turns {
-    if turn is :swap(swap) {
+  for at in reverse 0..@turns.size {
+    invariant trail.size == @history.size and trail[at] == holder
+    invariant every later in at..trail.size {
+      @history[later].pages.get(trail[later]) == @stands.pages[seat]
+    }
+
+    if @turns[at] is :swap(swap) {
       if holder == swap.a { holder = swap.b } else if holder == swap.b { holder = swap.a }
     }
 
@@ -330,7 +339,7 @@ pub spec fn grows_into(early: Game, late: Game) -> Bool {
   early.wind == late.wind and early.number == late.number and early.turns.is_prefix_of(late.turns)
 }
 
-proof fn histories_agree(early: Game, late: Game, turn: Int) {
+pub proof fn histories_agree(early: Game, late: Game, turn: Int) {
   require grows_into(early, late) and 0 <= turn <= early.turns.size
   claim early.history[turn] == late.history[turn]
 
@@ -341,6 +350,34 @@ pub proof fn nothing_follows_the_finish(early: Game, late: Game) {
   claim if grows_into(early, late) and early.is_finished() { late.turns == early.turns }
 
   if grows_into(early, late) { histories_agree(early, late, early.turns.size) }
+}
+
+pub proof fn pegs_hold(game: Game, turn: Int) {
+  require 0 <= turn <= game.turns.size
+  claim every seat, page in game.history[turn].pages {
+    if page == seat { game.stands.pages[seat] == seat }
+  }
+
+  if turn < game.turns.size { pegs_hold(game, turn + 1) }
+}
+
+// Whether a player would have seen and heard the same in both games, whoever owns the stray pages.
+pub spec fn look_alike(one: Game, other: Game) -> Bool {
+  one.march == other.march and one.turns == other.turns and every seat in 0..one.size() {
+    (one.stands.pages[seat] == seat) == (other.stands.pages[seat] == seat)
+  }
+}
+
+pub proof fn pages_move_alike(one: Game, other: Game, turn: Int) {
+  require look_alike(one, other) and 0 <= turn <= one.turns.size
+  claim every from in 0..one.size() {
+    every to in 0..one.size() {
+      (one.history[turn].pages[from] == one.stands.pages[to])
+        == (other.history[turn].pages[from] == other.stands.pages[to])
+    }
+  }
+
+  if turn < one.turns.size { pages_move_alike(one, other, turn + 1) }
 }
 
 pub fn Game.cue_count(self) -> Int { @turns.count(turn => turn is :cue(_)) }

@@ -21,77 +21,102 @@ data Unread is Json { marks: List<json.RawJson>, strokes: json.RawJson? }
 // What can be read of a saved pencil, since one damaged mark mustn't lose the others.
 pub fn Pencil.salvaged(text: Str) -> Pencil? {
   unread = try json.try_decode<Unread>(text)
-  strokes = if unread.strokes is some(count) { json.try_decode<Strokes>(count.text()) } else { none }
+  strokes = if unread.strokes is some(count) {
+    json.try_decode<Strokes>(count.text())
+  } else {
+    none
+  }
+
   marks = unread.marks.filter_map(mark => json.try_decode<Mark>(mark.text()))
   Pencil { marks, strokes: strokes else 0 }
 }
 
 // Whether the page that's on this seat's stand may bear this name.
-pub spec fn may_bear(game: Game, seat: Int, name: Int) -> Bool {
-  pages = game.stands.pages
+pub spec fn may_bear(played: Game, seat: Int, name: Int) -> Bool {
+  pages = played.stands.pages
   0 <= seat < pages.size
     and 0 <= name < pages.size
     and pages[seat] != seat
     and pages[name] != name
-    and every stood in game.history { stood.pages[name] != pages[seat] }
+    and every stood in played.history { stood.pages[name] != pages[seat] }
 }
 
 // Whether the page that's on this seat's stand bears this name.
-pub spec fn Pencil.bears(self, game: Game, seat: Int, name: Int) -> Bool {
-  may_bear(game, seat, name) and any mark in @marks {
-    mark.name == name and game.history[0].pages.get(mark.page) == game.stands.pages[seat]
+pub spec fn Pencil.bears(self, played: Game, seat: Int, name: Int) -> Bool {
+  may_bear(played, seat, name) and any mark in @marks {
+    mark.name == name and played.history[0].pages.get(mark.page) == played.stands.pages[seat]
+  }
+}
+
+pub fn can_mark(played: Game, seat: Int, name: Int) -> Bool {
+  claim result == may_bear(played, seat, name)
+
+  played.is_loose(seat) and played.is_loose(name) and not played.trail(seat).has(name)
+}
+
+// The rules never rule out the right answer.
+pub proof fn owner_is_never_ruled_out(played: Game, seat: Int) {
+  require played.is_loose(seat)
+  claim may_bear(played, seat, played.stands.pages[seat])
+
+  prove every turn in 0..played.history.size {
+    played.history[turn].pages[played.stands.pages[seat]] != played.stands.pages[seat]
+  } by {
+    game.pegs_hold(played, turn)
   }
 }
 
 // The names that can be penciled on this seat's page, in the band's order.
-pub fn offered(game: Game, seat: Int) -> List<Int> {
-  claim result == range_list(0, game.size()).filter(name => may_bear(game, seat, name))
+pub fn offered(played: Game, seat: Int) -> List<Int> {
+  claim result == range_list(0, played.size()).filter(name => may_bear(played, seat, name))
 
-  // The rules never rule out the right answer.
-  claim if game.is_loose(seat) { result.has(game.stands.pages[seat]) }
-
-  if not game.is_loose(seat) { return [] }
-  trail = game.trail(seat)
-  game.seats().filter(name => game.is_loose(name) and not trail.has(name))
+  played.seats().filter(name => can_mark(played, seat, name))
 }
 
 // A name that's ruled out stays ruled out, so leaving it out here rubs it out for good.
-pub fn Pencil.names_on(self, game: Game, seat: Int) -> List<Int> {
-  require 0 <= seat < game.size()
-  claim result == range_list(0, game.size()).filter(name => @bears(game, seat, name))
+pub fn Pencil.has(self, played: Game, seat: Int, name: Int) -> Bool {
+  claim result == @bears(played, seat, name)
 
-  page = game.trail(seat)[0]
-  offered(game, seat).filter(name => @marks.has(Mark { page, name }))
+  can_mark(played, seat, name) and @marks.has(Mark { page: played.trail(seat)[0], name })
+}
+
+pub fn Pencil.names_on(self, played: Game, seat: Int) -> List<Int> {
+  claim result == range_list(0, played.size()).filter(name => @bears(played, seat, name))
+
+  played.seats().filter(name => @has(played, seat, name))
 }
 
 // Pencils a name in on this seat's page, or rubs it out.
-pub fn Pencil.set(edit self, game: Game, seat: Int, name: Int, is_marked: Bool) {
-  require 0 <= seat < game.size()
-  claim @bears(game, seat, name) == (is_marked and may_bear(game, seat, name))
+pub fn Pencil.set(edit self, played: Game, seat: Int, name: Int, is_marked: Bool) {
+  require 0 <= seat < played.size()
+  claim @bears(played, seat, name) == (is_marked and may_bear(played, seat, name))
   claim every other_seat: Int {
     every other_name: Int {
       (other_seat == seat and other_name == name)
-        or @bears(game, other_seat, other_name) == (old self).bears(game, other_seat, other_name)
+        or @bears(played, other_seat, other_name)
+          == (old self).bears(played, other_seat, other_name)
     }
   }
 
-  mark = Mark { page: game.trail(seat)[0], name }
+  mark = Mark { page: played.trail(seat)[0], name }
   @marks.retain(other => other != mark)
-  if is_marked and offered(game, seat).has(name) { @marks.push(mark) }
+  if is_marked and can_mark(played, seat, name) { @marks.push(mark) }
 
   // Only a damaged save has a count that can't go up.
   @strokes = @strokes.checked_add(1) else @strokes
 }
 
 // Just the marks that are on this game's pages.
-pub fn Pencil.tidied(self, game: Game) -> Pencil {
+pub fn Pencil.tidied(self, played: Game) -> Pencil {
   claim result.strokes == @strokes
   claim every seat: Int {
-    every name: Int { result.bears(game, seat, name) == @bears(game, seat, name) }
+    every name: Int {
+      result.bears(played, seat, name) == @bears(played, seat, name)
+    }
   }
 
   marks = @marks.filter(mark => {
-    0 <= mark.page < game.size() and offered(game, game.follow_page(mark.page, 0)).has(mark.name)
+    0 <= mark.page < played.size() and can_mark(played, played.follow_page(mark.page, 0), mark.name)
   })
 
   Pencil { ..self, marks }
@@ -103,4 +128,27 @@ pub proof fn marks_travel(pencil: Pencil, early: Game, late: Game, from: Int, to
   require 0 <= from < early.size() and late.stands.pages.get(to) == early.stands.pages[from]
   claim pencil.bears(late, to, name)
     == (pencil.bears(early, from, name) and may_bear(late, to, name))
+
+  proof game.pegs_hold(late, early.turns.size)
+  prove every turn in 0..early.history.size { early.history[turn] == late.history[turn] } by {
+    game.histories_agree(early, late, turn)
+  }
+}
+
+// What's offered and what's shown don't depend on whose the stray pages are.
+pub proof fn marks_give_nothing_away(pencil: Pencil, one: Game, other: Game, seat: Int) {
+  require game.look_alike(one, other) and 0 <= seat < one.size()
+  claim every name: Int {
+    may_bear(one, seat, name) == may_bear(other, seat, name)
+      and pencil.bears(one, seat, name) == pencil.bears(other, seat, name)
+  }
+
+  prove every turn in 0..one.history.size {
+    every from in 0..one.size() {
+      (one.history[turn].pages[from] == one.stands.pages[seat])
+        == (other.history[turn].pages[from] == other.stands.pages[seat])
+    }
+  } by {
+    game.pages_move_alike(one, other, turn)
+  }
 }

@@ -84,10 +84,18 @@ view Legend() {
       <button class="small" on.click={session.play_score()}>
         <i class="key-scored"></i>"Hear the score"
       </button>
-      <button class="small hear-guess" disabled={session.guess.is_empty()} on.click={session.play_guess()}>
+      <button
+        class="small hear-guess"
+        disabled={session.guess.is_empty()}
+        on.click={session.play_guess()}
+      >
         "Hear my guess"
       </button>
-      <button class="small hear-left" disabled={session.left.is_empty()} on.click={session.play_left()}>
+      <button
+        class="small hear-left"
+        disabled={session.left.is_empty()}
+        on.click={session.play_left()}
+      >
         "Hear what's left"
       </button>
     </div>
@@ -107,10 +115,15 @@ view NoteNames() {
     <Named label="Guessed but not heard" tones={session.unheard}/>
     <Named label="What's left" tones={session.left}/>
     <Named label="The tracing" tones={session.traced_tones}/>
-    <Named label="The score" tones={blend.scored(session.compared, session.bar, session.game.march)}/>
+    <Named
+      label="The score"
+      tones={blend.scored(session.compared, session.bar, session.game.march)}
+    />
   </details>
 }
 
 view Named(label: Str, tones: [Tone]) {
-  if not tones.is_empty() { <p class="named"><b>"{label}: "</b>{words.note_labels(tones)}</p> }
+  if not tones.is_empty() {
+    <p class="named"><b>"{label}: "</b>{words.note_labels(tones)}</p>
+  }
 }

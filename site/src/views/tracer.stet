@@ -1,6 +1,6 @@
 // The tracing paper's controls, and what the player may conclude from how well it fits.
 import icons { Icon }
-import ../rules/pencil { offered }
+import ../rules/pencil { can_mark }
 import ../rules/tracing { Doubt, Tracing, is_in_blend }
 import ../session
 import ../words
@@ -105,8 +105,8 @@ view Verdict(traced: Tracing) {
 }
 
 view Offer(holder: Int, owner: Int) {
-  live can_mark = offered(session.game, holder).has(owner)
-  live is_marked = session.pencil.names_on(session.game, holder).has(owner)
+  live is_ruled_out = not can_mark(session.game, holder, owner)
+  live is_marked = session.pencil.has(session.game, holder, owner)
 
   <div class="choices">
     <button class="small offer" on.click={session.swap(holder, owner)}>
@@ -115,13 +115,13 @@ view Offer(holder: Int, owner: Int) {
     <button
       class="small pencil"
       aria-description="{name(owner)} on {name(holder)}'s page"
-      disabled={not @can_mark}
+      disabled={@is_ruled_out}
       on.click={session.set_mark(holder, owner, true)}
     >
       <Icon name={if @is_marked { icons.check } else { icons.pencil }}/>"Pencil it in"
     </button>
   </div>
-  if not @can_mark {
+  if @is_ruled_out {
     <p class="muted">"That page has already been on the {name(owner)}'s stand."</p>
   }
 }
