@@ -108,6 +108,15 @@ class Tab {
     await this.run(wanted => document.querySelector(wanted).click(), selector);
   }
 
+  // Pencils in the name at this place in a page's menu, and closes the menu.
+  async mark(instrument, place) {
+    await this.click(`.seat.${instrument} .slip`);
+    await this.click(`[role=menuitemcheckbox]:nth-of-type(${place})`);
+    await this.waitFor(`.seat.${instrument} .names`);
+    await this.send("Input.dispatchKeyEvent", { type: "keyDown", key: "Escape" });
+    await this.waitFor("body:not(:has([role=menu]))");
+  }
+
   async cue(instruments, bar) {
     for (const instrument of instruments) await this.click(`.seat.${instrument} .musician`);
     await this.click(`[role=tab]:nth-of-type(${bar})`);

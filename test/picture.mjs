@@ -41,6 +41,8 @@ async function measureChanges(screenshots, boxes) {
 
 const hide = selector =>
   document.querySelectorAll(selector).forEach(element => (element.style.visibility = "hidden"));
+const unfade = () =>
+  document.querySelectorAll(".accounted").forEach(element => element.classList.remove("accounted"));
 const putOutLights = () =>
   document.querySelectorAll(".sounding").forEach(element => element.classList.remove("sounding"));
 
@@ -83,6 +85,29 @@ for (const [width, scheme] of [
     await assertShows(tab, ".sounding .head", 3, putOutLights);
     await assertShows(tab, ".heard .head", 6, hide);
     await assertShows(tab, ".heard .tail", 6, hide);
+  });
+
+  // Horn on the cornet's page is right, and Cornet on the tuba's matches nothing.
+  testInTab(`faint and unheard notes show and light up, at ${width} in the ${scheme}`, async tab => {
+    await open(tab);
+    await tab.mark("cornet", 2);
+    await tab.mark("tuba", 2);
+    await tab.cue(["cornet", "horn", "tuba"], 8);
+    await tab.click(".hear-guess");
+    await tab.waitFor(".unheard.sounding");
+    await assertShows(tab, ".sounding :is(.head, .diamond)", 2, putOutLights);
+    await assertShows(tab, ".unheard .diamond", 2, hide);
+    await assertShows(tab, ".accounted .head", 2, hide);
+    await assertShows(tab, ".accounted .tail", 2, unfade);
+  });
+
+  testInTab(`the tracing lights up, at ${width} in the ${scheme}`, async tab => {
+    await open(tab);
+    await tab.click(".part.horn");
+    await tab.click("[role=tab]:nth-of-type(8)");
+    await tab.click(".hear-tracing");
+    await tab.waitFor(".glow");
+    await assertShows(tab, ".glow", 1, hide);
   });
 
   testInTab(`the score's notes show and light up, at ${width} in the ${scheme}`, async tab => {

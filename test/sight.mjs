@@ -60,7 +60,10 @@ const starts = [
   ["button:has(.key-heard)"],
   ["button:has(.key-scored)"],
   ["button.entry"],
-  [".part.horn", ".readers .cornet", ".offer"],
+  [".part.horn", ".readers .cornet", ".hear-tracing"],
+  [".pencil", ".hear-guess"],
+  [".hear-left"],
+  [".offer"],
   ["button.march"],
   [".seat.flute .stand", ".seat.cornet .stand"],
   [".seat.flute .stand", ".seat.tuba .stand"],
@@ -94,8 +97,10 @@ for (const [width, height] of [
         await tab.click(clicks.at(-1));
         const { above, below } = await assertStartsInSight(tab, clicks);
 
-        // Either the page hasn't moved, or a pixel less would have cut the picture off.
-        const moved = (await scrolled(tab)) - before;
+        // Either the page hasn't moved, or a pixel less would have cut the picture off. A page that
+        // has grown shorter can only stay as far down as its new foot.
+        const foot = await tab.run(() => document.documentElement.scrollHeight - innerHeight);
+        const moved = (await scrolled(tab)) - Math.min(before, foot);
         assert.ok(moved === 0 || (moved > 0 ? below : above) <= 1, `${clicks} scrolled too far.`);
         await press(tab, "Escape");
         await tab.waitFor(".roll:not(:has(.playhead))");

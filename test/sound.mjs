@@ -83,6 +83,23 @@ testInTab("a new playing takes the place of the one before", async tab => {
   assert.deepEqual(pitchesIn(between(tape, 0.9, 1.4)), [65, 72]);
 });
 
+testInTab("a guess is heard alone, and a mark that changes it silences it", async tab => {
+  await tab.prepare(connectTape);
+  await tab.visit("/?wind=breeze&march=4");
+  await tab.click("[aria-label='Turn the sound off']");
+  await tab.mark("flute", 1);
+  await tab.mark("cornet", 2);
+  await tab.cue(["flute", "cornet", "tuba"], 8);
+  await tab.click("[aria-label='Turn the sound on']");
+  await pictureStops(tab);
+  await tab.click(".hear-guess");
+  await pictureStarts(tab);
+  await tab.run(() => window.rollTapeTo(0.5));
+  await tab.mark("tuba", 1);
+  await pictureStops(tab);
+  assertStopsAtHalfASecond(await finishTape(tab));
+});
+
 for (const [delay, hold] of delays) {
   testInTab(`the picture waits while the sound is ${delay}`, async tab => {
     await tab.prepare(hold);
@@ -113,6 +130,15 @@ for (const [delay, hold] of delays) {
       assert.equal(await tab.run(() => document.querySelectorAll(".playhead").length), 0);
     });
   }
+
+  testInTab(`a sound that's ${delay} doesn't start behind the pencil's menu`, async tab => {
+    await tab.prepare(hold);
+    await cueLastBar(tab);
+    await tab.click(".seat.flute .slip");
+    await tab.waitFor("[role=menu]");
+    await assertSilentOnceReleased(tab);
+    assert.equal(await tab.run(() => document.querySelectorAll(".playhead").length), 0);
+  });
 
   testInTab(`the picture goes on without a sound that spends too long ${delay}`, async tab => {
     await tab.prepare(hold);

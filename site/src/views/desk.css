@@ -22,7 +22,8 @@
 .restored { stroke: var(--part); transition: stroke 1s }
 .bar { margin: 0; padding: 0.5rem 0 0 }
 
-.reckoning { margin-top: 0.4rem; font-size: 0.82rem; line-height: 1.2 }
+/* This keeps its room when no cue is on show, so that the buttons below it stay still. */
+.reckoning { min-height: 1.2em; margin-top: 0.4rem; font-size: 0.82rem; line-height: 1.2 }
 .reckoning span { display: inline-block; margin-right: 0.4rem }
 .reckoning span::before { content: ""; display: inline-block; width: 9px; height: 9px; margin-right: 0.3rem }
 .key-accounted::before { border-radius: 50%; background: var(--ink); opacity: 0.45 }
@@ -41,6 +42,7 @@ summary { width: fit-content; min-height: 24px; padding: 0 }
 
 @media (max-width: 500px) {
   .word { font-size: 0 }
+  .reckoning { min-height: 2.4em }
   .caption { flex-basis: 100% }
 
   /* These share one row, so that the tracing paper's controls fit on screen with the picture. */

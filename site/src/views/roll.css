@@ -31,8 +31,12 @@ text { font-size: 11px; font-weight: bold; fill: var(--part); stroke: var(--pape
 .has-blend .band { opacity: 0.27 }
 .tail { stroke: var(--part); stroke-width: 4; opacity: 0.65 }
 .head { fill: var(--part); stroke: var(--paper) }
-.accounted:not(.sounding) .head { opacity: 0.45 }
+
+/* A pegged musician's note fades less, since it lies on a band of its own color. */
+.accounted:not(.sounding) .head { fill-opacity: 0.45 }
 .accounted:not(.sounding) .tail { opacity: 0.33 }
+.accounted:not(.sounding) [class] > .head { fill-opacity: 0.7 }
+.accounted:not(.sounding) [class] > .tail { opacity: 0.45 }
 
 .unheard { --part: var(--unheard) }
 .unheard svg { overflow: visible }
@@ -42,7 +46,7 @@ text { font-size: 11px; font-weight: bold; fill: var(--part); stroke: var(--pape
 .playhead { fill: var(--gold); opacity: 0.2; pointer-events: none }
 .sounding .band { stroke-width: 16; opacity: 1 }
 .sounding .tail { stroke-width: 7; opacity: 1 }
-.sounding .diamond { fill: var(--gold); stroke-width: 3; scale: 1.25 }
+.sounding .diamond { fill: var(--gold); stroke-width: 3 }
 .sounding .head { stroke: var(--gold); stroke-width: 7; paint-order: stroke }
 
 .has-tracing { cursor: ns-resize; touch-action: none }

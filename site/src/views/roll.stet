@@ -185,7 +185,7 @@ view UnheardNote(note: Note) {
     <title>"{words.note_label(note)}, guessed but not heard"</title>
     <Tail class="tail" note={note} scale={@scale}/>
     <svg x={plot.head_x(note)} y={@scale.y(note.pitch)}>
-      <path class="diamond" d="M-8 0l8-8l8 8l-8 8z"/>
+      <path class="diamond" d="M-4.5 0l4.5-8l4.5 8l-4.5 8z"/>
       if @unison > 1 { <text dx="6" dy="-6">"×{@unison}"</text> }
     </svg>
   </g>
