@@ -56,10 +56,6 @@ pub proof fn only_players_matter(seats: [Int], bar: Bar, march: March, one: Stan
   require every seat in seats { one.pages.get(seat) == other.pages.get(seat) }
   require heard(seats, bar, march, one) returns _
   claim if heard(seats, bar, march, other) returns tones { tones == heard(seats, bar, march, one) }
-
-  if heard(seats, bar, march, other) returns tones {
-    permutation_sorted(heard(seats, bar, march, one), tones, (a, b) => rank(a) < rank(b))
-  }
 }
 
 // A tone's start, length, pitch and voice, as numbers that a proof may add to without a limit.
