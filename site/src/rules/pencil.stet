@@ -77,7 +77,9 @@ pub fn offered(played: Game, seat: Int) -> List<Int> {
 pub fn Pencil.has(self, played: Game, seat: Int, name: Int) -> Bool {
   claim result == @bears(played, seat, name)
 
-  can_mark(played, seat, name) and @marks.has(Mark { page: played.trail(seat)[0], name })
+  played.is_loose(seat)
+    and @marks.any(mark => mark.name == name and mark.page == played.trail(seat)[0])
+    and can_mark(played, seat, name)
 }
 
 pub fn Pencil.names_on(self, played: Game, seat: Int) -> List<Int> {
