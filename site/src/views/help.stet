@@ -63,7 +63,7 @@ pub view Help(on.close) {
     <h3>"The pencil"</h3>
     <p>
       "Press the pencil under a stray page to write in whose it may be, or to rub a name out. "
-      "Marks travel with their page. It can't belong to a pegged musician, or to anyone whose "
+      "Marks travel with their page. A page can't belong to a pegged musician, or to anyone whose "
       "stand it has been on, so those names are rubbed out for you."
     </p>
     <p>

@@ -1,7 +1,7 @@
 .tracer { grid-area: tracer; display: grid; align-content: start; gap: 0.4rem; font-size: 0.86rem; line-height: 1.35 }
 header { display: flex; flex-wrap: wrap; align-items: center; justify-content: space-between; gap: 0.25rem }
 .readers { display: flex; flex-wrap: wrap; gap: 0.25rem }
-.readers button { padding-inline: 0.45rem; border-left: 5px solid var(--part) }
+.readers button { gap: 0.28em; padding-inline: 0.45rem; border-left: 5px solid var(--part) }
 .readers [aria-pressed="true"] { border-color: var(--part); background: color-mix(in srgb, var(--part) 22%, var(--paper)); color: var(--ink) }
 .slider { display: grid; grid-template-columns: 1fr 2.2rem; align-items: center; text-align: right }
 .slider input { width: 100%; margin: 0 }
