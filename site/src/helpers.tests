@@ -8,7 +8,11 @@ pub data QuietSpeaker {}
 
 pub QuietSpeaker is Speaker {
   fn wake(self) -> Speaker.wake { :awake }
-  fn play(self, _tones: List<Tone>, _step_seconds: F64) -> Speaker.play { :started }
+
+  fn play(self, _tones: List<Tone>, _band: List<Instrument>, _step_seconds: F64) -> Speaker.play {
+    :started
+  }
+
   fn stop(self) {}
 }
 

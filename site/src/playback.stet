@@ -1,6 +1,7 @@
 // What's being played, and how far it has got. It runs just the same with the sound off.
 import storage
 import ./rules/blend { Tone }
+import ./rules/instrument { Instrument }
 import ./rules/march { bar_count }
 import ./rules/notes { Note, steps_per_bar }
 import ./sound/speaker { Speaker }
@@ -32,7 +33,7 @@ pub var start_count = 0
 live muting = storage.slot("muted", false, shows_notice: false, on.outside_change: stop())
 pub live is_muted = @muting.value
 
-pub action play(what: Piece, tones: List<Tone>) {
+pub action play(what: Piece, tones: List<Tone>, band: List<Instrument>) {
   restart if running
 
   fall_silent()
@@ -40,7 +41,7 @@ pub action play(what: Piece, tones: List<Tone>) {
   @played = tones
   if not @is_muted and await waking.wait_for_sound() {
     asked = Clock.monotonic()
-    answer = await Speaker.play(tones, F64(what.step_ms) / 1000.0)
+    answer = await Speaker.play(tones, band, F64(what.step_ms) / 1000.0)
     if answer != :started { waking.note_failure(asked) }
   }
 

@@ -2,7 +2,7 @@
 import router
 import storage
 import ./library
-import ./playback
+import ./playback { Piece }
 import ./rules/blend { Tone }
 import ./rules/game { Cue, Game }
 import ./rules/guess { guessed, unmatched }
@@ -143,6 +143,9 @@ pub fn choose_bar(chosen: Bar) {
   @chosen_turn = @game.turns.find_last_where(turn => turn is :cue(cue) and cue.bar == chosen)
 }
 
+// Voices are placed by the whole band's order, whoever is playing.
+fn play(piece: Piece, tones: List<Tone>) { playback.play(piece, tones, @game.wind.band()) }
+
 pub fn give_cue() {
   if not @can_cue { return }
   turn = @game.cue_or_recall(@group, @chosen_bar)
@@ -153,7 +156,7 @@ pub fn recall_cue(turn: Int) {
   cue = @game.cue_at(turn) else return
   @chosen_bar = cue.bar
   @chosen_turn = turn
-  playback.play(:cue, cue.tones)
+  play(:cue, cue.tones)
 }
 
 pub fn replay_cue() {
@@ -163,26 +166,24 @@ pub fn replay_cue() {
 pub fn play_score() {
   // Stopping a performance changes what's on show, so it has to come first.
   playback.stop()
-  playback.play(:score, blend.scored(@compared, @bar, @game.march))
+  play(:score, blend.scored(@compared, @bar, @game.march))
 }
 
 pub fn play_tracing() {
   if @tracing is none { return }
   playback.stop()
-  playback.play(:tracing, @traced_tones)
+  play(:tracing, @traced_tones)
 }
 
 pub fn play_guess() {
-  if not @guess.is_empty() { playback.play(:guess, @guess) }
+  if not @guess.is_empty() { play(:guess, @guess) }
 }
 
 pub fn play_left() {
-  if not @left.is_empty() { playback.play(:left, @left) }
+  if not @left.is_empty() { play(:left, @left) }
 }
 
-pub fn play_march() {
-  playback.play(:march, blend.restored(@game.march, @game.stands))
-}
+pub fn play_march() { play(:march, blend.restored(@game.march, @game.stands)) }
 
 pub fn toggle_musician(seat: Int) {
   set_group(if @group.has(seat) { @group.filter(other => other != seat) } else { @group + [seat] })
@@ -226,7 +227,7 @@ pub fn swap(a: Int, b: Int) {
     @chosen_turn = none
     play_march()
   } else if not @game.is_loose(a) or not @game.is_loose(b) {
-    playback.play(:taste, blend.scored(@game.stands.home_seats(), @chosen_bar, @game.march))
+    play(:taste, blend.scored(@game.stands.home_seats(), @chosen_bar, @game.march))
   }
 }
 

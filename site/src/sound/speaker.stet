@@ -4,7 +4,8 @@ import random
 import tasks
 import worker
 import ../rules/blend { Tone }
-import ./synth
+import ../rules/instrument { Instrument }
+import ./synth { Stereo }
 
 // This leaves time to light the notes within five seconds.
 pub const patience = 4500ms
@@ -14,7 +15,9 @@ pub port Speaker {
   wake() within forever -> awake | silent
 
   // Answers once the sound has started, or with `silent` if this browser can't make any.
-  play(tones: List<Tone>, step_seconds: F64) within patience -> started | silent
+  play(tones: List<Tone>, band: List<Instrument>, step_seconds: F64) within patience
+    -> started | silent
+
   stop()
 }
 
@@ -26,8 +29,8 @@ pub WebAudio is Speaker {
     await tasks.isolated(() => await warm_up()) catch _ { :silent }
   }
 
-  fn play(self, tones: List<Tone>, step_seconds: F64) -> Speaker.play {
-    await tasks.isolated(() => await perform(tones, step_seconds)) catch _ { :silent }
+  fn play(self, tones: List<Tone>, band: List<Instrument>, step_seconds: F64) -> Speaker.play {
+    await tasks.isolated(() => await perform(tones, band, step_seconds)) catch _ { :silent }
   }
 
   fn stop(self) { fade_out() }
@@ -48,9 +51,9 @@ fn warm_up() -> Speaker.wake {
   if await worker.run(() => true) is none { :silent } else { :awake }
 }
 
-fn perform(tones: List<Tone>, step_seconds: F64) -> Speaker.play {
+fn perform(tones: List<Tone>, band: List<Instrument>, step_seconds: F64) -> Speaker.play {
   opened = await ready_output() else return :silent
-  samples = await worker.run(() => synth.render(tones, step_seconds)) else return :silent
+  samples = await worker.run(() => synth.render(tones, band, step_seconds)) else return :silent
   start(samples, opened)
   :started
 }
@@ -64,9 +67,11 @@ fn ready_output() -> Output? {
   @output
 }
 
-fn start(samples: [F32], to: Output) {
-  buffer = AudioBuffer(length: samples.size, sample_rate: synth.sample_rate)
-  buffer.copy_to_channel(samples, 0)
+fn start(samples: Stereo, to: Output) {
+  buffer =
+    AudioBuffer(length: samples.left.size, number_of_channels: 2, sample_rate: synth.sample_rate)
+  buffer.copy_to_channel(samples.left, 0)
+  buffer.copy_to_channel(samples.right, 1)
   source = AudioBufferSourceNode(to.context, buffer: buffer)
   volume = GainNode(to.context)
   source.connect(volume)
@@ -85,7 +90,10 @@ fn open_output() -> Output {
   context = AudioContext()
   input = GainNode(context)
   roof = ConvolverNode(context, buffer: roof_echo(context.sample_rate))
-  echo = GainNode(context, gain: 0.35)
+
+  // A convolver gets louder as the rate drops, as it does on a headset. That would distort a
+  // musician who's mostly in one ear.
+  echo = GainNode(context, gain: 0.35 * min(context.sample_rate / 44_100.0, 1.0))
   input.connect(context.destination)
   input.connect(roof)
   roof.connect(echo)

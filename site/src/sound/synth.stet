@@ -2,6 +2,7 @@
 import math { tau }
 import ../rules/blend { Tone }
 import ../rules/instrument { Instrument }
+import ../rules/seating { place_of }
 
 pub const sample_rate = 32_000
 
@@ -31,28 +32,53 @@ table timbre_of(instrument: Instrument) -> Timbre {
   :tuba                   => :deep_brass
 }
 
-// Every performance is scaled to the same peak, so that a large band can't distort.
-pub fn render(tones: [Tone], step_seconds: F64) -> List<F32> {
-  steps = tones.map(tone => tone.note.start + tone.note.length).max() else 0
-  var mix = List.filled(sample_at(F64(steps) * step_seconds) + 1, 0.0)
-  for tone in tones { add_tone(edit mix, tone, step_seconds) }
+pub data Stereo { left: List<F32>, right: List<F32> }
 
-  var peak = 1.0
-  for sample in mix { peak = max(peak, sample.abs()) }
-  mix.map(sample => F32(sample * 0.6 / peak))
+// Every performance is scaled to the same peak, so that a large band can't distort. The peak counts
+// both ears together, so a part is as loud from one seat as from another, and one ear alone can't
+// pass 0.6 times the root of 2.
+pub fn render(tones: [Tone], band: [Instrument], step_seconds: F64) -> Stereo {
+  steps = tones.map(tone => tone.note.start + tone.note.length).max() else 0
+  size = sample_at(F64(steps) * step_seconds) + 1
+  var left = List.filled(size, 0.0), right = List.filled(size, 0.0)
+  for tone in tones { add_tone(edit left, edit right, tone, band, step_seconds) }
+
+  var peak_power = 1.0
+  for i in 0..size {
+    peak_power = max(peak_power, (left[i] * left[i] + right[i] * right[i]) / 2.0)
+  }
+
+  gain = 0.6 / peak_power.sqrt()
+  Stereo {
+    left: left.map(sample => F32(sample * gain)),
+    right: right.map(sample => F32(sample * gain)),
+  }
 }
+
+// What gives an ear this percentage of a sound's power. A sound in the middle is left as it is.
+fn gain_for(percent: Int) -> F64 { (F64(percent) / 50.0).sqrt() }
 
 fn sample_at(seconds: F64) -> Int {
   (seconds * F64(sample_rate)).floor().to_int() else panic("a march lasts only seconds")
 }
 
-fn add_tone(edit mix: List<F64>, tone: Tone, step_seconds: F64) {
+// The ears get the same wave at the same time, so mixing them into one speaker cancels nothing.
+fn add_tone(
+  edit left: List<F64>,
+  edit right: List<F64>,
+  tone: Tone,
+  band: [Instrument],
+  step_seconds: F64,
+) {
   timbre = tone.voice.map(timbre_of) else Timbre.hushed
   hertz = 440.0 * 2.0.pow(F64(tone.note.pitch - 69) / 12.0)
   soft = wave(hertz, timbre.cutoff / 3.0, timbre.evens)
   loud = wave(hertz, timbre.cutoff, timbre.evens)
   first = sample_at(F64(tone.note.start) * step_seconds)
   duration = F64(tone.note.length) * step_seconds
+  place = place_of(tone.voice, band)
+  left_volume = timbre.volume * gain_for(100 - place)
+  right_volume = timbre.volume * gain_for(place)
 
   for i in 0..sample_at(duration) {
     time = F64(i) / F64(sample_rate)
@@ -61,7 +87,8 @@ fn add_tone(edit mix: List<F64>, tone: Tone, step_seconds: F64) {
 
     // A wind instrument gets brighter as it gets louder.
     sample = read_wave(soft, phase) * (1.0 - level) + read_wave(loud, phase) * level
-    mix[first + i] += sample * level * timbre.volume
+    left[first + i] += sample * level * left_volume
+    right[first + i] += sample * level * right_volume
   }
 }
 
