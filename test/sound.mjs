@@ -56,9 +56,12 @@ testInTab("a cue comes out in tune, in time and undistorted", async tab => {
 
   const rhythm = Array.from({ length: 16 }, (_, step) => {
     const middle = between(tape, (step + 0.4) * stepSeconds, (step + 0.6) * stepSeconds);
-    return peak(middle) > 0.25 ? "x" : ".";
+    return middle.map(side => (peak([side]) > 0.25 ? "x" : "."));
   });
-  assert.equal(rhythm.join(""), "xxxxxxxx....xx..");
+  for (const side of [0, 1]) {
+    assert.equal(rhythm.map(step => step[side]).join(""), "xxxxxxxx....xx..");
+  }
+
   assert.ok(peak(tape) < 1, "It distorts.");
 });
 

@@ -4,7 +4,8 @@ const sampleRate = 48_000;
 // This runs in the page, and gives it a tape in place of a loudspeaker. The tape only moves when
 // it's told to, and like a phone's sound, not until the page has resumed it.
 export function connectTape() {
-  const context = new OfflineAudioContext(1, 5 * 48_000, 48_000);
+  const { rate = 48_000, seconds = 5 } = window.tapeSettings ?? {};
+  const context = new OfflineAudioContext(2, seconds * rate, rate);
   const resume = context.resume.bind(context);
   let isAwake = false;
   let recording;
@@ -28,9 +29,17 @@ export function connectTape() {
     await paused;
   };
 
+  // Bytes leave the page far faster than a list of numbers does.
   window.finishTape = async () => {
     roll();
-    return [...(await recording).getChannelData(0)];
+    const recorded = await recording;
+    return [0, 1].map(side => {
+      let bytes = "";
+      for (const byte of new Uint8Array(recorded.getChannelData(side).buffer)) {
+        bytes += String.fromCharCode(byte);
+      }
+      return btoa(bytes);
+    });
   };
 }
 
@@ -55,21 +64,31 @@ export const delays = [
 
 export const pictureStarts = tab => tab.waitFor(".playhead");
 export const pictureStops = tab => tab.waitFor(".roll:not(:has(.playhead))");
-export const finishTape = tab => tab.run(() => window.finishTape());
 export const waitASecond = tab => tab.run(() => new Promise(resolve => setTimeout(resolve, 1000)));
 
-export const between = (tape, from, to) => tape.slice(from * sampleRate, to * sampleRate);
-export const peak = samples => samples.reduce((most, sample) => Math.max(most, Math.abs(sample)), 0);
+// A tape is the left ear's samples and the right's.
+export async function finishTape(tab) {
+  const sides = await tab.run(() => window.finishTape());
+  return sides.map(text => new Float32Array(new Uint8Array(Buffer.from(text, "base64")).buffer));
+}
 
-// How much there is of a pitch, which may lie between two semitones.
-export function strength(samples, pitch) {
+export const between = (tape, from, to) =>
+  tape.map(side => side.subarray(from * sampleRate, to * sampleRate));
+
+export const peak = tape =>
+  Math.max(...tape.map(side => side.reduce((most, sample) => Math.max(most, Math.abs(sample)), 0)));
+
+// How much there is of a pitch, which may lie between two semitones, once the sides are mixed into
+// one speaker.
+export function strength(tape, pitch) {
   const turn = (2 * Math.PI * 440 * 2 ** ((pitch - 69) / 12)) / sampleRate;
-  const sum = wave => samples.reduce((total, sample, i) => total + sample * wave(turn * i), 0);
-  return Math.hypot(sum(Math.cos), sum(Math.sin)) / samples.length;
+  const sum = wave => side => side.reduce((total, sample, i) => total + sample * wave(turn * i), 0);
+  const mixed = wave => tape.map(sum(wave)).reduce((left, right) => left + right) / tape.length;
+  return Math.hypot(mixed(Math.cos), mixed(Math.sin)) / tape[0].length;
 }
 
 // The pitches that sound from C3 to E5. The notes that these tests play have no overtones so low.
-export function pitchesIn(samples) {
+export function pitchesIn(tape) {
   const pitches = Array.from({ length: 29 }, (_, i) => 48 + i);
-  return pitches.filter(pitch => strength(samples, pitch) > 0.01);
+  return pitches.filter(pitch => strength(tape, pitch) > 0.01);
 }
