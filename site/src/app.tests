@@ -50,3 +50,10 @@ test "the help explains the pencil, and lists the keys for its playings" {
     expect tab.has_text(css("dialog dl"), label)
   }
 }
+
+test "the help says where the musicians are heard" {
+  tab = open_quartet()
+  tab.click("How to play")
+  expect tab.has_text(css("dialog"), "the first on your left and the last on your right")
+  expect tab.has_text(css("dialog"), "a stray page stays in the middle")
+}

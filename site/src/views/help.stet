@@ -60,6 +60,11 @@ pub view Help(on.close) {
       "straight back is free, so undo a miss before you make another swap. Listening again costs "
       "nothing. Every note is drawn, so you can play with the sound off."
     </p>
+    <p>
+      "On headphones, you hear each musician from their seat, with the first on your left and the "
+      "last on your right. Anyone playing a stray page stays in the middle until they're pegged, "
+      "and the tracing is always there."
+    </p>
     <h3>"The pencil"</h3>
     <p>
       "Press the pencil under a stray page to write in whose it may be, or to rub a name out. "
