@@ -108,6 +108,10 @@ class Tab {
     await this.run(wanted => document.querySelector(wanted).click(), selector);
   }
 
+  async press(key) {
+    for (const type of ["keyDown", "keyUp"]) await this.send("Input.dispatchKeyEvent", { type, key });
+  }
+
   // Pencils in the name at this place in a page's menu, and closes the menu.
   async mark(instrument, place) {
     await this.click(`.seat.${instrument} .slip`);

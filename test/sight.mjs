@@ -37,11 +37,7 @@ async function open(tab, width, height) {
   const screen = { width, height, deviceScaleFactor: 1, mobile: false };
   await tab.send("Emulation.setDeviceMetricsOverride", screen);
   await tab.visit("/?wind=breeze&march=4");
-  for (const key of "234") await press(tab, key);
-}
-
-async function press(tab, key) {
-  for (const type of ["keyDown", "keyUp"]) await tab.send("Input.dispatchKeyEvent", { type, key });
+  for (const key of "234") await tab.press(key);
 }
 
 const scrollTo = (tab, top) => tab.run(top => scrollTo({ top, behavior: "instant" }), top);
@@ -97,12 +93,10 @@ for (const [width, height] of [
         await tab.click(clicks.at(-1));
         const { above, below } = await assertStartsInSight(tab, clicks);
 
-        // Either the page hasn't moved, or a pixel less would have cut the picture off. A page that
-        // has grown shorter can only stay as far down as its new foot.
-        const foot = await tab.run(() => document.documentElement.scrollHeight - innerHeight);
-        const moved = (await scrolled(tab)) - Math.min(before, foot);
+        // Either the page hasn't moved, or a pixel less would have cut the picture off.
+        const moved = (await scrolled(tab)) - before;
         assert.ok(moved === 0 || (moved > 0 ? below : above) <= 1, `${clicks} scrolled too far.`);
-        await press(tab, "Escape");
+        await tab.press("Escape");
         await tab.waitFor(".roll:not(:has(.playhead))");
       }
     });
@@ -115,7 +109,7 @@ for (const sound of ["on", "off"]) {
     if (sound === "off") await tab.click("[aria-label='Turn the sound off']");
     for (const key of "cchss") {
       await scrollTo(tab, 0);
-      await press(tab, key);
+      await tab.press(key);
       await assertStartsInSight(tab, key);
     }
   });

@@ -12,6 +12,7 @@ import ./views/notebook { Notebook }
 import ./views/podium { Podium }
 import ./views/save_notices { SaveNotices }
 import ./views/score { Score }
+import ./views/stage { Stage }
 import ./views/tracer { Tracer }
 
 with Speaker = WebAudio {}
@@ -21,11 +22,13 @@ claim never uses Speaker.play except [playback.play]
 
 view Page() {
   <main on.keydown={keys.press(event)}>
-    <Header/>
-    <SaveNotices/>
-    // Each march gets a new bandstand, so that all its pages blow in.
-    <Bandstand key="{session.game.wind.name} {session.game.number}"/>
-    <Podium/>
+    <Stage>
+      <Header/>
+      <SaveNotices/>
+      // Each march gets a new bandstand, so that all its pages blow in.
+      <Bandstand key="{session.game.wind.name} {session.game.number}"/>
+      <Podium/>
+    </Stage>
     <div class="workspace">
       <Score/>
       <Desk/>

@@ -1,5 +1,6 @@
 // What's being played, and how far it has got. It runs just the same with the sound off.
 import storage
+import ./room
 import ./rules/blend { Tone }
 import ./rules/instrument { Instrument }
 import ./rules/march { bar_count }
@@ -36,6 +37,7 @@ pub live is_muted = @muting.value
 pub action play(what: Piece, tones: List<Tone>, band: List<Instrument>) {
   restart if running
 
+  room.hold()
   fall_silent()
   @piece = what
   @played = tones

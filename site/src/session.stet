@@ -3,6 +3,7 @@ import router
 import storage
 import ./library
 import ./playback { Piece }
+import ./room
 import ./rules/blend { Tone }
 import ./rules/game { Cue, Game }
 import ./rules/guess { guessed, unmatched }
@@ -127,6 +128,7 @@ live other_tabs = storage.watch(library.save_key, on.outside_change: library.rep
 
 // A game that's under way opens at its latest cue.
 fn open(next: Game) {
+  room.release()
   @game = next
   @group = []
   @tracing = none

@@ -5,6 +5,9 @@ button:not(.cue, .ghost) { border: 1px solid var(--rule); background: var(--pape
 button { height: 2.7rem }
 .cue { min-width: 11rem; font-size: 1rem; font-weight: bold }
 
+/* The buttons move with the advice, and a browser that held them still would scroll the picture. */
+.podium { overflow-anchor: none }
+
 @media (max-width: 640px) {
   p { flex-basis: 100%; min-height: 4.9rem }
   button { padding-inline: 0.5rem }

@@ -1,4 +1,8 @@
 .score { grid-area: score; display: grid; grid-template-rows: auto 1fr; gap: 0.4rem }
+
+/* On a tablet this is under the desk, and a browser that held it still would scroll the picture. */
+.score { overflow-anchor: none }
+
 .parts { display: grid; grid-auto-rows: 1fr; gap: 0.35rem }
 .parts:has(> :nth-child(7)) { grid-template-columns: repeat(2, minmax(0, 1fr)) }
 
