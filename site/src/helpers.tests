@@ -1,5 +1,5 @@
 // Steps that the page tests share.
-import test_tabs { BrowserTab, css, open_tab, role }
+import test_tabs { BrowserTab, css, open_blank_tab, open_tab, role }
 import ./rules/blend { Tone }
 import ./rules/instrument { Instrument }
 import ./sound/speaker { Speaker }
@@ -22,6 +22,14 @@ pub fn open_quartet() -> BrowserTab { open_tab("/?wind=breeze&march=4") }
 
 // Here the flute holds the euphonium's page, the cornet the horn's, and the tuba the cornet's.
 pub fn open_gale() -> BrowserTab { open_tab("/?wind=gale&march=17") }
+
+pub fn open_on_phone(address: Str, width: Int, height: Int) -> BrowserTab {
+  tab = open_blank_tab()
+  tab.add_touch_screen()
+  tab.visit(address)
+  tab.resize(width, height)
+  tab
+}
 
 pub fn choose(tab: BrowserTab, names: [Str]) {
   for name in names { tab.click(css(".plate", showing: name)) }

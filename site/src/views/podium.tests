@@ -1,5 +1,8 @@
 import test_tabs { BrowserTab, css, wait }
-import ../helpers { QuietSpeaker, choose, cue_bar, open_quartet, swap_pages, toggle_marks }
+import ../helpers {
+  QuietSpeaker, choose, cue_bar, finish_quartet, open_on_phone, open_quartet, swap_pages,
+  toggle_marks,
+}
 import ../sound/speaker { Speaker }
 
 with test_tabs, Speaker = QuietSpeaker {}
@@ -65,4 +68,44 @@ test "a bar can be chosen during the march, even the one that's passing" {
   if each(true, false) { tab.click("Bar {number}") } else { tab.press_in("Bar {number}", "enter") }
   tab.press("c")
   expect tab.texts(css("button.entry")) == ["Bar {number}: Flute, Horn and Tuba"]
+}
+
+// Taps a button this far inside its right edge.
+fn tap_near_end(tab: BrowserTab, target: Str, inset: F64) {
+  box = tab.bounding_box(target)
+  tab.finger_down(target, box.width - inset, box.height / 2.0)
+  tab.finger_up()
+}
+
+fn expect_labels_fit(tab: BrowserTab) {
+  expect not tab.overflows_horizontally(css(":is(.podium, .finale) button, html"))
+}
+
+test "on a phone, after a miss, tapping the end of Clear clears the group for nothing" {
+  set_time_limit(120s)
+  tab = open_on_phone("/?wind=breeze&march=4", 390, 664)
+  swap_pages(tab, "Flute", "Horn")
+  choose(tab, ["Flute", "Cornet", "Horn"])
+  expect tab.texts(css(".podium button")) == ["Swap back", "Play the march", "Clear", "Cue bar 1"]
+  expect_labels_fit(tab)
+  tap_near_end(tab, "Clear", 14.0)
+  expect tab.texts(css("button.cue, .tally b")) == ["Choose 3 more", "2 points"]
+}
+
+test "on the narrowest phone, the cue button can be read before any move" {
+  set_time_limit(120s)
+  tab = open_on_phone("/?wind=breeze&march=4", 320, 568)
+  expect tab.is_visible("Choose 3 more")
+  expect_labels_fit(tab)
+}
+
+test "on a phone on its side, tapping the end of Stop the march stops it and opens no other" {
+  set_time_limit(120s)
+  tab = open_on_phone("/?wind=breeze&march=4", 640, 360)
+  finish_quartet(tab)
+  expect tab.texts(css(".finale button")) == ["Stop the march", "Next: a gust"]
+  expect_labels_fit(tab)
+  tap_near_end(tab, css("button.march"), 14.0)
+  expect tab.texts(css("button.march")) == ["Play the march"]
+  expect tab.has_text(css(".billing"), "Breeze no. 4")
 }
