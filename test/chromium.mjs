@@ -104,7 +104,7 @@ class Tab {
   }
 
   async click(selector) {
-    await this.waitFor(`${selector}:enabled`);
+    await this.waitFor(`${selector}:not(:disabled)`);
     await this.run(wanted => document.querySelector(wanted).click(), selector);
   }
 
