@@ -58,9 +58,10 @@
 .bobbing { transform: rotate(-3deg) scaleY(0.96) }
 .musician:hover .figure, .musician[aria-pressed="true"] .figure { scale: 1.05 }
 
+/* A narrow seat takes away padding, and then type size, to leave room for Euphonium's name. */
 .plate {
   margin-top: 3px;
-  padding: 1px 9px;
+  padding: 1px min(9px, var(--seat-width) / 2 - 3.85em);
   border-radius: 12px;
   background: #4b301e;
   color: #fff4dc;
@@ -92,6 +93,9 @@
 }
 
 .stand:disabled { cursor: default }
+
+/* A stand reaches up to a page that's been lifted off it, so that a press there puts it down. */
+.stand[aria-pressed="true"] { box-sizing: content-box; padding-top: 18px; background-origin: content-box }
 
 .sheet {
   position: relative;
@@ -149,7 +153,13 @@
 }
 
 @container (max-width: 1100px) {
-  .plate { padding: 1px 6px; border-radius: 6px; font-size: 0.72rem; line-height: 1.15 }
+  .plate {
+    padding: 1px min(6px, var(--seat-width) / 2 - 2.9em);
+    border-radius: 6px;
+    font-size: min(0.72rem, var(--seat-width) / 6);
+    line-height: 1.15;
+  }
+
   .plate b { display: block }
 }
 

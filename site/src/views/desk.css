@@ -48,6 +48,6 @@ summary { width: fit-content; min-height: 24px; padding: 0 }
   /* These share one row, so that the tracing paper's controls fit on screen with the picture. */
   .desk { padding-bottom: 0.25rem }
   .listening { flex: 1; gap: 0.25rem }
-  .listening button { position: relative; flex: 1 1 0; height: 2.4rem; padding-inline: 0.3rem; font-size: 0.76rem; line-height: 1.1; white-space: normal }
+  .listening button { position: relative; flex: 1 1 0; height: auto; min-height: 2.4rem; padding: 0.2rem; font-size: 0.76rem; line-height: 1.1; white-space: normal }
   .legend i { position: absolute; inset: auto 25% 1px; width: auto; height: 4px }
 }

@@ -12,5 +12,7 @@ button { height: 2.7rem }
   p { flex-basis: 100%; min-height: 4.9rem }
   button { padding-inline: 0.5rem }
   .march small { display: none }
-  .cue { flex: 1; min-width: 0; font-size: 0.9rem }
+
+  /* It asks for room for its longest label, so that it stays in one row as the label changes. */
+  .cue { flex: 1 0 8.75rem; gap: 0.3rem; min-width: max-content; padding-inline: 0.3rem; font-size: 0.9rem }
 }

@@ -14,7 +14,7 @@ header { display: flex; flex-wrap: wrap; align-items: center; justify-content: s
 /* On a phone, ten readers take only two rows, so that they fit on screen with the picture. */
 @media (max-width: 640px) {
   .tracer { padding-top: 0.4rem; gap: 0.3rem }
-  .readers { display: grid; grid-template-columns: repeat(auto-fill, minmax(64px, 1fr)); gap: 0.2rem }
-  .readers button { display: block; height: 2.25rem; padding: 0; font-size: 0.7rem; line-height: 1.15 }
+  .readers { display: grid; grid-template-columns: repeat(auto-fill, minmax(66px, 1fr)); gap: 0.2rem }
+  .readers button { display: block; height: 2.25rem; padding: 0; border-left-width: 4px; font-size: 0.68rem; line-height: 1.15 }
   .readers span { display: block }
 }
