@@ -1,5 +1,5 @@
 import test_tabs { BrowserTab, css }
-import ../helpers { QuietSpeaker, open_quartet }
+import ../helpers { QuietSpeaker, open_gale, open_on_phone, open_quartet }
 import ../sound/speaker { Speaker }
 
 with test_tabs, Speaker = QuietSpeaker {}
@@ -108,4 +108,49 @@ test "any press that's let go on the same page is one click on it, whatever is i
   press_and_wander(tab, "Page on Flute's stand", path, is_finger)
   press_and_wander(tab, "Page on Tuba's stand", [], is_finger)
   expect tab.texts(css(".sheet, .tally b")) == ["♪", "♪", "♪", "♪", "0 points"]
+}
+
+fn scrolled(tab: BrowserTab) -> F64 { -tab.bounding_box(css("main")).y }
+
+fn page_in_hand(tab: BrowserTab) -> Text? {
+  lifted = css(".stand[aria-pressed=true]")
+  if tab.count(lifted) == 0 { none } else { tab.name_of(lifted) }
+}
+
+test "a swipe up from a page scrolls and swaps nothing, and two taps still swap" {
+  set_time_limit(120s)
+  tab = open_on_phone("/?wind=gale&march=17", 390, 664)
+  tab.finger_down("Page on Trombone's stand", 16.0, 16.0)
+  tab.finger_move("Page on Trombone's stand", 16.0, 16.0 - 120.0)
+  tab.finger_up()
+  expect tab.texts(css(".entry, .tally b")) == ["0 points"]
+  expect scrolled(tab) > 90.0 and page_in_hand(tab) is none
+
+  for name in ["Tenor sax", "Trombone"] { tab.tap("Page on {name}'s stand") }
+  expect tab.texts(css(".entry, .tally b")) == ["0 points", "Tenor sax and Trombone: both pegged"]
+}
+
+test "a tap that slips off a page's edge picks that page up" {
+  set_time_limit(120s)
+  tab = open_on_phone("/?wind=gale&march=17", 390, 664)
+  tab.finger_down("Page on Flute's stand", 5.0, 16.0)
+  tab.finger_move("Page on Flute's stand", -1.0, 16.0)
+  tab.finger_up()
+  expect tab.texts(css(".entry, .tally b")) == ["0 points"]
+  expect page_in_hand(tab) == "Page on Flute's stand"
+}
+
+test "a click that slips off a page's edge picks that page up, and a drag still swaps" {
+  set_time_limit(120s)
+  tab = open_gale()
+  tab.resize(1280, 800)
+  tab.point_at("Page on Flute's stand", 5.0, 20.0)
+  tab.pointer_down()
+  tab.point_at("Page on Flute's stand", -1.0, 20.0)
+  tab.pointer_up()
+  expect tab.texts(css(".entry, .tally b")) == ["0 points"]
+  expect page_in_hand(tab) == "Page on Flute's stand"
+
+  tab.drag("Page on Tenor sax's stand", "Page on Trombone's stand")
+  expect tab.texts(css(".entry, .tally b")) == ["0 points", "Tenor sax and Trombone: both pegged"]
 }
