@@ -57,3 +57,10 @@ test "the help says where the musicians are heard" {
   expect tab.has_text(css("dialog"), "the first on your left and the last on your right")
   expect tab.has_text(css("dialog"), "a stray page stays in the middle")
 }
+
+test "the help says how a finger and a mouse swap pages" {
+  tab = open_quartet()
+  tab.click("How to play")
+  expect tab.has_text(css("dialog"), "A finger never drags a page, so a swipe scrolls")
+  expect tab.has_text(css("dialog"), "within 16 pixels of where it began is a click on that page")
+}

@@ -88,7 +88,6 @@
     linear-gradient(#30323c 0 0) 50% var(--sheet-height) / 90% 3px no-repeat;
   opacity: 1;
   cursor: grab;
-  touch-action: none;
   --sheet-height: 44px;
 }
 

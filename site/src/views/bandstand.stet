@@ -9,6 +9,13 @@ import ./figures { Figure }
 import ./marks { Marks }
 import ./park { Park }
 
+// A press that's let go within this many pixels of where it began is a click.
+pub const click_reach = 16
+
+fn is_within_reach(from: dragging.Point, to: dragging.Point) -> Bool {
+  (to.x - from.x).hypot(to.y - from.y) <= F64(click_reach)
+}
+
 fn is_over(selector: Str, point: dragging.Point) -> Bool {
   box = page.rect(selector) else return false
   box.x <= point.x < box.x + box.width and box.y <= point.y < box.y + box.height
@@ -23,12 +30,17 @@ fn takes_drop(seat: Int, point: dragging.Point) -> Bool {
 pub view Bandstand() {
   // The browser follows only some drags with a click, so it's the drop that counts.
   var was_dragged = false
+  var pressed_at = dragging.Point { x: 0.0, y: 0.0 }
   live drag =
     dragging.drag<Int>(on.lift: lift(value), on.drop: drop(), on.cancel: session.put_page_down())
 
   fn press(seat: Int, event: PointerEvent) {
     @was_dragged = false
-    if session.game.is_loose(seat) { @drag.begin(seat, event.handle, on_handle: true) }
+
+    // A finger's drag can't be told from a swipe, which has to scroll.
+    if event.touch or not session.game.is_loose(seat) { return }
+    @pressed_at = dragging.Point { x: event.client_x, y: event.client_y }
+    @drag.begin(seat, event.handle, on_handle: true)
   }
 
   fn lift(seat: Int) {
@@ -37,7 +49,13 @@ pub view Bandstand() {
   }
 
   fn drop() {
-    match session.game.seats().first_where(seat => takes_drop(seat, @drag.pointer)) {
+    target = if is_within_reach(@pressed_at, @drag.pointer) {
+      session.lifted
+    } else {
+      session.game.seats().first_where(seat => takes_drop(seat, @drag.pointer))
+    }
+
+    match target {
       some(seat) => session.drop_page(seat)
       none => session.put_page_down()
     }
@@ -55,7 +73,13 @@ pub view Bandstand() {
       for seat in 0..session.game.size() {
         <div id="seat-{seat}" class="seat {session.game.instrument(seat).name}">
           <Musician seat={seat}/>
-          <Stand seat={seat} on.pointerdown={press(seat, event)} on.click={click(seat, event)}/>
+          // Hearing moves makes a stand keep the pointer, and so a click that slips off its edge.
+          <Stand
+            seat={seat}
+            on.pointerdown={press(seat, event)}
+            on.pointermove={}
+            on.click={click(seat, event)}
+          />
           if session.game.is_loose(seat) { <Marks seat={seat}/> }
         </div>
       }

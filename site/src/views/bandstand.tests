@@ -38,18 +38,30 @@ test "a page can be dragged to another stand, but not onto a peg or off the band
   expect tab.count(css(".stand[aria-pressed=true], .carried")) == 0
 }
 
-test "a finger can tap two pages, and a drag that's interrupted swaps nothing" {
+test "a finger can tap two pages, and never carries one" {
   set_time_limit(120s)
   tab = open_quartet()
   tab.finger_down("Page on Flute's stand", 20.0, 60.0)
   tab.finger_move("Page on Horn's stand", 20.0, 60.0)
-  expect tab.count(css(".carried")) == 1
-  tab.cancel_touch()
+  expect tab.count(css(".carried")) == 0
+  if each(true, false) { tab.cancel_touch() } else { tab.finger_up() }
   expect tab.count(css(".entry, .stand[aria-pressed=true], .carried")) == 0
 
   tab.tap("Page on Flute's stand")
   tab.tap("Page on Cornet's stand")
   expect tab.texts(css(".sheet")) == ["?", "♪", "?", "?"]
+}
+
+test "a drag that's interrupted swaps nothing" {
+  set_time_limit(120s)
+  tab = open_quartet()
+  tab.point_at("Page on Flute's stand", 20.0, 60.0)
+  tab.pointer_down()
+  tab.point_at("Page on Horn's stand", 20.0, 60.0)
+  expect tab.count(css(".carried")) == 1
+  tab.press("escape")
+  tab.pointer_up()
+  expect tab.count(css(".entry, .stand[aria-pressed=true], .carried")) == 0
 }
 
 test "a second click that slips still swaps the two pages" {
@@ -87,14 +99,15 @@ fn press_and_wander(tab: BrowserTab, target: Str, path: [F64], is_finger: Bool) 
   }
 }
 
-// The browser takes the first of these for a finger's tap, and the last goes over another stand.
+// The last of these goes over another stand. A finger only tries the first, since the others would
+// be swipes.
 const slips: List<List<F64>> = [[13.0], [40.0], [200.0, 20.0]]
 
 test "any press that's let go on the same page is one click on it, whatever is in hand" {
   set_time_limit(120s)
   tab = open_quartet()
-  path = slips[each(0..slips.size)]
   is_finger = each(false, true)
+  path = if is_finger { slips[0] } else { slips[each(0..slips.size)] }
   for (name, in_hand) in [("Horn", 1), ("Horn", 0), ("Flute", 1), ("Cornet", 0)] {
     press_and_wander(tab, "Page on {name}'s stand", path, is_finger)
     expect tab.count(css(".stand[aria-pressed=true]")) == in_hand

@@ -6,6 +6,7 @@ import ../rules/game { points_per_miss }
 import ../rules/instrument { Instrument }
 import ../rules/notes { Note, shifted }
 import ../words
+import ./bandstand { click_reach }
 import ./plot { Contour, Scale }
 
 const sample_page = [
@@ -51,10 +52,15 @@ pub view Help(on.close) {
       </li>
       <li>
         <b>"Swap"</b>
-        " two pages by choosing both, or by dragging one. A page that reaches its owner is "
-        "pegged, and that part rejoins the march."
+        " two pages by tapping or clicking both. A page that reaches its owner is pegged, and "
+        "that part rejoins the march."
       </li>
     </ol>
+    <p>
+      "A finger never drags a page, so a swipe scrolls wherever on the band it starts. A mouse can "
+      "drag one to another stand, but a press that's let go within {click_reach} pixels of where it "
+      "began is a click on that page."
+    </p>
     <p>
       "A cue costs 1 point, and a swap that helps nobody costs {points_per_miss}. Only swapping "
       "straight back is free, so undo a miss before you make another swap. Listening again costs "
