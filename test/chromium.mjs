@@ -83,6 +83,18 @@ class Tab {
     await this.waitFor(".roll");
   }
 
+  // Goes to another page, and presses Back so long afterward. The browser has to have kept this one.
+  async leaveFor(ms) {
+    await this.run(() => (window.wasKept = true));
+    const { entries, currentIndex } = await this.send("Page.getNavigationHistory");
+    await this.send("Page.navigate", { url: `http://127.0.0.1:${server.address().port}/icon.svg` });
+    await this.waitFor("pre");
+    await sleep(ms);
+    await this.send("Page.navigateToHistoryEntry", { entryId: entries[currentIndex].id });
+    await this.waitFor(".roll");
+    if (!(await this.run(() => window.wasKept))) throw new Error("Back loaded the page afresh.");
+  }
+
   // Calls a function in the page, where it has only its arguments.
   async run(inPage, ...values) {
     const { result, exceptionDetails } = await this.send("Runtime.evaluate", {
