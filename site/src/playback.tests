@@ -211,6 +211,16 @@ test "a playing that has started carries on under a dialog" {
   expect tab.count(css(".playhead")) == 1
 }
 
+test "a playing carries on, in step, while another tab is in front" {
+  tab = open_quartet()
+  finish_quartet(tab)
+  stops = Speaker.stop.calls.size
+  tab.hide()
+  wait(5s)
+  tab.show()
+  expect tab.is_visible("The score, bar 3") and Speaker.stop.calls.size == stops
+}
+
 fn cue_bar_3_and_add_cornet() -> BrowserTab {
   tab = open_quartet()
   choose(tab, ["Flute", "Horn", "Tuba"])
