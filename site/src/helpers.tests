@@ -14,6 +14,8 @@ pub QuietSpeaker is Speaker {
   }
 
   fn stop(self) {}
+
+  fn cut_off(self) {}
 }
 
 // In this march the flute holds the cornet's page, the cornet the horn's, the horn the tuba's, and

@@ -1,4 +1,5 @@
 // What's being played, and how far it has got. It runs just the same with the sound off.
+import browser
 import storage
 import ./room
 import ./rules/blend { Tone }
@@ -64,6 +65,17 @@ pub action play(what: Piece, tones: List<Tone>, band: List<Instrument>) {
 pub fn stop() {
   play.stop()
   fall_silent()
+}
+
+// A browser that keeps the page for Back holds its sound where it was, but not its clock. A page
+// that isn't kept takes its sound with it.
+task stop_on_leaving {
+  loop {
+    leaving = await window.next_pagehide()
+    if not leaving.persisted { continue }
+    stop()
+    Speaker.cut_off()
+  }
 }
 
 pub fn stop_unless_started() {

@@ -19,6 +19,9 @@ pub port Speaker {
     -> started | silent
 
   stop()
+
+  // Drops whatever is still ringing, which `stop` leaves to die away.
+  cut_off()
 }
 
 pub data WebAudio {}
@@ -34,9 +37,11 @@ pub WebAudio is Speaker {
   }
 
   fn stop(self) { fade_out() }
+
+  fn cut_off(self) { replace_output() }
 }
 
-data Output { context: AudioContext, input: GainNode }
+data Output { context: AudioContext, input: GainNode, exit: GainNode }
 
 // A browser allows sound only after a click or a key press, so this is made for the first note.
 var output: Output? = none
@@ -59,7 +64,7 @@ fn perform(tones: List<Tone>, band: List<Instrument>, step_seconds: F64) -> Spea
 }
 
 fn ready_output() -> Output? {
-  if @output is none and window.supports("AudioContext") { @output = open_output() }
+  if @output is none and window.supports("AudioContext") { @output = open_output(AudioContext()) }
 
   // A phone suspends a page's sound during a call, and doesn't bring it back. Waking can take a
   // while, and the picture mustn't run ahead meanwhile.
@@ -86,19 +91,27 @@ fn fade_out() {
   volume.gain.set_target_at_time(0, volume.context.current_time, 0.015)
 }
 
-fn open_output() -> Output {
-  context = AudioContext()
+// An echo can't be emptied, so a new one takes its place.
+fn replace_output() {
+  ringing = @output.take() else return
+  ringing.exit.disconnect()
+  @output = open_output(ringing.context)
+}
+
+fn open_output(context: AudioContext) -> Output {
   input = GainNode(context)
+  exit = GainNode(context)
   roof = ConvolverNode(context, buffer: roof_echo(context.sample_rate))
 
   // A convolver gets louder as the rate drops, as it does on a headset. That would distort a
   // musician who's mostly in one ear.
   echo = GainNode(context, gain: 0.35 * min(context.sample_rate / 44_100.0, 1.0))
-  input.connect(context.destination)
+  input.connect(exit)
   input.connect(roof)
   roof.connect(echo)
-  echo.connect(context.destination)
-  Output { context, input }
+  echo.connect(exit)
+  exit.connect(context.destination)
+  Output { context, input, exit }
 }
 
 // A short burst of fading noise stands in for the ring of the bandstand's roof.
