@@ -1,6 +1,6 @@
 import test_tabs { BrowserTab, css, open_blank_tab, open_tab }
 import ../helpers {
-  QuietSpeaker, choose, cue_bar, marks_shown, open_quartet, swap_pages, toggle_marks,
+  QuietSpeaker, choose, cue_bar, marks_shown, open_gale, open_quartet, swap_pages, toggle_marks,
 }
 import ../sound/speaker { Speaker }
 
@@ -133,6 +133,28 @@ test "a name that's ruled out can't be penciled in, even if its tracing fits" {
   tab.click("Read by Cornet")
   expect tab.is_enabled("Swap Cornet and Flute") and tab.is_disabled("Pencil it in")
   expect tab.is_visible("That page has already been on the Flute's stand.")
+}
+
+test "a swap that has missed isn't offered again, and the rest of the verdict stays" {
+  set_time_limit(120s)
+  tab = open_gale()
+  for key in "1234567890c".chars { tab.press("{key}") }
+  for button in ["Trace the Flute part", "Read by Clarinet"] { tab.click(button) }
+  verdict = tab.texts(css(".verdict, .caution"))
+  expect verdict.size == 3 and verdict[0] == "6 of 6 notes fit."
+  expect tab.texts(css(".offer")) == ["Swap Clarinet and Flute", "Swap Cornet and Flute"]
+
+  for button in ["Swap Clarinet and Flute", "Swap back"] { tab.click(button) }
+  expect tab.texts(css(".tally b")) == ["3 points"]
+  expect tab.texts(css(".verdict, .caution")) == verdict
+  expect tab.texts(css(".offer")) == ["Swap Cornet and Flute"]
+  expect tab.is_visible("Clarinet's page has already been on the Flute's stand.")
+
+  for button in ["Trace the Piccolo part", "Read by Clarinet", "Swap Clarinet and Piccolo"] {
+    tab.click(button)
+  }
+
+  expect tab.is_visible("Piccolo's page, pegged")
 }
 
 // The keys choose case 3's three, the nine who have the longest caption, or the whole band.
