@@ -4,6 +4,7 @@ import ./blend { Tone }
 import ./game { Cue, Game }
 import ./march { Bar, March }
 import ./notes { Note, shifted, sound_alike }
+import ./pencil
 
 // `shift` is how far above its written notes the page is being tried.
 pub data Tracing { page: Int, shift: Int }
@@ -66,6 +67,39 @@ pub fn Tracing.finding(self, game: Game, turn: Int) -> Finding? {
 
   if readers.size > 1 { doubts.push(:same_shift(readers)) }
   Finding { readers, doubts }
+}
+
+// Whether to offer to send the page that this seat held at that turn to the traced part's owner.
+pub fn Tracing.offers(self, reader: Int, game: Game, turn: Int) -> Bool {
+  require 0 <= reader < game.size() and 0 <= turn <= game.turns.size and game.is_loose(@page)
+  spec held = game.history[turn].pages[reader]
+
+  // No page is sent to a stand where it has been, and no other stray page is held back.
+  claim result
+    == (game.stands.pages[held] != held
+      and every stood in game.history { stood.pages[@page] != held })
+
+  // The swap that would bring the traced page home is always offered.
+  claim if held == @page { result }
+
+  holder = game.follow_page(reader, turn)
+  game.is_loose(holder) and holder != @page
+}
+
+// What's offered doesn't depend on whose the stray pages are.
+pub proof fn offers_give_nothing_away(
+  traced: Tracing,
+  reader: Int,
+  one: Game,
+  other: Game,
+  turn: Int,
+) {
+  require game.look_alike(one, other) and one.is_loose(traced.page)
+  require 0 <= reader < one.size() and 0 <= turn <= one.turns.size
+  claim traced.offers(reader, one, turn) == traced.offers(reader, other, turn)
+
+  game.pages_move_alike(one, other, turn)
+  pencil.marks_give_nothing_away(pencil.Pencil(), one, other, one.follow_page(reader, turn))
 }
 
 fn Tracing.fits(self, cue: Cue, march: March) -> Bool {

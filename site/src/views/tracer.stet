@@ -99,7 +99,7 @@ view Verdict(traced: Tracing) {
       if holder != seat {
         <p class="moved">"What the {name(seat)} played has since gone to the {name(holder)}."</p>
       }
-      <Offer holder={holder} owner={traced.page}/>
+      if traced.offers(seat, session.game, turn) { <Offer holder={holder} owner={traced.page}/> }
     }
   }
 }
