@@ -83,7 +83,8 @@ pub fn Tracing.offers(self, reader: Int, game: Game, turn: Int) -> Bool {
   claim if held == @page { result }
 
   holder = game.follow_page(reader, turn)
-  game.is_loose(holder) and holder != @page
+  proof if game.is_loose(holder) { pencil.owner_is_never_ruled_out(game, holder) }
+  pencil.can_mark(game, holder, @page)
 }
 
 // What's offered doesn't depend on whose the stray pages are.

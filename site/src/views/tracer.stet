@@ -1,6 +1,5 @@
 // The tracing paper's controls, and what the player may conclude from how well it fits.
 import icons { Icon }
-import ../rules/pencil { can_mark }
 import ../rules/tracing { Doubt, Tracing, is_in_blend }
 import ../session
 import ../words
@@ -99,13 +98,18 @@ view Verdict(traced: Tracing) {
       if holder != seat {
         <p class="moved">"What the {name(seat)} played has since gone to the {name(holder)}."</p>
       }
-      if traced.offers(seat, session.game, turn) { <Offer holder={holder} owner={traced.page}/> }
+      if traced.offers(seat, session.game, turn) {
+        <Offer holder={holder} owner={traced.page}/>
+      } else {
+        <p class="muted">
+          "{name(holder)}'s page has already been on the {name(traced.page)}'s stand."
+        </p>
+      }
     }
   }
 }
 
 view Offer(holder: Int, owner: Int) {
-  live is_ruled_out = not can_mark(session.game, holder, owner)
   live is_marked = session.pencil.has(session.game, holder, owner)
 
   <div class="choices">
@@ -115,13 +119,9 @@ view Offer(holder: Int, owner: Int) {
     <button
       class="small pencil"
       aria-description="{name(owner)} on {name(holder)}'s page"
-      disabled={@is_ruled_out}
       on.click={session.set_mark(holder, owner, true)}
     >
       <Icon name={if @is_marked { icons.check } else { icons.pencil }}/>"Pencil it in"
     </button>
   </div>
-  if @is_ruled_out {
-    <p class="muted">"That page has already been on the {name(owner)}'s stand."</p>
-  }
 }

@@ -126,13 +126,38 @@ test "each of two offers has its own Pencil it in, and marks change neither offe
 }
 
 // The horn's page is like the flute's in the last bar, and visits the flute's stand.
-test "a name that's ruled out can't be penciled in, even if its tracing fits" {
+test "a name that's ruled out gets neither a swap nor a pencil, even if its tracing fits" {
   tab = tracing_horn_in(8)
   for other in ["Horn", "Cornet", "Cornet"] { swap_pages(tab, "Flute", other) }
   tab.click("Trace the Flute part")
   tab.click("Read by Cornet")
-  expect tab.is_enabled("Swap Cornet and Flute") and tab.is_disabled("Pencil it in")
-  expect tab.is_visible("That page has already been on the Flute's stand.")
+  expect tab.texts(css(".verdict, .offer, .pencil")) == ["2 of 2 notes fit."]
+  expect tab.is_visible("Cornet's page has already been on the Flute's stand.")
+
+  // It can still be made by hand.
+  swap_pages(tab, "Cornet", "Flute")
+  expect tab.texts(css(".entry"))[0].starts_with("Flute and Cornet: ")
+}
+
+test "a page that's ruled out is named by the stand that it's on now" {
+  set_time_limit(120s)
+  tab = open_gale()
+  for key in "1234567890c".chars { tab.press("{key}") }
+  for other in ["Clarinet", "Horn"] { swap_pages(tab, "Flute", other) }
+  for button in ["Trace the Flute part", "Read by Clarinet"] { tab.click(button) }
+  expect tab.texts(css(".tracer :is(.moved, .muted, .offer)")) == [
+    "What the Clarinet played has since gone to the Horn.",
+    "Horn's page has already been on the Flute's stand.",
+    "Swap Cornet and Flute",
+  ]
+}
+
+// The page that makes way goes back to the tuba's stand, where the gust left it.
+test "a right swap is offered, wherever the other page has been" {
+  tab = tracing_horn_in(2)
+  for other in ["Tuba", "Horn"] { swap_pages(tab, "Cornet", other) }
+  for button in ["Read by Cornet", "Swap Tuba and Horn"] { tab.click(button) }
+  expect tab.is_visible("Horn's page, pegged")
 }
 
 test "a swap that has missed isn't offered again, and the rest of the verdict stays" {
