@@ -5,6 +5,7 @@ import { testInTab } from "./chromium.mjs";
 
 const scale = 2;
 const readable = 4.5;
+const chosen = ":is([aria-pressed=true], [aria-selected=true])";
 
 // This runs in the page. For each line of text in what matches, it gives the commonest color there,
 // which is the ground, and the contrast of the ink with it.
@@ -42,7 +43,7 @@ async function measureText(png, scale, selector) {
 }
 
 async function measure(tab, selector) {
-  const { data } = await tab.send("Page.captureScreenshot");
+  const { data } = await tab.send("Page.captureScreenshot", { optimizeForSpeed: true });
   const lines = await tab.run(measureText, data, scale, selector);
   assert.ok(lines.length > 0, `${selector} has no text.`);
   return lines;
@@ -55,7 +56,6 @@ async function unreadable(tab, selector) {
 
 // What's chosen has to stand out from its like as much as WCAG asks of a control's state.
 async function assertLooksChosen(tab, kind) {
-  const chosen = ":is([aria-pressed=true], [aria-selected=true])";
   const [{ ground }] = await measure(tab, `${kind}${chosen}`);
   for (const other of await measure(tab, `${kind}:not(${chosen})`)) {
     assert.ok(Math.max(ground / other.ground, other.ground / ground) >= 3, `${other.text} looks chosen.`);
@@ -63,7 +63,8 @@ async function assertLooksChosen(tab, kind) {
 }
 
 async function traceFluteInGale(tab, theme) {
-  const screen = { width: 1280, height: 1200, deviceScaleFactor: scale, mobile: false };
+  // This is tall enough to show the whole page, or the whole help.
+  const screen = { width: 1280, height: 1600, deviceScaleFactor: scale, mobile: false };
   await tab.send("Emulation.setDeviceMetricsOverride", screen);
   await tab.send("Emulation.setEmulatedMedia", {
     features: [
@@ -78,10 +79,57 @@ async function traceFluteInGale(tab, theme) {
   await tab.click(".part.flute");
 }
 
+async function hover(tab, selector) {
+  const { x, y } = await tab.run(one => document.querySelector(one).getBoundingClientRect().toJSON(), selector);
+  await tab.send("Input.dispatchMouseEvent", { type: "mouseMoved", x: x + 9, y: y + 9 });
+}
+
+const swap = (one, other) => [`.${one} .stand`, `.${other} .stand`];
+const others = ["clarinet", "horn", "alto_sax", "tenor_sax", "trombone", "euphonium", "tuba"];
+
+// Each stage carries on from the one before, and may say which part of the page is in front.
+const stages = [
+  ["with the whole band cued", [...others.map(name => `.${name} .musician`), "button.cue"]],
+  ["with a mark, and a page in hand", [".readers .cornet", ".pencil", "summary", ".horn .stand"]],
+  ["after a miss and a peg", [".clarinet .stand", ...swap("tuba", "cornet"), ".podium .ghost"]],
+  ["in a pencil's menu", [".tuba .slip", "[role=menuitemcheckbox]"], "[role=menu]"],
+  ["in the help", ["[aria-label='How to play']", "dialog summary"], "dialog"],
+  ["in the forecast", ["dialog .primary", "[aria-label='New march']"], "dialog"],
+];
+
 for (const theme of ["light", "dark"]) {
   testInTab(`the chosen line, tab and card can be read and told apart, in the ${theme}`, async tab => {
     await traceFluteInGale(tab, theme);
     assert.deepEqual(await unreadable(tab, ".entry, [role=tab]:first-of-type, .part.flute"), []);
     for (const kind of ["[role=tab]", ".part"]) await assertLooksChosen(tab, kind);
+  });
+
+  testInTab(`all text can be read at each stage of a game, in the ${theme}`, async tab => {
+    await traceFluteInGale(tab, theme);
+    const faults = [];
+    for (const [stage, clicks, within = "main"] of stages) {
+      for (const control of clicks) await tab.click(control);
+      faults.push(...(await unreadable(tab, within)).map(fault => `${stage}, ${fault}`));
+    }
+
+    await tab.visit("/?wind=breeze&march=4");
+    for (const control of ["cornet", "horn", "tuba"].flatMap(other => swap("flute", other))) await tab.click(control);
+    await tab.click("button.march");
+    faults.push(...(await unreadable(tab, "main")).map(fault => `in the finale, ${fault}`));
+    assert.deepEqual(faults, []);
+  });
+
+  testInTab(`whatever is chosen looks it, even under the mouse, in the ${theme}`, async tab => {
+    await traceFluteInGale(tab, theme);
+    await tab.cue(["horn"], 2);
+    await tab.click(".readers .cornet");
+    for (const kind of [".musician", "[role=tab]", ".part", ".readers button", "button.entry"]) {
+      await assertLooksChosen(tab, kind);
+      for (const target of [`${kind}${chosen}`, `${kind}:not(${chosen})`]) {
+        await hover(tab, target);
+        assert.deepEqual(await unreadable(tab, kind), []);
+        await assertLooksChosen(tab, kind);
+      }
+    }
   });
 }
