@@ -57,6 +57,19 @@ dialog h2 { font-size: 1.4rem }
 /* A toast stays under the header as the page scrolls, so that it can't cover the picture. */
 .toasts { position: absolute !important; --toasts-inset: 2.75rem 1rem auto auto }
 
+@media (forced-colors: active) {
+  /* A high-contrast theme gives chosen text a color of its own, which needs the theme's ground too. */
+  .workspace :is([aria-pressed="true"], [aria-selected="true"]) {
+    --part: HighlightText !important;
+    border-color: Highlight !important;
+    background: Highlight !important;
+    color: HighlightText !important;
+  }
+
+  /* Unless the theme's color is named here, Chromium leaves it on a button that's enabled again. */
+  button:disabled { border-color: GrayText !important; color: GrayText !important; opacity: 1 !important }
+}
+
 @media (prefers-reduced-motion: reduce) {
   *, ::before, ::after { animation: none !important; transition: none !important }
 }

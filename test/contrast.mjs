@@ -7,9 +7,17 @@ const scale = 2;
 const readable = 4.5;
 const chosen = ":is([aria-pressed=true], [aria-selected=true])";
 
+// This runs in the page.
+function boxAround(selector) {
+  const boxes = [...document.querySelectorAll(selector)].map(one => one.getBoundingClientRect());
+  const [x, y] = ["left", "top"].map(side => Math.floor(Math.min(...boxes.map(box => box[side]))));
+  const [right, bottom] = ["right", "bottom"].map(side => Math.ceil(Math.max(...boxes.map(box => box[side]))));
+  return { x, y, width: right - x, height: bottom - y };
+}
+
 // This runs in the page. For each line of text in what matches, it gives the commonest color there,
 // which is the ground, and the contrast of the ink with it.
-async function measureText(png, scale, selector) {
+async function measureText(png, clip, scale, selector) {
   const bytes = Uint8Array.from(atob(png), character => character.charCodeAt(0));
   const image = await createImageBitmap(new Blob([bytes]));
   const pen = new OffscreenCanvas(image.width, image.height).getContext("2d", { willReadFrequently: true });
@@ -20,7 +28,7 @@ async function measureText(png, scale, selector) {
   const lightOf = ([r, g, b]) => 0.2126 * linear(r) + 0.7152 * linear(g) + 0.0722 * linear(b) + 0.05;
 
   function measure({ x, y, width, height }) {
-    const { data } = pen.getImageData(...[x, y, width, height].map(length => length * scale));
+    const { data } = pen.getImageData(...[x - clip.x, y - clip.y, width, height].map(length => length * scale));
     const lights = Array.from({ length: data.length / 4 }, (_, i) => lightOf(data.subarray(4 * i)));
     const [ground] = [...Map.groupBy(lights, light => light).values()].sort((a, b) => b.length - a.length)[0];
     const contrasts = lights.map(light => Math.max(light / ground, ground / light)).sort((a, b) => b - a);
@@ -42,9 +50,11 @@ async function measureText(png, scale, selector) {
   });
 }
 
+// It's far quicker to take a picture of just what matches.
 async function measure(tab, selector) {
-  const { data } = await tab.send("Page.captureScreenshot", { optimizeForSpeed: true });
-  const lines = await tab.run(measureText, data, scale, selector);
+  const clip = { ...(await tab.run(boxAround, selector)), scale: 1 };
+  const { data } = await tab.send("Page.captureScreenshot", { clip, optimizeForSpeed: true });
+  const lines = await tab.run(measureText, data, clip, scale, selector);
   assert.ok(lines.length > 0, `${selector} has no text.`);
   return lines;
 }
@@ -80,7 +90,8 @@ async function traceFluteInGale(tab, theme) {
 }
 
 async function hover(tab, selector) {
-  const { x, y } = await tab.run(one => document.querySelector(one).getBoundingClientRect().toJSON(), selector);
+  const firstBox = wanted => document.querySelector(wanted).getBoundingClientRect().toJSON();
+  const { x, y } = await tab.run(firstBox, selector);
   await tab.send("Input.dispatchMouseEvent", { type: "mouseMoved", x: x + 9, y: y + 9 });
 }
 
@@ -117,6 +128,17 @@ for (const theme of ["light", "dark"]) {
     await tab.click("button.march");
     faults.push(...(await unreadable(tab, "main")).map(fault => `in the finale, ${fault}`));
     assert.deepEqual(faults, []);
+  });
+
+  testInTab(`a button looks disabled only while it is, in the ${theme}`, async tab => {
+    await traceFluteInGale(tab, theme);
+    const inkOf = async button => (await measure(tab, button))[0].contrast;
+    const enabled = await inkOf("button:has(.key-scored)");
+    assert.equal(await inkOf(".podium .ghost"), enabled);
+    await tab.click(".podium .ghost");
+    assert.notEqual(await inkOf(".podium .ghost"), enabled);
+    await tab.click(".flute .musician");
+    assert.equal(await inkOf(".podium .ghost"), enabled);
   });
 
   testInTab(`whatever is chosen looks it, even under the mouse, in the ${theme}`, async tab => {

@@ -168,3 +168,8 @@
   .stand { --sheet-height: 32px; left: max(0px, 50% - 46px); width: 32px; height: 48px }
   .sheet { font-size: 1.05rem }
 }
+
+/* A theme's highlight may be see-through, and the park is behind it. */
+@media (forced-colors: active) {
+  .musician[aria-pressed="true"] .plate { background: linear-gradient(Highlight 0 0) CanvasText; color: HighlightText }
+}

@@ -59,3 +59,8 @@ text { font-size: 11px; font-weight: bold; fill: var(--part); stroke: var(--pape
 @media (max-width: 640px) {
   .frame { height: 290px; margin-inline: -0.4rem -0.5rem }
 }
+
+/* A high-contrast theme doesn't reach a picture's text by itself. */
+@media (forced-colors: active) {
+  text, .octave { fill: CanvasText; stroke: Canvas }
+}
