@@ -10,9 +10,10 @@ const chosen = ":is([aria-pressed=true], [aria-selected=true])";
 // This runs in the page.
 function boxAround(selector) {
   const boxes = [...document.querySelectorAll(selector)].map(one => one.getBoundingClientRect());
-  const [x, y] = ["left", "top"].map(side => Math.floor(Math.min(...boxes.map(box => box[side]))));
-  const [right, bottom] = ["right", "bottom"].map(side => Math.ceil(Math.max(...boxes.map(box => box[side]))));
-  return { x, y, width: right - x, height: bottom - y };
+  const least = side => Math.floor(Math.min(...boxes.map(box => box[side])));
+  const most = side => Math.ceil(Math.max(...boxes.map(box => box[side])));
+  const [x, y] = [least("left"), least("top")];
+  return { x, y, width: most("right") - x, height: most("bottom") - y };
 }
 
 // This runs in the page. For each line of text in what matches, it gives the commonest color there,
@@ -28,10 +29,15 @@ async function measureText(png, clip, scale, selector) {
   const lightOf = ([r, g, b]) => 0.2126 * linear(r) + 0.7152 * linear(g) + 0.0722 * linear(b) + 0.05;
 
   function measure({ x, y, width, height }) {
-    const { data } = pen.getImageData(...[x - clip.x, y - clip.y, width, height].map(length => length * scale));
+    const area = [x - clip.x, y - clip.y, width, height].map(length => length * scale);
+    const { data } = pen.getImageData(...area);
     const lights = Array.from({ length: data.length / 4 }, (_, i) => lightOf(data.subarray(4 * i)));
-    const [ground] = [...Map.groupBy(lights, light => light).values()].sort((a, b) => b.length - a.length)[0];
-    const contrasts = lights.map(light => Math.max(light / ground, ground / light)).sort((a, b) => b - a);
+    const shades = [...Map.groupBy(lights, light => light).values()];
+    const [[ground]] = shades.sort((a, b) => b.length - a.length);
+
+    // The ink is the plainest hundredth of the pixels, since a letter's edges are blended.
+    const contrasts = lights.map(light => Math.max(light / ground, ground / light));
+    contrasts.sort((a, b) => b - a);
     return { ground, contrast: contrasts[Math.floor(contrasts.length / 100)] };
   }
 
@@ -124,8 +130,8 @@ for (const theme of ["light", "dark"]) {
     }
 
     await tab.visit("/?wind=breeze&march=4");
-    for (const control of ["cornet", "horn", "tuba"].flatMap(other => swap("flute", other))) await tab.click(control);
-    await tab.click("button.march");
+    const finish = ["cornet", "horn", "tuba"].flatMap(other => swap("flute", other));
+    for (const control of [...finish, "button.march"]) await tab.click(control);
     faults.push(...(await unreadable(tab, "main")).map(fault => `in the finale, ${fault}`));
     assert.deepEqual(faults, []);
   });

@@ -47,11 +47,12 @@ const moved = ({ x, y }, [right, down], share = 1) => ({ x: x + right * share, y
 
 // Points just inside a box's edges and corners, each with the way out.
 function waysOut({ x, y, width, height }, inset) {
+  const middle = { x: x + width / 2, y: y + height / 2 };
   const ways = [-1, 0, 1].flatMap(right => [-1, 0, 1].map(down => [right, down]));
   return ways
     .filter(([right, down]) => right || down)
     .map(([right, down]) => [
-      moved({ x: x + width / 2, y: y + height / 2 }, [right * (width / 2 - inset), down * (height / 2 - inset)]),
+      moved(middle, [right * (width / 2 - inset), down * (height / 2 - inset)]),
       [right, down].map(part => part / Math.hypot(right, down)),
     ]);
 }
