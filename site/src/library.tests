@@ -221,6 +221,26 @@ test "a first visit, or a good save, gets no notice" {
   expect tab.count(role(:alert)) == 0
 }
 
+test "the notice says whether all of the save was left out, or only part" {
+  tab = open_with_save(`{"entries":[7]}`)
+  expect tab.texts(css(".alert span"))
+    == ["Your saved games couldn't be read, and have been left out."]
+
+  tab.close()
+  other = open_with_save(one_swap.replace(`[{"wind"`, `[7,{"wind"`))
+  expect other.texts(css(".alert span"))
+    == ["Part of your saved games couldn't be read. The rest has been kept."]
+  expect other.is_visible("Cornet's page, pegged")
+}
+
+test "a game that's listed twice opens from its later entry, and both stay in the save" {
+  twice = `{"entries":[{"wind":"breeze","number":4,"moves":[{"swap":[0,1]}]},`
+    + `{"wind":"breeze","number":4,"moves":[{"swap":[0,3]}]}]}`
+  tab = open_with_save(twice)
+  expect tab.texts(css(".entry")) == ["Flute and Tuba: Flute pegged"]
+  expect tab.count(role(:alert)) == 0 and tab.stored(:local, "diary") == twice
+}
+
 // These spoil the whole text, its list, one game in it, or one move.
 const damages: List<(Text, Text)> = [
   (one_swap, ""),
@@ -373,6 +393,16 @@ test "a mark is saved again if another tab saves over it at the same moment" {
   expect marks_shown(tab) == ["Horn: Tuba"]
   tab.reload()
   expect marks_shown(tab) == ["Horn: Tuba"] and tab.is_visible("Cornet's page, pegged")
+}
+
+test "if two tabs have each made one change to the marks, the one that saved last wins" {
+  tab = open_quartet()
+  toggle_marks(tab, "Flute", ["Cornet"])
+  tab.store(:local, "diary", one_mark.replace(`{"swap":[0,1]}`, ""))
+  for _ in 0..2 {
+    expect marks_shown(tab) == ["Horn: Tuba"] and tab.count(role(:alert)) == 0
+    tab.reload()
+  }
 }
 
 test "marks stay on their pages when there's no room to save them" {

@@ -130,6 +130,19 @@ test "the score stops if a change of group takes it out of the picture" {
   expect tab.texts(css(".scored text")) == ["Horn"] and tab.count(css(".playhead")) == 0
 }
 
+test "the score plays on through a change of group, if a cue keeps it in the picture" {
+  tab = open_quartet()
+  choose(tab, ["Flute", "Horn", "Tuba"])
+  cue_bar(tab, 3)
+  tab.click("Hear the score")
+  stops = Speaker.stop.calls.size
+  for button in ["Cornet −2", "Clear"] {
+    tab.click(button)
+    expect tab.count(css(".playhead")) == 1 and Speaker.stop.calls.size == stops
+    expect tab.texts(css(".caption")) == ["Bar 3: Flute, Horn and Tuba"]
+  }
+}
+
 test "only those who were cued move, and a found page is played in the bar on show" {
   tab = open_quartet()
   cue_last_bar(tab)

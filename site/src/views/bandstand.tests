@@ -85,6 +85,17 @@ test "a drag swaps the dragged page, and not the one that was in hand" {
   expect tab.count(css(".stand[aria-pressed=true]")) == 0
 }
 
+test "a drag to a page's own name plate leaves nothing in hand, and one to another's swaps" {
+  set_time_limit(120s)
+  tab = open_quartet()
+  tab.click("Page on Horn's stand")
+  expect tab.texts(css(".news")) == ["You've picked up the page on the Horn's stand."]
+  tab.drag("Page on Flute's stand", css(".flute .plate"))
+  expect tab.count(css(".entry, .stand[aria-pressed=true]")) == 0
+  tab.drag("Page on Flute's stand", css(".cornet .plate"))
+  expect tab.texts(css(".entry, .tally b")) == ["0 points", "Flute and Cornet: Cornet pegged"]
+}
+
 // Presses near the left of a page, and moves through these distances from its edge.
 fn press_and_wander(tab: BrowserTab, target: Str, path: [F64], is_finger: Bool) {
   if is_finger {

@@ -36,6 +36,14 @@ test "marks travel with their pages, and lose the names that are ruled out" {
   expect tab.texts(css(".tally b")) == ["2 points"] and tab.count(css(".entry")) == 3
 }
 
+// The page is the euphonium's.
+test "the menu has its names in the band's order, with no special place for the owner's" {
+  expect names_offered(open_gale(), "Flute") == [
+    "Piccolo", "Clarinet", "Cornet", "Horn", "Alto sax", "Tenor sax", "Trombone", "Euphonium",
+    "Tuba",
+  ]
+}
+
 test "a screen reader is given a page's marks" {
   tab = open_quartet()
   toggle_marks(tab, "Flute", ["Tuba", "Cornet"])

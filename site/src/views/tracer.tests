@@ -139,6 +139,17 @@ test "a name that's ruled out gets neither a swap nor a pencil, even if its trac
   expect tab.texts(css(".entry"))[0].starts_with("Flute and Cornet: ")
 }
 
+test "a page that's on the traced part's stand now gets no swap, no pencil and no line" {
+  tab = open_quartet()
+  choose(tab, ["Cornet", "Horn", "Tuba"])
+  cue_bar(tab, 8)
+  swap_pages(tab, "Flute", "Cornet")
+  tab.press("escape")
+  for button in ["Trace the Flute part", "Read by Cornet"] { tab.click(button) }
+  expect tab.texts(css(".tracer :is(.verdict, .caution, .moved, .muted, .offer, .pencil)"))
+    == ["2 of 2 notes fit.", "Careful: it has the same shape as Horn and Tuba in this bar."]
+}
+
 test "a page that's ruled out is named by the stand that it's on now" {
   set_time_limit(120s)
   tab = open_gale()
