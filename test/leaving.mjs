@@ -75,7 +75,7 @@ const playings = {
   "the tracing": [".part.horn", ".hear-tracing"],
   "the guess": [".hear-guess"],
   "what's left": [".hear-left"],
-  "a page that's found": [".flute .stand", ".cornet .stand"],
+  "a page that's pegged": [".flute .stand", ".cornet .stand"],
   "the march": [".flute .stand", ".cornet .stand", "button.march"],
 };
 

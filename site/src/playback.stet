@@ -10,7 +10,7 @@ import ./sound/speaker { Speaker }
 import ./sound/waking
 
 // A cue, and whatever is compared with one, is taken slowly. A taste is one bar of the march,
-// played when a page is found.
+// played when a page is pegged.
 pub table Piece | bars: Int | step_ms: Int {
   cue           | 1         | 180
   score         | 1         | 180

@@ -78,7 +78,7 @@ fn voices() -> List<Text> {
   Set.of(last_played().map(tone => "{tone.voice?.name else "none"}")).keys().sorted()
 }
 
-test "the march gains a part with each page that's found, and the picture follows it" {
+test "the march gains a part with each page that's pegged, and the picture follows it" {
   tab = open_quartet()
   expect tab.is_disabled("Play the march 0 of 4")
   swap_pages(tab, "Flute", "Cornet")
@@ -143,7 +143,7 @@ test "the score plays on through a change of group, if a cue keeps it in the pic
   }
 }
 
-test "only those who were cued move, and a found page is played in the bar on show" {
+test "only those who were cued move, and a newly pegged page is played in the bar on show" {
   tab = open_quartet()
   cue_last_bar(tab)
   expect tab.texts(css(".bobbing + .plate")) == ["Cornet −2", "Horn −7", "Tuba −21"]
@@ -250,7 +250,7 @@ test "the score that's heard is the one that's drawn, though the group has chang
   expect_lit_as_heard(tab)
 }
 
-test "a page that's found is heard and drawn with all those that were found before" {
+test "a page that's pegged is heard and drawn with all those that were pegged before" {
   tab = cue_bar_3_and_add_cornet()
   swap_pages(tab, "Flute", "Cornet")
   swap_pages(tab, "Flute", "Horn")

@@ -30,7 +30,7 @@ var chosen_turn: Int? = none
 
 pub var tracing: Tracing? = none
 
-// While the restored parts are playing, the picture shows them in place of what was chosen.
+// While the pegged parts are playing, the picture shows them in place of what was chosen.
 pub live is_performing = playback.piece is some(:march | :taste)
 
 // The bar that's on show.
@@ -46,7 +46,7 @@ pub live shown_cue: Cue? = if @shown_turn is some(turn) { @game.cue_at(turn) } e
 
 // The seats whose parts are on show, to compare with what's heard.
 pub live compared: List<Int> = if @is_performing {
-  @game.stands.home_seats()
+  @game.stands.pegged_seats()
 } else if @shown_cue is some(cue) {
   cue.seats
 } else if @group.is_empty() {
@@ -185,7 +185,9 @@ pub fn play_left() {
   if not @left.is_empty() { play(:left, @left) }
 }
 
-pub fn play_march() { play(:march, blend.restored(@game.march, @game.stands)) }
+pub fn play_march() {
+  play(:march, blend.restored_march(@game.march, @game.stands))
+}
 
 pub fn toggle_musician(seat: Int) {
   set_group(if @group.has(seat) { @group.filter(other => other != seat) } else { @group + [seat] })
@@ -222,14 +224,14 @@ pub fn put_page_down() {
 
 pub fn swap(a: Int, b: Int) {
   put_page_down()
-  @game.swap(a, b) catch :not_two_loose_pages { return }
-  if @tracing is some(traced) and not @game.is_loose(traced.page) { @tracing = none }
+  @game.swap(a, b) catch :not_two_stray_pages { return }
+  if @tracing is some(traced) and not @game.is_stray(traced.page) { @tracing = none }
   if @game.is_finished() {
     @group = []
     @chosen_turn = none
     play_march()
-  } else if not @game.is_loose(a) or not @game.is_loose(b) {
-    play(:taste, blend.scored(@game.stands.home_seats(), @chosen_bar, @game.march))
+  } else if not @game.is_stray(a) or not @game.is_stray(b) {
+    play(:taste, blend.scored(@game.stands.pegged_seats(), @chosen_bar, @game.march))
   }
 }
 

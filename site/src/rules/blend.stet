@@ -101,12 +101,12 @@ spec fn sounds_in_turn(seats: [Int], bar: Bar, march: March) -> [Sound] {
 }
 
 // The march from end to end, as far as it's restored. Whoever hasn't their own page sits out.
-pub fn restored(march: March, stands: Stands) -> List<Tone> {
+pub fn restored_march(march: March, stands: Stands) -> List<Tone> {
   require stands.pages.size == march.parts.size
   claim result.map(sound_of)
-    == range_list(0, bar_count).flat_map(bar => sounds_in_turn(stands.home_seats(), bar, march))
+    == range_list(0, bar_count).flat_map(bar => sounds_in_turn(stands.pegged_seats(), bar, march))
 
-  seats = stands.home_seats()
+  seats = stands.pegged_seats()
   var tones = List<Tone>()
   for bar in 0..bar_count {
     invariant tones.map(sound_of)

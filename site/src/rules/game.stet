@@ -15,12 +15,12 @@ pub type MarchNumber = Int where 1 <= it <= march_count
 
 pub data Cue { bar: Bar, seats: List<Int>, tones: List<Tone> }
 
-// A swap finds one page or two for their owners, or else it's a miss. Reversing a miss is free.
-pub type Outcome = found(seats: List<Int>) | missed | reversed
+// A swap pegs one page or two, or else it's a miss. Reversing a miss is free.
+pub type Outcome = pegged(seats: List<Int>) | missed | reversed
 pub data Swap { a: Int, b: Int, outcome: Outcome }
 pub type Turn = cue(Cue) | swap(Swap)
 
-pub type Refusal = not_a_group | not_two_loose_pages | finished
+pub type Refusal = not_a_group | not_two_stray_pages | finished
 
 pub type Game {
   pub readonly wind: Wind,
@@ -113,18 +113,18 @@ pub fn Game.seats(self) -> List<Int> {
 
 pub fn Game.instrument(self, seat: Int) -> Instrument { @march.parts[seat].instrument }
 
-// Whether this seat has someone else's page, which isn't pegged down.
-pub fn Game.is_loose(self, seat: Int) -> Bool {
+// Whether this seat has someone else's page.
+pub fn Game.is_stray(self, seat: Int) -> Bool {
   claim result == (0 <= seat < @stands.pages.size and @stands.pages[seat] != seat)
 
-  0 <= seat < @size() and not @stands.is_home(seat)
+  0 <= seat < @size() and not @stands.is_pegged(seat)
 }
 
 pub fn Game.is_finished(self) -> Bool {
   claim result == every seat, page in @stands.pages { page == seat }
 
   for seat in 0..@size() {
-    if @is_loose(seat) { return false }
+    if @is_stray(seat) { return false }
   }
 
   true
@@ -163,8 +163,8 @@ spec fn is_judged_fairly(swap: Swap, pages: [Int], earlier: [Turn]) -> Bool {
   helps_b = pages.get(swap.a) == swap.b
   undoes_miss = latest_swap(earlier) == Swap { ..swap, outcome: :missed }
   match swap.outcome {
-    :found([seat]) => helps_a != helps_b and seat == if helps_a { swap.a } else { swap.b }
-    :found(seats) => helps_a and helps_b and seats == [swap.a, swap.b]
+    :pegged([seat]) => helps_a != helps_b and seat == if helps_a { swap.a } else { swap.b }
+    :pegged(seats) => helps_a and helps_b and seats == [swap.a, swap.b]
     :reversed => not helps_a and not helps_b and undoes_miss
     :missed => not helps_a and not helps_b and not undoes_miss
   }
@@ -176,7 +176,7 @@ spec fn latest_swap(turns: [Turn]) -> Swap? {
 }
 
 pub fn Game.swap(edit self, a: Int, b: Int) {
-  claim succeeds == (a != b and old @is_loose(a) and old @is_loose(b))
+  claim succeeds == (a != b and old @is_stray(a) and old @is_stray(b))
   claim if fails { identical(self, old self) }
   claim if succeeds {
     @stands.pages[a] == old @stands.pages[b] and @stands.pages[b] == old @stands.pages[a]
@@ -193,12 +193,12 @@ pub fn Game.swap(edit self, a: Int, b: Int) {
       and is_judged_fairly(swap, (old @stands).pages, old @turns)
   }
 
-  if a == b or not @is_loose(a) or not @is_loose(b) { fail Refusal.not_two_loose_pages }
+  if a == b or not @is_stray(a) or not @is_stray(b) { fail Refusal.not_two_stray_pages }
   is_reversal = @last_miss() is some(miss) and (miss.a, miss.b) == (min(a, b), max(a, b))
   @stands.swap(a, b)
-  found = [min(a, b), max(a, b)].filter(seat => @stands.is_home(seat))
-  outcome: Outcome = if not found.is_empty() {
-    :found(found)
+  pegged = [min(a, b), max(a, b)].filter(seat => @stands.is_pegged(seat))
+  outcome: Outcome = if not pegged.is_empty() {
+    :pegged(pegged)
   } else if is_reversal {
     :reversed
   } else {

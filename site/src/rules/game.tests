@@ -37,15 +37,15 @@ test "a cue needs three different musicians of the band" {
 test "a pegged page stays where it is" {
   var game = quartet()
   game.swap(1, 0)
-  expect game.swap(1, 2) fails :not_two_loose_pages
-  expect game.swap(2, 2) fails :not_two_loose_pages
+  expect game.swap(1, 2) fails :not_two_stray_pages
+  expect game.swap(2, 2) fails :not_two_stray_pages
   expect game.stands.pages == [2, 1, 3, 0]
 }
 
-test "the last swap finds two pages and ends the game" {
+test "the last swap pegs two pages and ends the game" {
   var game = quartet()
   for seat in 1..4 { game.swap(0, seat) }
-  expect game.turns.last() == Turn.swap(Swap { a: 0, b: 3, outcome: :found([0, 3]) })
+  expect game.turns.last() == Turn.swap(Swap { a: 0, b: 3, outcome: :pegged([0, 3]) })
   expect game.is_finished() and game.points() == 0
   expect game.cue([0, 1, 2], 0) fails :finished
 }
@@ -74,7 +74,7 @@ test "every march that the page can offer gets written and scattered" {
   wind = Wind.all[each(0..4)]
   for number in 1..=march_count {
     game = Game(wind, number)
-    expect game.size() == wind.band().size and game.stands.home_seats().is_empty()
+    expect game.size() == wind.band().size and game.stands.pegged_seats().is_empty()
   }
 }
 

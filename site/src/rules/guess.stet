@@ -27,7 +27,7 @@ fn guessed_page(seat: Int, turn: Int, played: Game, marks: Pencil) -> Int? {
 
   proof game.pegs_hold(played, turn)
   holder = played.follow_page(seat, turn)
-  if not played.is_loose(holder) { return holder }
+  if not played.is_stray(holder) { return holder }
   [name] = marks.names_on(played, holder) else return none
   name
 }

@@ -19,7 +19,7 @@ fn played_through(wind: Wind, number: MarchNumber, bar: Bar, swaps: [(u8, u8)]) 
   for (a, b) in swaps[..min(swaps.size, 12)] {
     if played.is_finished() { break }
     played.cue(played.seats(), bar)
-    played.swap(Int(a) % played.size(), Int(b) % played.size()) catch :not_two_loose_pages {
+    played.swap(Int(a) % played.size(), Int(b) % played.size()) catch :not_two_stray_pages {
       continue
     }
   }

@@ -51,12 +51,12 @@ pub spec fn Pencil.bears(self, played: Game, seat: Int, name: Int) -> Bool {
 pub fn can_mark(played: Game, seat: Int, name: Int) -> Bool {
   claim result == may_bear(played, seat, name)
 
-  played.is_loose(seat) and played.is_loose(name) and not played.trail(seat).has(name)
+  played.is_stray(seat) and played.is_stray(name) and not played.trail(seat).has(name)
 }
 
 // The rules never rule out the right answer.
 pub proof fn owner_is_never_ruled_out(played: Game, seat: Int) {
-  require played.is_loose(seat)
+  require played.is_stray(seat)
   claim may_bear(played, seat, played.stands.pages[seat])
 
   prove every turn in 0..played.history.size {
@@ -77,7 +77,7 @@ pub fn offered(played: Game, seat: Int) -> List<Int> {
 pub fn Pencil.has(self, played: Game, seat: Int, name: Int) -> Bool {
   claim result == @bears(played, seat, name)
 
-  played.is_loose(seat)
+  played.is_stray(seat)
     and @marks.any(mark => mark.name == name and mark.page == played.trail(seat)[0])
     and can_mark(played, seat, name)
 }

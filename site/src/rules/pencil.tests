@@ -41,7 +41,7 @@ test "marks behave as they would on real paper" (
     (a, b) = (Int(first) % played.size(), Int(second) % played.size())
     match step {
       :swap => {
-        played.swap(a, b) catch :not_two_loose_pages { continue }
+        played.swap(a, b) catch :not_two_stray_pages { continue }
         papers.swap(a, b)
       }
       :write => {
@@ -54,7 +54,7 @@ test "marks behave as they would on real paper" (
       }
     }
 
-    pegged = played.stands.home_seats()
+    pegged = played.stands.pegged_seats()
     for seat in played.seats() {
       edit paper = papers[seat]
       paper.stands.add(seat)

@@ -1,4 +1,5 @@
-// Who holds which page. Seats and pages are numbered alike, so page 2 belongs in seat 2.
+// Who holds which page. A `page` is always numbered by its owner's seat, so page 2 belongs in seat
+// 2. There it's pegged, and on any other stand it's stray.
 import random { Rng }
 
 // `pages` has the one page that's on each seat's stand.
@@ -24,7 +25,7 @@ pub fn Stands.scattered(count: Size, edit rng: Rng) -> Stands {
   claim every seat in 0..count { result.pages[seat] != seat }
 
   var stands = Stands.in_order(count)
-  while not stands.home_seats().is_empty() {
+  while not stands.pegged_seats().is_empty() {
     for seat in 1..count { stands.swap(seat, rng.below(seat + 1)) }
   }
 
@@ -42,11 +43,10 @@ pub fn Stands.swap(edit self, a: Int, b: Int) {
   @pages.swap(a, b)
 }
 
-pub fn Stands.is_home(self, seat: Int) -> Bool { @pages.get(seat) == seat }
+pub fn Stands.is_pegged(self, seat: Int) -> Bool { @pages.get(seat) == seat }
 
-// The seats that have their own page.
-pub fn Stands.home_seats(self) -> List<Int> {
+pub fn Stands.pegged_seats(self) -> List<Int> {
   claim result == range_list(0, @pages.size).filter(seat => @pages[seat] == seat)
 
-  List.filled_by(@pages.size, seat => seat).filter(seat => @is_home(seat))
+  List.filled_by(@pages.size, seat => seat).filter(seat => @is_pegged(seat))
 }

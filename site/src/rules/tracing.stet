@@ -49,12 +49,12 @@ pub data Finding { readers: List<Int>, doubts: List<Doubt> }
 // There's only a finding if the page is still astray, and fits that turn's cue.
 pub fn Tracing.finding(self, game: Game, turn: Int) -> Finding? {
   cue = try game.cue_at(turn)
-  if not game.is_loose(@page) or not @fits(cue, game.march) { return none }
+  if not game.is_stray(@page) or not @fits(cue, game.march) { return none }
 
   // A stray page can't be on its owner's stand.
   readers = @readers(cue.seats, game.march).filter(seat => {
     holder = game.follow_page(seat, turn)
-    game.is_loose(holder) and holder != @page
+    game.is_stray(holder) and holder != @page
   })
 
   var doubts = List<Doubt>()
@@ -71,7 +71,7 @@ pub fn Tracing.finding(self, game: Game, turn: Int) -> Finding? {
 
 // Whether to offer to send the page that this seat held at that turn to the traced part's owner.
 pub fn Tracing.offers(self, reader: Int, game: Game, turn: Int) -> Bool {
-  require 0 <= reader < game.size() and 0 <= turn <= game.turns.size and game.is_loose(@page)
+  require 0 <= reader < game.size() and 0 <= turn <= game.turns.size and game.is_stray(@page)
   spec held = game.history[turn].pages[reader]
 
   // No page is sent to a stand where it has been, and no other stray page is held back.
@@ -83,7 +83,7 @@ pub fn Tracing.offers(self, reader: Int, game: Game, turn: Int) -> Bool {
   claim if held == @page { result }
 
   holder = game.follow_page(reader, turn)
-  proof if game.is_loose(holder) { pencil.owner_is_never_ruled_out(game, holder) }
+  proof if game.is_stray(holder) { pencil.owner_is_never_ruled_out(game, holder) }
   pencil.can_mark(game, holder, @page)
 }
 
@@ -95,7 +95,7 @@ pub proof fn offers_give_nothing_away(
   other: Game,
   turn: Int,
 ) {
-  require game.look_alike(one, other) and one.is_loose(traced.page)
+  require game.look_alike(one, other) and one.is_stray(traced.page)
   require 0 <= reader < one.size() and 0 <= turn <= one.turns.size
   claim traced.offers(reader, one, turn) == traced.offers(reader, other, turn)
 
@@ -112,7 +112,7 @@ fn Tracing.could_be(self, page: Int, cue: Cue, game: Game, turn: Int) -> Bool {
   was_played_here = @readers(cue.seats, game.march)
     .any(seat => seat != page and game.follow_page(seat, turn) == page)
   page != @page
-    and (game.is_loose(page) or was_played_here)
+    and (game.is_stray(page) or was_played_here)
     and sound_alike(game.march.parts[page].bars[cue.bar], @notes(cue.bar, game.march))
 }
 
@@ -128,8 +128,8 @@ fn Tracing.could_be_coincidence(self, cue: Cue, game: Game, turn: Int) -> Bool {
 // The stray pages that a seat may have played at a turn, going by the swaps and the pegs.
 fn possible_readings(seat: Int, game: Game, turn: Int) -> List<Tracing> {
   holder = game.follow_page(seat, turn)
-  pages: List<Int> = if game.is_loose(holder) {
-    game.seats().filter(page => page != holder and game.is_loose(page))
+  pages: List<Int> = if game.is_stray(holder) {
+    game.seats().filter(page => page != holder and game.is_stray(page))
   } else {
     [holder]
   }

@@ -54,13 +54,13 @@ fn count_sure_swaps(game: Game, turn: Int) -> Int {
 }
 
 // The whole band is cued before each page is pegged, and every cue so far is traced again.
-test "a swap that's offered without a doubt always brings the traced page home" {
+test "a swap that's offered without a doubt always pegs the traced page" {
   set_time_limit(5m)
   wind = Wind.all[each(0..4)]
   for number in 1..=game.march_count {
     var played = Game(wind, number)
     for seat in played.seats() {
-      if not played.is_loose(seat) { continue }
+      if not played.is_stray(seat) { continue }
       played.cue(played.seats(), (number + seat) % 8)
       for turn in 0..played.turns.size { _ = count_sure_swaps(played, turn) }
       played.swap(seat, played.stands.pages[seat])

@@ -38,7 +38,7 @@ pub view Bandstand() {
     @was_dragged = false
 
     // A finger's drag can't be told from a swipe, which has to scroll.
-    if event.touch or not session.game.is_loose(seat) { return }
+    if event.touch or not session.game.is_stray(seat) { return }
     @pressed_at = dragging.Point { x: event.client_x, y: event.client_y }
     @drag.begin(seat, event.handle, on_handle: true)
   }
@@ -80,7 +80,7 @@ pub view Bandstand() {
             on.pointermove={}
             on.click={click(seat, event)}
           />
-          if session.game.is_loose(seat) { <Marks seat={seat}/> }
+          if session.game.is_stray(seat) { <Marks seat={seat}/> }
         </div>
       }
     </div>
@@ -128,7 +128,7 @@ view Musician(seat: Int) {
       <Figure
         instrument={@instrument}
         is_ready={@is_chosen or @is_playing}
-        is_content={session.game.stands.is_home(seat)}
+        is_content={session.game.stands.is_pegged(seat)}
       />
     </span>
     <span class="plate">"{@instrument.label} "<b>{words.signed(@instrument.shift)}</b></span>
@@ -136,7 +136,7 @@ view Musician(seat: Int) {
 }
 
 view Stand(seat: Int, ...button) {
-  live is_pegged = session.game.stands.is_home(seat)
+  live is_pegged = session.game.stands.is_pegged(seat)
   live name = session.game.instrument(seat).label
   live marks = session.pencil.names_on(session.game, seat)
 

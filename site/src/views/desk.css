@@ -19,7 +19,7 @@
 .bars :global([role="tab"][aria-selected="true"]) { border-color: var(--gold); background: color-mix(in srgb, var(--gold) 14%, transparent) }
 .bar-name { font-size: 0.72rem; line-height: 1.2 }
 .thumbnail { width: 100%; height: 34px; stroke: var(--rule); stroke-width: 2 }
-.restored { stroke: var(--part); transition: stroke 1s }
+.pegged-part { stroke: var(--part); transition: stroke 1s }
 .bar { margin: 0; padding: 0.5rem 0 0 }
 
 /* This keeps its room when no cue is on show, so that the buttons below it stay still. */

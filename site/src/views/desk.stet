@@ -42,12 +42,12 @@ pub view Desk() {
   </section>
 }
 
-// Side by side, these show the whole march, with the parts that have been restored in color.
+// Side by side, these show the whole march, with the pegged parts in color.
 view Thumbnail(bar: Bar) {
   <span class="bar-name"><span class="word">"Bar "</span>"{bar + 1}"</span>
   <svg class="thumbnail" aria-hidden="true">
     for seat, part in session.game.march.parts key seat {
-      <g class={part.instrument.name} class.restored={session.game.stands.is_home(seat)}>
+      <g class={part.instrument.name} class.pegged-part={session.game.stands.is_pegged(seat)}>
         for i, note in part.as_scored(bar) key i { <Tail note={note} scale={thumbnail_scale}/> }
       </g>
     }

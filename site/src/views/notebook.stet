@@ -49,8 +49,8 @@ view SwapEntry(swap: Swap) {
     <span>
       "{words.players(session.game, [swap.a, swap.b])}: "
       match swap.outcome {
-        :found([seat]) => <b class="success">"{session.game.instrument(seat).label} pegged"</b>
-        :found(_) => <b class="success">"both pegged"</b>
+        :pegged([seat]) => <b class="success">"{session.game.instrument(seat).label} pegged"</b>
+        :pegged(_) => <b class="success">"both pegged"</b>
         :missed => <b class="danger">"a miss"</b>
         :reversed => "swapped back"
       }

@@ -18,7 +18,7 @@ live advice: (Text, Text) = if session.lifted is some(seat) {
 }
 
 fn after_last_turn() -> (Text, Text) {
-  astray = session.game.size() - session.game.stands.home_seats().size
+  stray_count = session.game.size() - session.game.stands.pegged_seats().size
   match session.game.turns.last() {
     none => (
       "The wind has put every page on the wrong stand!",
@@ -30,9 +30,9 @@ fn after_last_turn() -> (Text, Text) {
       "Look for the score's shapes among the notes that you heard. Trace one to find who shifted it there.",
     )
     some(:swap(swap)) => match swap.outcome {
-      :found(seats) => (
+      :pegged(seats) => (
         "Pegged! {words.players(session.game, seats)} can play again.",
-        "{astray} pages are still astray.",
+        "{stray_count} pages are still astray.",
       )
       :missed => (
         "Neither page belongs there.",
@@ -66,17 +66,17 @@ view NextButton() {
 }
 
 view MarchButton() {
-  live restored = session.game.stands.home_seats().size
+  live pegged_count = session.game.stands.pegged_seats().size
   live is_playing = playback.piece == :march
 
   <button
     class="march"
-    disabled={@restored == 0}
+    disabled={@pegged_count == 0}
     on.click={if @is_playing { playback.stop() } else { session.play_march() }}
   >
     <Icon name={if @is_playing { icons.square } else { icons.play }}/>
     if @is_playing { "Stop the march " } else { "Play the march " }
-    <small>"{@restored} of {session.game.size()}"</small>
+    <small>"{@pegged_count} of {session.game.size()}"</small>
   </button>
 }
 

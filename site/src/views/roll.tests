@@ -76,13 +76,13 @@ test "a bar that hasn't been cued shows only the score, and a cued one remembers
   expect tab.count(css(".heard")) == 6
 }
 
-test "a restored part is colored in every bar and in the blend, where a unison is counted" {
+test "a pegged part is colored in every bar and in the blend, where a unison is counted" {
   tab = open_quartet()
-  expect tab.count(css(".restored")) == 0
+  expect tab.count(css(".pegged-part")) == 0
   swap_pages(tab, "Flute", "Cornet")
   swap_pages(tab, "Flute", "Horn")
-  expect tab.count(css(".thumbnail:has(.restored.cornet):has(.restored.horn)")) == 8
-  expect tab.count(css(".thumbnail:has(.restored.flute, .restored.tuba)")) == 0
+  expect tab.count(css(".thumbnail:has(.pegged-part.cornet):has(.pegged-part.horn)")) == 8
+  expect tab.count(css(".thumbnail:has(.pegged-part.flute, .pegged-part.tuba)")) == 0
 
   choose(tab, ["Cornet", "Horn", "Tuba"])
   cue_bar(tab, 8)
@@ -216,7 +216,7 @@ test "a guessed note accounts for only one of two in unison" {
     and tab.texts(css(".heard text")) == ["×2", "×2", "×2", "×2"]
 }
 
-test "a found page's bar isn't faint, though a cue's pegged notes are" {
+test "a newly pegged page's bar isn't faint, though a cue's pegged notes are" {
   tab = open_quartet()
   swap_pages(tab, "Flute", "Cornet")
   expect tab.count(css(".heard")) == 5 and tab.count(css(".accounted, .reckoning span")) == 0

@@ -18,18 +18,18 @@ pub view Score() {
 view PartCard(page: Int) {
   live part = session.game.march.parts[page]
   live line = @part.as_scored(session.bar)
-  live is_found = not session.game.is_loose(page)
+  live is_pegged = session.game.stands.is_pegged(page)
 
   <button
     class="plain part {@part.instrument.name}"
     aria-label="Trace the {@part.instrument.label} part"
     aria-pressed={session.tracing?.page == page}
-    disabled={@is_found}
+    disabled={@is_pegged}
     on.click={session.toggle_tracing(page)}
   >
     <span>
       {@part.instrument.label}
-      if @is_found { <Icon name={icons.check}/> }
+      if @is_pegged { <Icon name={icons.check}/> }
     </span>
     <svg class="shape" aria-hidden="true">
       <Contour notes={@line} scale={Scale.around(@line, card_reach)} head_radius={3.0}/>

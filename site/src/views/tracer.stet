@@ -10,7 +10,7 @@ fn holder_now(seat: Int) -> Int {
 }
 
 // Those on show who played from a page that's still astray.
-live suspects = session.compared.filter(seat => session.game.is_loose(holder_now(seat)))
+live suspects = session.compared.filter(seat => session.game.is_stray(holder_now(seat)))
 
 fn name(seat: Int) -> Text { session.game.instrument(seat).label }
 

@@ -103,7 +103,7 @@ test "a clear fit in a gale comes with no warning" {
     == ["4 of 4 notes fit.", "Swap Tuba and Cornet"]
 }
 
-test "Pencil it in adds the traced name to the page that the swap would send home" {
+test "Pencil it in adds the traced name to the page that the swap would move" {
   tab = tracing_horn_in(2)
   swap_pages(tab, "Cornet", "Tuba")
   toggle_marks(tab, "Tuba", ["Flute"])
