@@ -27,7 +27,7 @@ pub var position: Position? = none
 
 // These are set a moment before there's a position, while the sound is being made.
 pub var piece: Piece? = none
-pub var played: List<Tone> = []
+pub var tones: List<Tone> = []
 
 // This goes up at each playing's first note, even if it cuts off one that's just the same.
 pub var start_count = 0
@@ -41,7 +41,7 @@ pub action play(what: Piece, tones: List<Tone>, band: List<Instrument>) {
   room.hold()
   fall_silent()
   @piece = what
-  @played = tones
+  @tones = tones
   if not @is_muted and await waking.wait_for_sound() {
     asked = Clock.monotonic()
     answer = await Speaker.play(tones, band, F64(what.step_ms) / 1000.0)

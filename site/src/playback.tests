@@ -498,12 +498,12 @@ test "pegged musicians have their places in a cue, its guess and its line in the
   cue = placed()
   expect cue == [(37, "C5 E♭5 F5 E♭5"), (63, "C4 E♭4 C4"), (72, "A♭3 C4 A♭3 G3")]
 
-  tones = last_played()
+  first = last_played()
   for button in ["Hear the cue", "Hear my guess", "Bar 1: Cornet, Tenor sax and Trombone"] {
     if button.starts_with("Bar") { tab.reload() }
     plays = Speaker.play.calls.size
     tab.click(button)
-    expect Speaker.play.calls.size == plays + 1 and placed() == cue and last_played() == tones
+    expect Speaker.play.calls.size == plays + 1 and placed() == cue and last_played() == first
   }
 
   expect tab.texts(css(".tally b")) == ["1 point"]

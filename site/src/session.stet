@@ -77,9 +77,9 @@ pub live traced_tones: List<Tone> = @tracing?.tones(@bar, @game.march) else []
 // The picture follows the tracing and the marks, and nothing may play on unseen.
 task stop_if_outdated {
   run while match playback.piece {
-    some(:tracing) => playback.played != @traced_tones
-    some(:guess) => playback.played != @guess
-    some(:left) => playback.played != @left
+    some(:tracing) => playback.tones != @traced_tones
+    some(:guess) => playback.tones != @guess
+    some(:left) => playback.tones != @left
     else => false
   }
 

@@ -17,14 +17,14 @@ test "the march ends with the last bar of each pegged part, in its place and at 
 }
 
 // The pegged trombone sits between the tenor sax and the euphonium, which share a shift.
-fn hides_who_played(piece: March, bar: Bar) -> Bool {
+fn hides_who_played(march: March, bar: Bar) -> Bool {
   [1, 2, 3, 4, 5, 9].all(page => {
     var held = Stands.in_order(10)
     held.swap(6, page)
     held.swap(8, 0)
-    before = heard([6, 7, 8], bar, piece, held)
+    before = heard([6, 7, 8], bar, march, held)
     held.swap(6, 8)
-    heard([6, 7, 8], bar, piece, held) == before
+    heard([6, 7, 8], bar, march, held) == before
   })
 }
 

@@ -1,7 +1,7 @@
 // The games that have been played, as they're saved. Only the moves are kept, and they're played
 // again on loading, so no save can put a game in a state that the rules forbid.
 import json { Json }
-import ./game { Game, MarchNumber, Turn, march_count }
+import ./game { Game, MarchNumber, Turn, grows_into, march_count, nothing_follows_the_finish }
 import ./march { Bar }
 import ./pencil { Pencil }
 import ./wind { Wind }
@@ -41,22 +41,22 @@ spec fn Diary.entry(self, wind: Wind, number: MarchNumber) -> Entry? {
 }
 
 // Whether the diary has just this game's moves under its wind and number.
-spec fn Diary.has_saved(self, played: Game) -> Bool {
-  @entry(played.wind, played.number) is some(entry) and entry.moves == played.turns.map(move_of)
+spec fn Diary.has_saved(self, game: Game) -> Bool {
+  @entry(game.wind, game.number) is some(entry) and entry.moves == game.turns.map(move_of)
 }
 
 // A game is only saved if it carries on from the save, which another tab may have added to.
-pub fn Diary.write(edit self, played: Game) {
+pub fn Diary.write(edit self, game: Game) {
   // However damaged the save, whatever is played on from it is kept.
-  claim if (old self).resume(played.wind, played.number).turns.is_prefix_of(played.turns) {
-    @has_saved(played)
-      and @entry(played.wind, played.number) is some(now)
-      and if played.is_finished() { now.points == played.points() } else { now.points is none }
+  claim if (old self).resume(game.wind, game.number).turns.is_prefix_of(game.turns) {
+    @has_saved(game)
+      and @entry(game.wind, game.number) is some(now)
+      and if game.is_finished() { now.points == game.points() } else { now.points is none }
   } else {
-    @entry(played.wind, played.number) == (old self).entry(played.wind, played.number)
+    @entry(game.wind, game.number) == (old self).entry(game.wind, game.number)
   }
 
-  claim @latest() == some((played.wind, played.number))
+  claim @latest() == some((game.wind, game.number))
 
   // Saving never loses a turn that was saved before.
   claim every saved: Game {
@@ -74,23 +74,23 @@ pub fn Diary.write(edit self, played: Game) {
   // Saving one game never loses or changes another.
   claim every wind: Wind {
     every number: MarchNumber {
-      (wind == played.wind and number == played.number)
+      (wind == game.wind and number == game.number)
         or @entry(wind, number) == (old self).entry(wind, number)
     }
   }
 
   // Saving a move never loses or changes a mark.
-  claim @pencil(played.wind, played.number) == (old self).pencil(played.wind, played.number)
+  claim @pencil(game.wind, game.number) == (old self).pencil(game.wind, game.number)
 
-  is_behind = not played.carries_on_from(@resume(played.wind, played.number))
+  is_behind = not game.carries_on_from(@resume(game.wind, game.number))
   prove every saved: Game {
-    if game.grows_into(saved, played) and saved.is_finished() { played.turns == saved.turns }
+    if grows_into(saved, game) and saved.is_finished() { game.turns == saved.turns }
   } by {
-    game.nothing_follows_the_finish(saved, played)
+    nothing_follows_the_finish(saved, game)
   }
 
-  var entry = entry_for(played)
-  if @find(played.wind, played.number) is some(at) {
+  var entry = entry_for(game)
+  if @find(game.wind, game.number) is some(at) {
     earlier = @entries.remove(at)
     if is_behind { entry = earlier } else { entry.pencil = earlier.pencil }
   }
@@ -104,11 +104,11 @@ pub fn Diary.pencil(self, wind: Wind, number: MarchNumber) -> Pencil {
 }
 
 // A saved game keeps whichever marks are newer, without those that its moves have rubbed out.
-pub fn Diary.write_pencil(edit self, wind: Wind, number: MarchNumber, penciled: Pencil) {
+pub fn Diary.write_pencil(edit self, wind: Wind, number: MarchNumber, pencil: Pencil) {
   spec before = (old self).pencil(wind, number)
-  spec newer = if penciled.strokes >= before.strokes { penciled } else { before }
-  claim if @entry(wind, number) is not none and (old self).resume(wind, number) returns played {
-    if newer.tidied(played) returns tidy { @pencil(wind, number) == tidy }
+  spec newer = if pencil.strokes >= before.strokes { pencil } else { before }
+  claim if @entry(wind, number) is not none and (old self).resume(wind, number) returns game {
+    if newer.tidied(game) returns tidy { @pencil(wind, number) == tidy }
   }
 
   // Saving marks changes nothing else, in this game or in any other.
@@ -123,7 +123,7 @@ pub fn Diary.write_pencil(edit self, wind: Wind, number: MarchNumber, penciled: 
 
   at = @find(wind, number) else return
   saved = @pencil(wind, number)
-  kept = if penciled.strokes >= saved.strokes { penciled } else { saved }
+  kept = if pencil.strokes >= saved.strokes { pencil } else { saved }
   @entries[at].pencil = if kept == Pencil() { none } else { kept.tidied(@resume(wind, number)) }
 }
 
@@ -134,20 +134,18 @@ fn move_of(turn: Turn) -> Move {
   }
 }
 
-fn entry_for(played: Game) -> Entry {
-  points = if played.is_finished() { some(played.points()) } else { none }
-  Entry { wind: played.wind, number: played.number, moves: played.turns.map(move_of), points }
+fn entry_for(game: Game) -> Entry {
+  points = if game.is_finished() { some(game.points()) } else { none }
+  Entry { wind: game.wind, number: game.number, moves: game.turns.map(move_of), points }
 }
 
 // The game as it was left. One whose save has been damaged is played up to the damage.
 pub fn Diary.resume(self, wind: Wind, number: MarchNumber) -> Game {
   claim result.wind == wind and result.number == number
   claim if @entry(wind, number) is none { result.turns.is_empty() }
-  claim every played: Game {
-    if played.wind == wind and played.number == number and @has_saved(played) {
-      result.march == played.march
-        and result.stands == played.stands
-        and result.turns == played.turns
+  claim every game: Game {
+    if game.wind == wind and game.number == number and @has_saved(game) {
+      result.march == game.march and result.stands == game.stands and result.turns == game.turns
     }
   }
 
@@ -155,9 +153,9 @@ pub fn Diary.resume(self, wind: Wind, number: MarchNumber) -> Game {
   at = @find(wind, number) else return resumed
   for done, move in @entries[at].moves {
     invariant resumed.wind == wind and resumed.number == number and resumed.turns.size == done
-    invariant every played: Game {
-      if played.wind == wind and played.number == number and @has_saved(played) {
-        leads_to(resumed, played)
+    invariant every game: Game {
+      if game.wind == wind and game.number == number and @has_saved(game) {
+        leads_to(resumed, game)
       }
     }
 
@@ -177,11 +175,11 @@ spec fn leads_to(early: Game, late: Game) -> Bool {
 fn make_move(edit resumed: Game, move: Move) {
   claim resumed.wind == old resumed.wind and resumed.number == old resumed.number
   claim if succeeds { resumed.turns.size == old resumed.turns.size + 1 }
-  claim every played: Game {
-    if leads_to(old resumed, played)
-        and played.turns.get(old resumed.turns.size) is some(next)
+  claim every game: Game {
+    if leads_to(old resumed, game)
+        and game.turns.get(old resumed.turns.size) is some(next)
         and move_of(next) == move {
-      succeeds and leads_to(resumed, played)
+      succeeds and leads_to(resumed, game)
     }
   }
 
@@ -244,8 +242,8 @@ fn Diary.has_forbidden_mark(self, wind: Wind, number: MarchNumber) -> Bool {
 
 fn Diary.is_cut_short(self, wind: Wind, number: MarchNumber) -> Bool {
   // A game that was saved as it was played raises no false alarm.
-  claim every played: Game {
-    if played.wind == wind and played.number == number and @has_saved(played) { not result }
+  claim every game: Game {
+    if game.wind == wind and game.number == number and @has_saved(game) { not result }
   }
 
   at = @find(wind, number) else return false

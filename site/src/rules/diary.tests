@@ -3,10 +3,10 @@ import ./pencil { Mark }
 import ./stands { Stands }
 
 fn finished_quartet() -> Game {
-  var played = Game(:breeze, 4)
-  played.cue([0, 2, 3], 5)
-  for seat in 1..4 { played.swap(0, seat) }
-  played
+  var game = Game(:breeze, 4)
+  game.cue([0, 2, 3], 5)
+  for seat in 1..4 { game.swap(0, seat) }
+  game
 }
 
 // A Game has no `==`, because of the history that only proofs see.
@@ -59,9 +59,9 @@ test "a game that a damaged save lists twice still keeps its new moves" {
 test "a finished game whose save is damaged keeps the moves that are made again" {
   moves: List<Move> = [:swap(0, 1), :swap(0, 9), :swap(0, 3)]
   var diary = Diary { entries: [Entry { wind: :breeze, number: 4, moves, points: 0 }] }
-  var played = diary.resume(:breeze, 4)
-  played.swap(0, 2)
-  diary.write(played)
+  var game = diary.resume(:breeze, 4)
+  game.swap(0, 2)
+  diary.write(game)
   expect diary.resume(:breeze, 4).turns.size == 2
 }
 
@@ -97,7 +97,7 @@ test "a damaged mark is reported, and loses no move and no other mark" {
   expect loss_in(marked_save, :breeze, 4) is none
   damaged =
     marked_save.replace(`"marks":[`, `"marks":[` + wrong_marks[each(0..wrong_marks.size)] + ",")
-  expect marks_after_repair(damaged) == [Mark { page: 2, name: 3 }]
+  expect marks_after_repair(damaged) == [Mark { landed_at: 2, name: 3 }]
 }
 
 test "marks that aren't even a list are reported, and lose no move" {
@@ -107,14 +107,14 @@ test "marks that aren't even a list are reported, and lose no move" {
 
 test "a damaged count of changes loses no mark" {
   damaged = marked_save.replace(`,"strokes":5`, each("", `,"strokes":-1`, `,"strokes":"many"`))
-  expect marks_after_repair(damaged) == [Mark { page: 2, name: 3 }]
+  expect marks_after_repair(damaged) == [Mark { landed_at: 2, name: 3 }]
 }
 
 test "a mark that a move rubs out leaves the save, and raises no alarm" {
   var diary = json.decode<Diary>(marked_save)
-  var played = diary.resume(:breeze, 4)
-  played.swap(2, 3)
-  diary.write(played)
+  var game = diary.resume(:breeze, 4)
+  game.swap(2, 3)
+  diary.write(game)
   diary.write_pencil(:breeze, 4, Pencil())
   expect diary.pencil(:breeze, 4).marks.is_empty()
   expect loss_in(json.encode(diary), :breeze, 4) is none

@@ -1,17 +1,17 @@
 // What a cue would have been if the pencil marks were right, and how much of the real one that
 // accounts for.
 import ./blend { Tone, played_from, rank }
-import ./game { Game }
+import ./game { Game, look_alike, pages_move_alike, pegs_hold }
 import ./march { Bar }
 import ./notes { Note }
-import ./pencil { Pencil }
+import ./pencil { Pencil, marks_give_nothing_away }
 
 // Whose page this seat is taken to have held at that turn, or none if they sit the guess out.
-fn guessed_page(seat: Int, turn: Int, played: Game, marks: Pencil) -> Int? {
-  require 0 <= seat < played.size() and 0 <= turn <= played.turns.size
-  claim every holder, page in played.stands.pages {
-    if page == played.history[turn].pages[seat] {
-      names = range_list(0, played.size()).filter(name => marks.bears(played, holder, name))
+fn guessed_page(seat: Int, turn: Int, game: Game, pencil: Pencil) -> Int? {
+  require 0 <= seat < game.size() and 0 <= turn <= game.turns.size
+  claim every holder, page in game.stands.pages {
+    if page == game.history[turn].pages[seat] {
+      names = range_list(0, game.size()).filter(name => pencil.bears(game, holder, name))
       if page == holder {
         result == page
       } else if names.size == 1 {
@@ -23,31 +23,31 @@ fn guessed_page(seat: Int, turn: Int, played: Game, marks: Pencil) -> Int? {
   }
 
   // So a player is heard in their own voice just when they were in the cue.
-  claim (result == seat) == (played.history[turn].pages[seat] == seat)
+  claim (result == seat) == (game.history[turn].pages[seat] == seat)
 
-  proof game.pegs_hold(played, turn)
-  holder = played.follow_page(seat, turn)
-  if not played.is_stray(holder) { return holder }
-  [name] = marks.names_on(played, holder) else return none
+  proof pegs_hold(game, turn)
+  holder = game.follow_page(seat, turn)
+  if not game.is_stray(holder) { return holder }
+  [name] = pencil.names_on(game, holder) else return none
   name
 }
 
-fn guessed_from(seat: Int, bar: Bar, turn: Int, played: Game, marks: Pencil) -> List<Tone> {
-  claim match guessed_page(seat, turn, played, marks) {
-    some(page) => result == played_from(seat, page, bar, played.march)
+fn guessed_from(seat: Int, bar: Bar, turn: Int, game: Game, pencil: Pencil) -> List<Tone> {
+  claim match guessed_page(seat, turn, game, pencil) {
+    some(page) => result == played_from(seat, page, bar, game.march)
     none => result.is_empty()
   }
 
-  page = guessed_page(seat, turn, played, marks) else return []
-  played_from(seat, page, bar, played.march)
+  page = guessed_page(seat, turn, game, pencil) else return []
+  played_from(seat, page, bar, game.march)
 }
 
 // The guess at that turn's cue, with its tones in the order that a cue has them.
-pub fn guessed(turn: Int, played: Game, marks: Pencil) -> List<Tone> {
-  claim if played.turns.get(turn) is some(:cue(cue)) {
+pub fn guessed(turn: Int, game: Game, pencil: Pencil) -> List<Tone> {
+  claim if game.turns.get(turn) is some(:cue(cue)) {
     is_permutation(
       result,
-      cue.seats.flat_map(seat => guessed_from(seat, cue.bar, turn, played, marks)),
+      cue.seats.flat_map(seat => guessed_from(seat, cue.bar, turn, game, pencil)),
     )
   } else {
     result.is_empty()
@@ -57,49 +57,49 @@ pub fn guessed(turn: Int, played: Game, marks: Pencil) -> List<Tone> {
     rank(result[i - 1]) < rank(result[i]) or result[i - 1] == result[i]
   }
 
-  cue = played.cue_at(turn) else return []
-  var tones = cue.seats.flat_map(seat => guessed_from(seat, cue.bar, turn, played, marks))
+  cue = game.cue_at(turn) else return []
+  var tones = cue.seats.flat_map(seat => guessed_from(seat, cue.bar, turn, game, pencil))
   tones.sort_by(rank)
   tones
 }
 
 // If each stray page bears just its owner's name, the guess is the cue.
-pub proof fn right_marks_give_the_cue(turn: Int, played: Game, marks: Pencil) {
-  require every seat, page in played.stands.pages {
+pub proof fn right_marks_give_the_cue(turn: Int, game: Game, pencil: Pencil) {
+  require every seat, page in game.stands.pages {
     page == seat
-      or range_list(0, played.size()).filter(name => marks.bears(played, seat, name)) == [page]
+      or range_list(0, game.size()).filter(name => pencil.bears(game, seat, name)) == [page]
   }
 
-  require guessed(turn, played, marks) returns _
-  claim if played.turns.get(turn) is some(:cue(cue)) { guessed(turn, played, marks) == cue.tones }
+  require guessed(turn, game, pencil) returns _
+  claim if game.turns.get(turn) is some(:cue(cue)) { guessed(turn, game, pencil) == cue.tones }
 
-  if played.turns.get(turn) is some(:cue(cue)) {
-    prove cue.tones == blend.heard(cue.seats, cue.bar, played.march, played.history[turn])
+  if game.turns.get(turn) is some(:cue(cue)) {
+    prove cue.tones == blend.heard(cue.seats, cue.bar, game.march, game.history[turn])
     prove every seat in cue.seats {
-      guessed_page(seat, turn, played, marks) == played.history[turn].pages[seat]
+      guessed_page(seat, turn, game, pencil) == game.history[turn].pages[seat]
     }
 
-    permutation_sorted(guessed(turn, played, marks), cue.tones, (a, b) => rank(a) < rank(b))
+    permutation_sorted(guessed(turn, game, pencil), cue.tones, (a, b) => rank(a) < rank(b))
   }
 }
 
 // The guess doesn't depend on whose the stray pages are.
-pub proof fn guess_gives_nothing_away(turn: Int, one: Game, other: Game, marks: Pencil) {
-  require game.look_alike(one, other)
-  require guessed(turn, one, marks) returns _ and guessed(turn, other, marks) returns _
-  claim guessed(turn, one, marks) == guessed(turn, other, marks)
+pub proof fn guess_gives_nothing_away(turn: Int, one: Game, other: Game, pencil: Pencil) {
+  require look_alike(one, other)
+  require guessed(turn, one, pencil) returns _ and guessed(turn, other, pencil) returns _
+  claim guessed(turn, one, pencil) == guessed(turn, other, pencil)
 
   if one.turns.get(turn) is some(:cue(cue)) {
     prove every seat in cue.seats {
-      guessed_page(seat, turn, one, marks) == guessed_page(seat, turn, other, marks)
+      guessed_page(seat, turn, one, pencil) == guessed_page(seat, turn, other, pencil)
     } by {
-      game.pages_move_alike(one, other, turn)
-      pencil.marks_give_nothing_away(marks, one, other, one.follow_page(seat, turn))
+      pages_move_alike(one, other, turn)
+      marks_give_nothing_away(pencil, one, other, one.follow_page(seat, turn))
     }
 
     permutation_sorted(
-      guessed(turn, one, marks),
-      guessed(turn, other, marks),
+      guessed(turn, one, pencil),
+      guessed(turn, other, pencil),
       (a, b) => rank(a) < rank(b),
     )
   }

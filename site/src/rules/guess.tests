@@ -15,16 +15,14 @@ test "a guessed note accounts for just one note with its start, length and pitch
 
 // The whole band is cued before each swap.
 fn played_through(wind: Wind, number: MarchNumber, bar: Bar, swaps: [(u8, u8)]) -> Game {
-  var played = Game(wind, number)
+  var game = Game(wind, number)
   for (a, b) in swaps[..min(swaps.size, 12)] {
-    if played.is_finished() { break }
-    played.cue(played.seats(), bar)
-    played.swap(Int(a) % played.size(), Int(b) % played.size()) catch :not_two_stray_pages {
-      continue
-    }
+    if game.is_finished() { break }
+    game.cue(game.seats(), bar)
+    game.swap(Int(a) % game.size(), Int(b) % game.size()) catch :not_two_stray_pages { continue }
   }
 
-  played
+  game
 }
 
 test "with the right marks, the guess at any cue is that cue" (
@@ -33,11 +31,11 @@ test "with the right marks, the guess at any cue is that cue" (
   bar: Bar,
   swaps: List<(u8, u8)>,
 ) {
-  played = played_through(wind, number, bar, swaps)
-  var marked = Pencil()
-  for seat, page in played.stands.pages { marked.set(played, seat, page, true) }
-  for turn in 0..played.turns.size {
-    expect guessed(turn, played, marked) == (played.cue_at(turn)?.tones else [])
+  game = played_through(wind, number, bar, swaps)
+  var pencil = Pencil()
+  for seat, page in game.stands.pages { pencil.set(game, seat, page, true) }
+  for turn in 0..game.turns.size {
+    expect guessed(turn, game, pencil) == (game.cue_at(turn)?.tones else [])
   }
 }
 
@@ -48,15 +46,15 @@ test "whatever the marks, the guess has just the cue's voiced notes, and none of
   swaps: List<(u8, u8)>,
   marks: List<(u8, u8)>,
 ) {
-  played = played_through(wind, number, bar, swaps)
-  var marked = Pencil()
+  game = played_through(wind, number, bar, swaps)
+  var pencil = Pencil()
   for (seat, name) in marks {
-    marked.set(played, Int(seat) % played.size(), Int(name) % played.size(), true)
+    pencil.set(game, Int(seat) % game.size(), Int(name) % game.size(), true)
   }
 
-  for turn in 0..played.turns.size {
-    heard = (played.cue_at(turn) else continue).tones
-    guess = guessed(turn, played, marked)
+  for turn in 0..game.turns.size {
+    heard = (game.cue_at(turn) else continue).tones
+    guess = guessed(turn, game, pencil)
     expect guess.filter(tone => tone.voice is not none)
       == heard.filter(tone => tone.voice is not none)
     (left, unheard) = (unmatched(heard, guess), unmatched(guess, heard))
@@ -66,14 +64,14 @@ test "whatever the marks, the guess has just the cue's voiced notes, and none of
 }
 
 test "a page with no name or several sits out, even if one of them is right" {
-  var quartet = Game(:breeze, 4), marked = Pencil()
+  var quartet = Game(:breeze, 4), pencil = Pencil()
   quartet.cue([0, 2, 3], 7)
-  expect guessed(0, quartet, marked).is_empty()
-  for name in offered(quartet, 0) { marked.set(quartet, 0, name, true) }
-  expect guessed(0, quartet, marked).is_empty()
+  expect guessed(0, quartet, pencil).is_empty()
+  for name in offered(quartet, 0) { pencil.set(quartet, 0, name, true) }
+  expect guessed(0, quartet, pencil).is_empty()
 
   // The cornet wasn't cued, so the mark on its page plays no part.
-  marked.set(quartet, 1, 2, true)
-  for name in [1, 2] { marked.set(quartet, 0, name, false) }
-  expect guessed(0, quartet, marked) == [soft(0, 8, 74), soft(12, 2, 74)]
+  pencil.set(quartet, 1, 2, true)
+  for name in [1, 2] { pencil.set(quartet, 0, name, false) }
+  expect guessed(0, quartet, pencil) == [soft(0, 8, 74), soft(12, 2, 74)]
 }

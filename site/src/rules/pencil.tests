@@ -1,8 +1,8 @@
 import ./game { MarchNumber }
 import ./wind { Wind }
 
-fn all_names(pencil: Pencil, played: Game) -> List<List<Int>> {
-  played.seats().map(seat => pencil.names_on(played, seat))
+fn all_names(pencil: Pencil, game: Game) -> List<List<Int>> {
+  game.seats().map(seat => pencil.names_on(game, seat))
 }
 
 // The flute holds the cornet's page, the cornet the horn's, the horn the tuba's, and the tuba the
@@ -35,36 +35,36 @@ test "marks behave as they would on real paper" (
   number: MarchNumber,
   steps: List<(Step, u8, u8)>,
 ) {
-  var played = Game(wind, number), pencil = Pencil()
-  var papers = played.seats().map(seat => Paper { names: Set(), stands: Set.of([seat]) })
+  var game = Game(wind, number), pencil = Pencil()
+  var papers = game.seats().map(seat => Paper { names: Set(), stands: Set.of([seat]) })
   for (step, first, second) in steps {
-    (a, b) = (Int(first) % played.size(), Int(second) % played.size())
+    (a, b) = (Int(first) % game.size(), Int(second) % game.size())
     match step {
       :swap => {
-        played.swap(a, b) catch :not_two_stray_pages { continue }
+        game.swap(a, b) catch :not_two_stray_pages { continue }
         papers.swap(a, b)
       }
       :write => {
-        pencil.set(played, a, b, true)
+        pencil.set(game, a, b, true)
         papers[a].names.add(b)
       }
       :rub_out => {
-        pencil.set(played, a, b, false)
+        pencil.set(game, a, b, false)
         _ = papers[a].names.swap_remove(b)
       }
     }
 
-    pegged = played.stands.pegged_seats()
-    for seat in played.seats() {
+    pegged = game.stands.pegged_seats()
+    for seat in game.seats() {
       edit paper = papers[seat]
       paper.stands.add(seat)
-      for name in played.seats() {
+      for name in game.seats() {
         is_ruled_out = pegged.has(seat) or pegged.has(name) or paper.stands.has(name)
         if is_ruled_out { _ = paper.names.swap_remove(name) }
-        expect offered(played, seat).has(name) != is_ruled_out
+        expect offered(game, seat).has(name) != is_ruled_out
       }
     }
 
-    expect all_names(pencil, played) == papers.map(paper => paper.names.keys().sorted())
+    expect all_names(pencil, game) == papers.map(paper => paper.names.keys().sorted())
   }
 }

@@ -1,7 +1,7 @@
 // Tracing paper: one page's line, which the player slides up and down over a blend. It goes only by
 // the score and by what was heard, and never by who really holds the page.
 import ./blend { Tone }
-import ./game { Cue, Game }
+import ./game { Cue, Game, look_alike, pages_move_alike }
 import ./march { Bar, March }
 import ./notes { Note, shifted, sound_alike }
 import ./pencil
@@ -95,11 +95,11 @@ pub proof fn offers_give_nothing_away(
   other: Game,
   turn: Int,
 ) {
-  require game.look_alike(one, other) and one.is_stray(traced.page)
+  require look_alike(one, other) and one.is_stray(traced.page)
   require 0 <= reader < one.size() and 0 <= turn <= one.turns.size
   claim traced.offers(reader, one, turn) == traced.offers(reader, other, turn)
 
-  game.pages_move_alike(one, other, turn)
+  pages_move_alike(one, other, turn)
   pencil.marks_give_nothing_away(pencil.Pencil(), one, other, one.follow_page(reader, turn))
 }
 

@@ -1,4 +1,4 @@
-import ./game { MarchNumber }
+import ./game { MarchNumber, march_count }
 import ./wind { Wind }
 
 fn fits(game: Game, page: Int, seat: Int, bar: Bar, tones: [Tone]) -> Bool {
@@ -20,12 +20,12 @@ test "a page always fits at the shift of whoever played it" (
 }
 
 test "a tracing stops at the band's highest and lowest shifts" {
-  piece = Game(:gust, 1).march
-  var tracing = Tracing.of(2, piece)
-  expect tracing.readers([0, 1, 2, 3], piece) == [1, 2]
-  tracing.slide_to(40, piece)
+  march = Game(:gust, 1).march
+  var tracing = Tracing.of(2, march)
+  expect tracing.readers([0, 1, 2, 3], march) == [1, 2]
+  tracing.slide_to(40, march)
   expect tracing.shift == 0
-  tracing.slide_to(-40, piece)
+  tracing.slide_to(-40, march)
   expect tracing.shift == -21
 }
 
@@ -57,33 +57,33 @@ fn count_sure_swaps(game: Game, turn: Int) -> Int {
 test "a swap that's offered without a doubt always pegs the traced page" {
   set_time_limit(5m)
   wind = Wind.all[each(0..4)]
-  for number in 1..=game.march_count {
-    var played = Game(wind, number)
-    for seat in played.seats() {
-      if not played.is_stray(seat) { continue }
-      played.cue(played.seats(), (number + seat) % 8)
-      for turn in 0..played.turns.size { _ = count_sure_swaps(played, turn) }
-      played.swap(seat, played.stands.pages[seat])
+  for number in 1..=march_count {
+    var game = Game(wind, number)
+    for seat in game.seats() {
+      if not game.is_stray(seat) { continue }
+      game.cue(game.seats(), (number + seat) % 8)
+      for turn in 0..game.turns.size { _ = count_sure_swaps(game, turn) }
+      game.swap(seat, game.stands.pages[seat])
     }
   }
 }
 
 test "a clear bar leaves no doubt about any page" {
-  var played = Game(:breeze, 4)
-  played.cue(played.seats(), 1)
-  expect count_sure_swaps(played, 0) == 4
+  var game = Game(:breeze, 4)
+  game.cue(game.seats(), 1)
+  expect count_sure_swaps(game, 0) == 4
 }
 
 // Whether this seat's shift and its page's shape are both one of a kind, and it sounds a note that
 // these seats could get in no other way.
-fn is_beyond_doubt(played: Game, seat: Int, seats: [Int], bar: Bar) -> Bool {
-  page = played.stands.pages[seat]
-  sounded = played.march.parts[page].read_by(played.instrument(seat), bar)
+fn is_beyond_doubt(game: Game, seat: Int, seats: [Int], bar: Bar) -> Bool {
+  page = game.stands.pages[seat]
+  sounded = game.march.parts[page].read_by(game.instrument(seat), bar)
   var rivals = List<Note>()
   for reader in seats {
-    for other, part in played.march.parts {
+    for other, part in game.march.parts {
       if (reader, other) == (seat, page) { continue }
-      line = part.read_by(played.instrument(reader), bar)
+      line = part.read_by(game.instrument(reader), bar)
       if other != page and sound_alike(line, sounded) { return false }
       rivals.extend(line)
     }
@@ -96,27 +96,27 @@ test "a fit that's beyond doubt never gets a warning" {
   set_time_limit(5m)
   wind = Wind.all[each(0..4)]
   var tried = 0
-  for number in 1..=game.march_count {
-    var played = Game(wind, number)
-    seats = [0, 1, 3].map(step => (number + step) % played.size()).sorted()
+  for number in 1..=march_count {
+    var game = Game(wind, number)
+    seats = [0, 1, 3].map(step => (number + step) % game.size()).sorted()
     bar = number % 7
-    played.cue(seats, bar)
-    for seat in seats.filter(seat => is_beyond_doubt(played, seat, seats, bar)) {
-      traced = Tracing { page: played.stands.pages[seat], shift: played.instrument(seat).shift }
-      expect traced.finding(played, 0) == Finding { readers: [seat], doubts: [] }
+    game.cue(seats, bar)
+    for seat in seats.filter(seat => is_beyond_doubt(game, seat, seats, bar)) {
+      traced = Tracing { page: game.stands.pages[seat], shift: game.instrument(seat).shift }
+      expect traced.finding(game, 0) == Finding { readers: [seat], doubts: [] }
       tried += 1
     }
   }
 
-  expect tried > game.march_count
+  expect tried > march_count
 }
 
 // The bar in which the fewest of these pages are alike.
-fn clearest_bar(piece: March, pages: [Int]) -> Bar {
+fn clearest_bar(march: March, pages: [Int]) -> Bar {
   bars: List<Bar> = [0, 1, 2, 3, 4, 5, 6, 7]
   bars.min_by(
     bar => pages.sum(
-      a => pages.count(b => notes.sound_alike(piece.parts[a].bars[bar], piece.parts[b].bars[bar]))
+      a => pages.count(b => notes.sound_alike(march.parts[a].bars[bar], march.parts[b].bars[bar]))
     )
   ) else 0
 }
@@ -166,10 +166,10 @@ fn play_by_ear(edit game: Game) {
 test "every march can be solved without a guess, and within par" {
   set_time_limit(5m)
   wind = Wind.all[each(0..4)]
-  for number in 1..=game.march_count {
-    var played = Game(wind, number)
-    play_by_ear(edit played)
-    expect played.is_finished() and played.miss_count() == 0
-    expect played.points() <= wind.par
+  for number in 1..=march_count {
+    var game = Game(wind, number)
+    play_by_ear(edit game)
+    expect game.is_finished() and game.miss_count() == 0
+    expect game.points() <= wind.par
   }
 }

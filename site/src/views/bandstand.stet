@@ -137,13 +137,13 @@ view Musician(seat: Int) {
 
 view Stand(seat: Int, ...button) {
   live is_pegged = session.game.stands.is_pegged(seat)
-  live name = session.game.instrument(seat).label
-  live marks = session.pencil.names_on(session.game, seat)
+  live holder = session.game.instrument(seat).label
+  live names = session.pencil.names_on(session.game, seat)
 
   <button
     class="plain stand"
-    aria-label={if @is_pegged { "{@name}'s page, pegged" } else { "Page on {@name}'s stand" }}
-    aria-description={if @marks.is_empty() { none } else { words.marks(session.game, @marks) }}
+    aria-label={if @is_pegged { "{@holder}'s page, pegged" } else { "Page on {@holder}'s stand" }}
+    aria-description={if @names.is_empty() { none } else { words.marks(session.game, @names) }}
     aria-pressed={session.lifted == seat}
     disabled={@is_pegged}
     ...

@@ -8,12 +8,12 @@ import ../words
 
 pub view Marks(seat: Int) {
   live names = session.pencil.names_on(session.game, seat)
-  live page = "{session.game.instrument(seat).label}'s page"
+  live holder = session.game.instrument(seat).label
 
   <menus.Menu
     class="plain slip"
-    aria-label="Pencil on {@page}, {words.marks(session.game, @names)}"
-    popup_label="Whose {@page} may be"
+    aria-label="Pencil on {@holder}'s page, {words.marks(session.game, @names)}"
+    popup_label="Whose {@holder}'s page may be"
   >
     view label() { <Writing names={@names}/> }
     <Choices seat={seat} names={@names}/>
