@@ -3,8 +3,10 @@
 import json { Json }
 import ./game { Game, MarchNumber, Turn, grows_into, march_count, nothing_follows_the_finish }
 import ./march { Bar }
-import ./pencil { Pencil }
+import ./pencil { Mark, Pencil, Strokes }
 import ./wind { Wind }
+
+part reading
 
 type Move = cue(seats: List<Int>, bar: Bar) | swap(a: Int, b: Int)
 
@@ -187,67 +189,6 @@ fn make_move(edit resumed: Game, move: Move) {
     :cue(seats, bar) => resumed.cue(seats, bar)
     :swap(a, b) => resumed.swap(a, b)
   }
-}
-
-pub fn Diary.read(text: Str) -> Diary? { json.try_decode<Diary>(text) else salvaged(text) }
-
-data Unread is Json { entries: List<json.RawJson> }
-
-// An entry that's damaged, or is from a later version of the page, mustn't lose the others.
-fn salvaged(text: Str) -> Diary? {
-  unread = try json.try_decode<Unread>(text)
-  Diary { entries: unread.entries.filter_map(entry => salvaged_entry(entry.text())) }
-}
-
-data UnreadEntry is Json {
-  wind: Wind,
-  number: MarchNumber,
-  moves: List<Move>,
-  points: Int?,
-  pencil: json.RawJson?,
-}
-
-// Damage to an entry's marks mustn't lose its moves.
-fn salvaged_entry(text: Str) -> Entry? {
-  UnreadEntry { wind, number, moves, points, pencil } = try json.try_decode<UnreadEntry>(text)
-  readable = if pencil is some(unread) { Pencil.salvaged(unread.text()) } else { none }
-  Entry { wind, number, moves, points, pencil: readable }
-}
-
-pub proof fn reads_back(diary: Diary) { claim Diary.read(json.encode(diary)) == diary }
-
-pub type Loss = all | part
-
-// Unlike a Diary, this isn't read from a text that has no list of games.
-data Listed is Json { entries: List<Entry> }
-
-// How much of a saved text is left out when this game is opened from it.
-pub fn loss_in(text: Str, wind: Wind, number: MarchNumber) -> Loss? {
-  listed = json.try_decode<Listed>(text) else {
-    return if salvaged(text)?.latest() is none { :all } else { :part }
-  }
-
-  diary = Diary { entries: listed.entries }
-  if diary.is_cut_short(wind, number) or diary.has_forbidden_mark(wind, number) {
-    :part
-  } else {
-    none
-  }
-}
-
-fn Diary.has_forbidden_mark(self, wind: Wind, number: MarchNumber) -> Bool {
-  saved = @pencil(wind, number)
-  not saved.marks.is_empty() and saved.tidied(@resume(wind, number)) != saved
-}
-
-fn Diary.is_cut_short(self, wind: Wind, number: MarchNumber) -> Bool {
-  // A game that was saved as it was played raises no false alarm.
-  claim every game: Game {
-    if game.wind == wind and game.number == number and @has_saved(game) { not result }
-  }
-
-  at = @find(wind, number) else return false
-  @resume(wind, number).turns.size < @entries[at].moves.size
 }
 
 pub fn Diary.latest(self) -> (Wind, MarchNumber)? {

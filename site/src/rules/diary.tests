@@ -1,5 +1,4 @@
 import ./march { March }
-import ./pencil { Mark }
 import ./stands { Stands }
 
 fn finished_quartet() -> Game {
@@ -63,6 +62,14 @@ test "a finished game whose save is damaged keeps the moves that are made again"
   game.swap(0, 2)
   diary.write(game)
   expect diary.resume(:breeze, 4).turns.size == 2
+}
+
+test "a text with no list of games is all lost, and one with an empty list loses nothing" {
+  for text in ["", `null`, `[]`, `{}`, `{"entries":null}`, `{"entries":7}`, `{"entries":[7]}`] {
+    expect loss_in(text, :breeze, 4) == :all and Diary.read(text)?.latest() is none
+  }
+
+  expect loss_in(`{"entries":[]}`, :breeze, 4) is none
 }
 
 // The cornet is pegged, and the page on the horn's stand bears Tuba.

@@ -6,7 +6,7 @@ import ./game { Game, grows_into, histories_agree, look_alike, pages_move_alike,
 // swap. The page's own number would say whose it is. `name` is a musician's seat.
 pub data Mark { landed_at: Int, name: Int }
 
-type Strokes = Int where it >= 0
+pub type Strokes = Int where it >= 0
 
 // `strokes` counts the player's changes, and so says which of two copies is the newer.
 pub data Pencil { marks: List<Mark>, strokes: Strokes }
@@ -16,21 +16,6 @@ Mark is Json { landed_at as "page" }
 Pencil is Json
 
 pub fn Pencil.new() -> Pencil { Pencil { marks: [], strokes: 0 } }
-
-data Unread is Json { marks: List<json.RawJson>, strokes: json.RawJson? }
-
-// What can be read of a saved pencil, since one damaged mark mustn't lose the others.
-pub fn Pencil.salvaged(text: Str) -> Pencil? {
-  unread = try json.try_decode<Unread>(text)
-  strokes = if unread.strokes is some(count) {
-    json.try_decode<Strokes>(count.text())
-  } else {
-    none
-  }
-
-  marks = unread.marks.filter_map(mark => json.try_decode<Mark>(mark.text()))
-  Pencil { marks, strokes: strokes else 0 }
-}
 
 // Whether the page that's on this seat's stand may bear this name.
 pub spec fn may_bear(game: Game, seat: Int, name: Int) -> Bool {
