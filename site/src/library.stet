@@ -1,17 +1,18 @@
 // Finds games and keeps them. The address names the open one, so a link gives a friend the very
-// same puzzle, and Back returns to the one before.
+// same puzzle, and Back returns to the one before. All saving is done here.
 import json
 import router
 import storage
 import ./rules/diary { Diary, Loss, loss_in }
 import ./rules/game { Game, MarchNumber, march_count }
+import ./rules/march { Bar }
 import ./rules/pencil { Pencil }
 import ./rules/wind { Wind }
 
-pub const save_key = "diary"
+const save_key = "diary"
 
 live saved = storage.slot(save_key, Diary(), from_text: Diary.read, shows_notice: false)
-pub live diary = @saved.value
+live diary = @saved.value
 pub live has_save_failed = @saved.has_failed
 
 // What's been left out of the save, until the player dismisses the notice.
@@ -23,9 +24,66 @@ live reported = storage.slot<Text?>("reported", none, area: :session, shows_noti
 // The game that this tab saved last, and the text that it wrote, which needn't be checked again.
 var last_save: (Wind, MarchNumber, Text?)? = none
 
+// The open game and its marks, which keep in step with the address, the save and any other tabs.
+// `on.open` runs when another game, or another tab's version of this one, has taken its place.
+pub helper open_game(on.open) {
+  pub var game = requested_game()
+  pub var pencil = saved_pencil()
+
+  pub fn cue_or_recall(seats: [Int], bar: Bar) -> Int { @game.cue_or_recall(seats, bar) }
+
+  pub fn swap(a: Int, b: Int) { @game.swap(a, b) }
+
+  pub fn set_mark(seat: Int, name: Int, is_marked: Bool) {
+    // A tab that was frozen hasn't heard what the others have saved.
+    @saved.read_again()
+    arrived = saved_pencil()
+    if arrived.replaces(@pencil) { @pencil = arrived }
+    @pencil.set(@game, seat, name, is_marked)
+    save(@game, @pencil)
+  }
+
+  fn saved_pencil() -> Pencil { @diary.pencil(@game.wind, @game.number) }
+
+  task follow_address {
+    restart on router.url
+
+    @game = requested_game()
+    @pencil = saved_pencil()
+    on.open()
+    save(@game, @pencil)
+    router.replace(address_of(@game.wind, @game.number))
+  }
+
+  // Whichever of this tab and the save is behind catches up. Turns that came from another tab
+  // aren't saved again, since that could race with its next one.
+  task keep_up_with_saved_turns {
+    restart on @game.turns.size, @diary
+
+    resumed = @diary.resume(@game.wind, @game.number)
+    if resumed.turns == @game.turns { return }
+    if @game.carries_on_from(resumed) {
+      save(@game, @pencil)
+    } else {
+      @game = resumed
+      on.open()
+    }
+  }
+
+  task keep_up_with_saved_marks {
+    restart on @diary
+
+    arrived = saved_pencil()
+    if arrived.replaces(@pencil) { @pencil = arrived } else { save(@game, @pencil) }
+  }
+
+  // Damage doesn't always change the diary that's read.
+  live other_tabs = storage.watch(save_key, on.outside_change: report_loss(@game))
+}
+
 fn saved_text() -> Text? { Storage.get(:local, save_key) }
 
-pub fn report_loss(game: Game) {
+fn report_loss(game: Game) {
   text = saved_text() else return
   if @reported.value == text or @last_save == some((game.wind, game.number, some(text))) { return }
   @loss = loss_in(text, game.wind, game.number) else return
@@ -34,7 +92,7 @@ pub fn report_loss(game: Game) {
 
 pub fn dismiss_loss() { @loss = none }
 
-pub fn save(game: Game, pencil: Pencil) {
+fn save(game: Game, pencil: Pencil) {
   // Saving wipes out any sign of damage.
   report_loss(game)
   @saved.change(it => {
@@ -56,9 +114,6 @@ fn wipe_out_damage() -> Bool {
   Storage.set(:local, save_key, json.encode(@diary))
 }
 
-// A tab that was frozen hasn't heard what the others have saved.
-pub fn read_again() { @saved.read_again() }
-
 pub fn best_points(wind: Wind) -> Int? { @diary.best_points(wind) }
 
 fn named_in_address() -> (Wind, MarchNumber)? {
@@ -67,12 +122,10 @@ fn named_in_address() -> (Wind, MarchNumber)? {
 }
 
 // The game that the address asks for, or else the last one played, or else an easy one.
-pub fn requested_game() -> Game {
+fn requested_game() -> Game {
   (wind, number) = named_in_address() else @diary.latest() else (Wind.breeze, fresh_number(:breeze))
   @diary.resume(wind, number)
 }
-
-pub fn put_in_address(game: Game) { router.replace(address_of(game.wind, game.number)) }
 
 pub fn go_to_new_march(wind: Wind) { router.push(address_of(wind, fresh_number(wind))) }
 

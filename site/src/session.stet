@@ -1,18 +1,16 @@
-// The game that's being played, and what the player has picked out in it.
-import router
-import storage
+// What the player has picked out in the open game, and what each control does with that.
 import ./library
 import ./playback { Piece }
 import ./room
 import ./rules/blend { Tone }
-import ./rules/game { Cue, Game }
+import ./rules/game { Cue }
 import ./rules/guess { guessed, unmatched }
 import ./rules/march { Bar }
-import ./rules/pencil { Pencil }
 import ./rules/tracing { Tracing }
 
-pub var game = library.requested_game()
-pub var pencil = saved_pencil()
+live kept = library.open_game(on.open: start_over())
+pub live game = @kept.game
+pub live pencil = @kept.pencil
 
 // The seats that the next cue is for, in order.
 pub var group: List<Int> = []
@@ -88,53 +86,14 @@ task stop_if_outdated {
 
 pub live can_cue = @game.is_group(@group) and not @game.is_finished()
 
-task follow_address {
-  restart on router.url
-
-  open(library.requested_game())
-  @pencil = saved_pencil()
-  library.save(@game, @pencil)
-  library.put_in_address(@game)
-}
-
-// Whichever of this tab and the save is behind catches up. Turns that came from another tab aren't
-// saved again, since that could race with its next one.
-task keep_up_with_save {
-  restart on @game.turns.size, library.diary
-
-  saved = library.diary.resume(@game.wind, @game.number)
-  if saved.turns == @game.turns { return }
-  if @game.carries_on_from(saved) { library.save(@game, @pencil) } else { open(saved) }
-}
-
-task keep_up_with_saved_marks {
-  restart on library.diary
-
-  if not take_in_saved_marks() { library.save(@game, @pencil) }
-}
-
-fn saved_pencil() -> Pencil { library.diary.pencil(@game.wind, @game.number) }
-
-// Returns false if this tab's marks are newer than those in the save.
-fn take_in_saved_marks() -> Bool {
-  saved = saved_pencil()
-  if saved.strokes < @pencil.strokes { return false }
-  @pencil = saved
-  true
-}
-
-// Damage doesn't always change the diary that's read.
-live other_tabs = storage.watch(library.save_key, on.outside_change: library.report_loss(@game))
-
 // A game that's under way opens at its latest cue.
-fn open(next: Game) {
+fn start_over() {
   room.release()
-  @game = next
   @group = []
   @tracing = none
   put_page_down()
   choose_bar(
-    if next.turns.last_where(turn => turn is :cue(_)) is some(:cue(cue)) { cue.bar } else { 0 }
+    if @game.turns.last_where(turn => turn is :cue(_)) is some(:cue(cue)) { cue.bar } else { 0 }
   )
 }
 
@@ -150,7 +109,7 @@ fn play(piece: Piece, tones: List<Tone>) { playback.play(piece, tones, @game.win
 
 pub fn give_cue() {
   if not @can_cue { return }
-  turn = @game.cue_or_recall(@group, @chosen_bar)
+  turn = @kept.cue_or_recall(@group, @chosen_bar)
   recall_cue(turn)
 }
 
@@ -224,7 +183,7 @@ pub fn put_page_down() {
 
 pub fn swap(a: Int, b: Int) {
   put_page_down()
-  @game.swap(a, b) catch :not_two_stray_pages { return }
+  @kept.swap(a, b) catch :not_two_stray_pages { return }
   if @tracing is some(traced) and not @game.is_stray(traced.page) { @tracing = none }
   if @game.is_finished() {
     @group = []
@@ -235,12 +194,7 @@ pub fn swap(a: Int, b: Int) {
   }
 }
 
-pub fn set_mark(seat: Int, name: Int, is_marked: Bool) {
-  library.read_again()
-  _ = take_in_saved_marks()
-  @pencil.set(@game, seat, name, is_marked)
-  library.save(@game, @pencil)
-}
+pub fn set_mark(seat: Int, name: Int, is_marked: Bool) { @kept.set_mark(seat, name, is_marked) }
 
 pub fn toggle_tracing(page: Int) {
   if @is_performing { playback.stop() }
@@ -248,5 +202,6 @@ pub fn toggle_tracing(page: Int) {
 }
 
 pub fn slide_tracing(shift: Int) {
-  if edit @tracing is some(traced) { traced.slide_to(shift, @game.march) }
+  march = @game.march
+  if edit @tracing is some(traced) { traced.slide_to(shift, march) }
 }

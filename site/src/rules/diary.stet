@@ -125,7 +125,7 @@ pub fn Diary.write_pencil(edit self, wind: Wind, number: MarchNumber, pencil: Pe
 
   at = @find(wind, number) else return
   saved = @pencil(wind, number)
-  kept = if pencil.strokes >= saved.strokes { pencil } else { saved }
+  kept = if pencil.replaces(saved) { pencil } else { saved }
   @entries[at].pencil = if kept == Pencil() { none } else { kept.tidied(@resume(wind, number)) }
 }
 

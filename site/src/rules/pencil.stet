@@ -8,7 +8,7 @@ pub data Mark { landed_at: Int, name: Int }
 
 pub type Strokes = Int where it >= 0
 
-// `strokes` counts the player's changes, and so says which of two copies is the newer.
+// `strokes` counts the player's changes.
 pub data Pencil { marks: List<Mark>, strokes: Strokes }
 
 // Saves have always spelled `landed_at` in this way.
@@ -16,6 +16,11 @@ Mark is Json { landed_at as "page" }
 Pencil is Json
 
 pub fn Pencil.new() -> Pencil { Pencil { marks: [], strokes: 0 } }
+
+// Whether a copy that arrives, from a tab to the save or from the save to a tab, takes the place of
+// the one that's there. It wins a tie, so two tabs that have each made one change both end up with
+// the one that was saved last, and a change still counts when `strokes` can go no higher.
+pub fn Pencil.replaces(self, held: Pencil) -> Bool { @strokes >= held.strokes }
 
 // Whether the page that's on this seat's stand may bear this name.
 pub spec fn may_bear(game: Game, seat: Int, name: Int) -> Bool {
