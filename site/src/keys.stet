@@ -1,5 +1,6 @@
 // The keyboard's shortcuts.
 import widgets/shortcuts { Command }
+import ./hand
 import ./playback
 import ./session
 
@@ -44,7 +45,7 @@ pub fn press(event: KeyEvent) {
     :hear_left => session.play_left()
     :stop => {
       playback.stop()
-      session.put_page_down()
+      hand.put_down()
     }
   }
 }

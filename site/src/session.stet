@@ -1,4 +1,5 @@
 // What the player has picked out in the open game, and what each control does with that.
+import ./hand
 import ./library
 import ./playback { Piece }
 import ./room
@@ -14,12 +15,6 @@ pub live pencil = @kept.pencil
 
 // The seats that the next cue is for, in order.
 pub var group: List<Int> = []
-
-// The seat whose page is in hand, to be swapped. A drag may turn out to be a click that slipped, so
-// it only hides the page that was picked up before.
-var picked: Int? = none
-var dragged: Int? = none
-pub live lifted: Int? = @dragged else @picked
 
 // The bar that the next cue is for.
 pub var chosen_bar: Bar = 0
@@ -91,7 +86,7 @@ fn start_over() {
   room.release()
   @group = []
   @tracing = none
-  put_page_down()
+  hand.put_down()
   choose_bar(
     if @game.turns.last_where(turn => turn is :cue(_)) is some(:cue(cue)) { cue.bar } else { 0 }
   )
@@ -160,29 +155,8 @@ fn set_group(seats: List<Int>) {
   @group = seats.sorted()
 }
 
-// The first page that's touched is picked up, and the second is swapped with it.
-pub fn touch_page(seat: Int) {
-  match @picked {
-    none => @picked = seat
-    some(first) => swap(first, seat)
-  }
-}
-
-pub fn drag_page(seat: Int) { @dragged = seat }
-
-// A page that's let go where it was has only been touched.
-pub fn drop_page(seat: Int) {
-  from = @dragged.take() else return
-  if seat == from { touch_page(seat) } else { swap(from, seat) }
-}
-
-pub fn put_page_down() {
-  @picked = none
-  @dragged = none
-}
-
 pub fn swap(a: Int, b: Int) {
-  put_page_down()
+  hand.put_down()
   @kept.swap(a, b) catch :not_two_stray_pages { return }
   if @tracing is some(traced) and not @game.is_stray(traced.page) { @tracing = none }
   if @game.is_finished() {

@@ -1,6 +1,5 @@
 // The band, whose musicians can be chosen for a cue and whose pages can be swapped.
-import page
-import extra/sortable/dragging
+import ../hand { PageButton }
 import ../playback
 import ../rules/instrument { Instrument }
 import ../session
@@ -9,90 +8,24 @@ import ./figures { Figure }
 import ./marks { Marks }
 import ./park { Park }
 
-// A press that's let go within this many pixels of where it began is a click.
-pub const click_reach = 16
-
-fn is_within_reach(from: dragging.Point, to: dragging.Point) -> Bool {
-  (to.x - from.x).hypot(to.y - from.y) <= F64(click_reach)
-}
-
-fn is_over(selector: Str, point: dragging.Point) -> Bool {
-  box = page.rect(selector) else return false
-  box.x <= point.x < box.x + box.width and box.y <= point.y < box.y + box.height
-}
-
-// Any part of another seat will do, but the one that a page came from needs it let go on the page.
-fn takes_drop(seat: Int, point: dragging.Point) -> Bool {
-  if session.lifted != seat { return is_over("#seat-{seat}", point) }
-  is_over("#seat-{seat} .stand", point) or is_over("#seat-{seat} .sheet", point)
-}
-
 pub view Bandstand() {
-  // The browser follows only some drags with a click, so it's the drop that counts.
-  var was_dragged = false
-  var pressed_at = dragging.Point { x: 0.0, y: 0.0 }
-  live drag =
-    dragging.drag<Int>(on.lift: lift(value), on.drop: drop(), on.cancel: session.put_page_down())
+  live pressing = hand.presses(session.game, on.swap: session.swap(value.0, value.1))
 
-  fn press(seat: Int, event: PointerEvent) {
-    @was_dragged = false
-
-    // A finger's drag can't be told from a swipe, which has to scroll.
-    if event.touch or not session.game.is_stray(seat) { return }
-    @pressed_at = dragging.Point { x: event.client_x, y: event.client_y }
-    @drag.begin(seat, event.handle, on_handle: true)
-  }
-
-  fn lift(seat: Int) {
-    @was_dragged = true
-    session.drag_page(seat)
-  }
-
-  fn drop() {
-    target = if is_within_reach(@pressed_at, @drag.pointer) {
-      session.lifted
-    } else {
-      session.game.seats().first_where(seat => takes_drop(seat, @drag.pointer))
-    }
-
-    match target {
-      some(seat) => session.drop_page(seat)
-      none => session.put_page_down()
-    }
-  }
-
-  fn click(seat: Int, event: PointerEvent) {
-    is_by_key = event.click_count == 0
-    if is_by_key or not @was_dragged { session.touch_page(seat) }
-    @was_dragged = false
-  }
-
-  <section class="bandstand" aria-label="The band" class.dragging={@drag.is_lifted}>
+  <section class="bandstand" aria-label="The band" class.dragging={@pressing.carried is not none}>
     <Park is_windy={not session.game.is_finished()}/>
     <div class="seats" style.--seats={session.game.size()}>
       for seat in 0..session.game.size() {
         <div id="seat-{seat}" class="seat {session.game.instrument(seat).name}">
           <Musician seat={seat}/>
-          // Hearing moves makes a stand keep the pointer, and so a click that slips off its edge.
-          <Stand
-            seat={seat}
-            on.pointerdown={press(seat, event)}
-            on.pointermove={}
-            on.click={click(seat, event)}
-          />
+          <Stand seat={seat} pressing={@pressing}/>
           if session.game.is_stray(seat) { <Marks seat={seat}/> }
         </div>
       }
     </div>
     if session.game.is_finished() and session.is_performing { <Confetti/> }
   </section>
-  if @drag.is_lifted {
-    <span
-      class="sheet carried"
-      aria-hidden="true"
-      style.left="{@drag.pointer.x}px"
-      style.top="{@drag.pointer.y}px"
-    >
+  if @pressing.carried is some(point) {
+    <span class="sheet carried" aria-hidden="true" style.left="{point.x}px" style.top="{point.y}px">
       "?"
     </span>
   }
@@ -135,18 +68,18 @@ view Musician(seat: Int) {
   </button>
 }
 
-view Stand(seat: Int, ...button) {
+view Stand(seat: Int, pressing: hand.presses) {
   live is_pegged = session.game.stands.is_pegged(seat)
   live holder = session.game.instrument(seat).label
   live names = session.pencil.names_on(session.game, seat)
 
-  <button
+  <PageButton
+    pressing={pressing}
+    seat={seat}
     class="plain stand"
     aria-label={if @is_pegged { "{@holder}'s page, pegged" } else { "Page on {@holder}'s stand" }}
     aria-description={if @names.is_empty() { none } else { words.marks(session.game, @names) }}
-    aria-pressed={session.lifted == seat}
     disabled={@is_pegged}
-    ...
   >
     // A new key makes a new element, which flies in from where the page last was.
     <span
@@ -157,7 +90,7 @@ view Stand(seat: Int, ...button) {
     >
       if @is_pegged { "♪" } else { "?" }
     </span>
-  </button>
+  </PageButton>
 }
 
 // How many seats away this seat's page came from. The gust brings them all from off to the left.

@@ -1,12 +1,12 @@
 // How to play.
 import widgets/dialog
 import widgets/shortcuts
+import ../hand { click_reach }
 import ../keys
 import ../rules/game { points_per_miss }
 import ../rules/instrument { Instrument }
 import ../rules/notes { Note, shifted }
 import ../words
-import ./bandstand { click_reach }
 import ./plot { Contour, Scale }
 
 const sample_page = [

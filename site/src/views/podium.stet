@@ -1,6 +1,7 @@
 // What has just happened, what to do next, and the button that gives a cue.
 import browser
 import icons { Icon }
+import ../hand
 import ../library
 import ../playback
 import ../rules/game { points_per_miss, smallest_group }
@@ -8,7 +9,7 @@ import ../session
 import ../words
 import ./finale { Finale }
 
-live advice: (Text, Text) = if session.lifted is some(seat) {
+live advice: (Text, Text) = if hand.lifted is some(seat) {
   (
     "You've picked up the page on the {session.game.instrument(seat).label}'s stand.",
     "Choose another page to swap it with, or the same one to put it down.",
