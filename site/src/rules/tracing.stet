@@ -4,7 +4,7 @@ import ./blend { Tone }
 import ./game { Cue, Game, look_alike, pages_move_alike }
 import ./march { Bar, March }
 import ./notes { Note, shifted, sound_alike }
-import ./pencil
+import ./pencil { Pencil, can_mark, marks_give_nothing_away, may_bear, owner_is_never_ruled_out }
 
 // `shift` is how far above its written notes the page is being tried.
 pub data Tracing { page: Int, shift: Int }
@@ -35,27 +35,49 @@ pub fn Tracing.tones(self, bar: Bar, march: March) -> List<Tone> {
 // A tone in someone's own voice is accounted for, so it can't be from a stray page.
 pub fn is_in_blend(note: Note, tones: [Tone]) -> Bool { tones.has(Tone { note, voice: none }) }
 
+// How many of a tracing's notes are in a cue's blend, out of all that it has in that bar.
+pub data Fit { count: Int, out_of: Int }
+
+pub fn Fit.is_whole(self) -> Bool { @count == @out_of }
+
+fn Tracing.fit(self, cue: Cue, march: March) -> Fit {
+  line = @notes(cue.bar, march)
+  Fit { count: line.count(note => is_in_blend(note, cue.tones)), out_of: line.size }
+}
+
+// Those of these seats whose page at that turn is still stray, and so are worth trying as readers.
+pub fn suspects(seats: [Int], game: Game, turn: Int) -> List<Int> {
+  seats.filter(seat => game.is_stray(game.follow_page(seat, turn)))
+}
+
 // Those of these seats that would sound the page where it now lies.
-pub fn Tracing.readers(self, seats: [Int], march: March) -> List<Int> {
+fn Tracing.readers(self, seats: [Int], march: March) -> List<Int> {
   seats.filter(seat => march.parts[seat].instrument.shift == @shift)
 }
 
 // Why a tracing that fits may still mislead.
 pub type Doubt = same_shape(pages: List<Int>) | coincidence | same_shift(seats: List<Int>)
 
-// Who seems to have played a traced page.
-pub data Finding { readers: List<Int>, doubts: List<Doubt> }
+// `reader` may have played the traced part, from the page that `holder` has now. The player is
+// offered a swap that sends it to that part's stand, unless it has already been there.
+pub data Lead { reader: Int, holder: Int, is_offered: Bool }
 
-// There's only a finding if the page is still astray, and fits that turn's cue.
+// All that the tracing paper says of a cue. Only a stray part that fits has doubts or leads.
+pub data Finding { fit: Fit, doubts: List<Doubt> = [], leads: List<Lead> = [] }
+
+// There's a finding for any turn that was a cue.
 pub fn Tracing.finding(self, game: Game, turn: Int) -> Finding? {
-  cue = try game.cue_at(turn)
-  if not game.is_stray(@page) or not @fits(cue, game.march) { return none }
+  // No offer sends a pegged page anywhere, or any page to a stand where it has been.
+  claim if result is some(finding) {
+    every lead in finding.leads {
+      if lead.is_offered { may_bear(game, lead.holder, @page) }
+    }
+  }
 
-  // A stray page can't be on its owner's stand.
-  readers = @readers(cue.seats, game.march).filter(seat => {
-    holder = game.follow_page(seat, turn)
-    game.is_stray(holder) and holder != @page
-  })
+  cue = try game.cue_at(turn)
+  fit = @fit(cue, game.march)
+  if not game.is_stray(@page) or not fit.is_whole() { return Finding { fit } }
+  leads = @readers(cue.seats, game.march).filter_map(reader => @lead(reader, game, turn))
 
   var doubts = List<Doubt>()
   lookalikes = game.seats().filter(page => @could_be(page, cue, game, turn))
@@ -65,26 +87,34 @@ pub fn Tracing.finding(self, game: Game, turn: Int) -> Finding? {
     doubts.push(:coincidence)
   }
 
-  if readers.size > 1 { doubts.push(:same_shift(readers)) }
-  Finding { readers, doubts }
+  if leads.size > 1 { doubts.push(:same_shift(leads.map(lead => lead.reader))) }
+  Finding { fit, doubts, leads }
 }
 
-// Whether to offer to send the page that this seat held at that turn to the traced part's owner.
-pub fn Tracing.offers(self, reader: Int, game: Game, turn: Int) -> Bool {
+// Follows the page that this seat held at that turn.
+fn Tracing.lead(self, reader: Int, game: Game, turn: Int) -> Lead? {
   require 0 <= reader < game.size() and 0 <= turn <= game.turns.size and game.is_stray(@page)
   spec held = game.history[turn].pages[reader]
 
+  // There's no lead if that page is now pegged, or is on the traced part's stand. It's plainly not
+  // the traced page then, and there's no swap to offer or to hold back.
+  claim (result is none) == (game.stands.pages[held] == held or game.stands.pages[@page] == held)
+  claim if result is some(lead) {
+    lead.reader == reader and game.stands.pages.get(lead.holder) == held
+  }
+
   // No page is sent to a stand where it has been, and no other stray page is held back.
-  claim result
+  claim (result is some(lead) and lead.is_offered)
     == (game.stands.pages[held] != held
       and every stood in game.history { stood.pages[@page] != held })
 
-  // The swap that would bring the traced page home is always offered.
-  claim if held == @page { result }
+  // The swap that would peg the traced page is always offered.
+  claim if held == @page { result is some(lead) and lead.is_offered }
 
   holder = game.follow_page(reader, turn)
-  proof if game.is_stray(holder) { pencil.owner_is_never_ruled_out(game, holder) }
-  pencil.can_mark(game, holder, @page)
+  if not game.is_stray(holder) or holder == @page { return none }
+  proof owner_is_never_ruled_out(game, holder)
+  Lead { reader, holder, is_offered: can_mark(game, holder, @page) }
 }
 
 // What's offered doesn't depend on whose the stray pages are.
@@ -97,14 +127,10 @@ pub proof fn offers_give_nothing_away(
 ) {
   require look_alike(one, other) and one.is_stray(traced.page)
   require 0 <= reader < one.size() and 0 <= turn <= one.turns.size
-  claim traced.offers(reader, one, turn) == traced.offers(reader, other, turn)
+  claim traced.lead(reader, one, turn) == traced.lead(reader, other, turn)
 
   pages_move_alike(one, other, turn)
-  pencil.marks_give_nothing_away(pencil.Pencil(), one, other, one.follow_page(reader, turn))
-}
-
-fn Tracing.fits(self, cue: Cue, march: March) -> Bool {
-  @notes(cue.bar, march).all(note => is_in_blend(note, cue.tones))
+  marks_give_nothing_away(Pencil(), one, other, one.follow_page(reader, turn))
 }
 
 // A page that has been pegged since the cue is still in that cue's blend, at its reader's shift.
@@ -120,7 +146,7 @@ fn Tracing.could_be(self, page: Int, cue: Cue, game: Game, turn: Int) -> Bool {
 fn Tracing.could_be_coincidence(self, cue: Cue, game: Game, turn: Int) -> Bool {
   explained = cue.seats
     .flat_map(seat => possible_readings(seat, game, turn))
-    .filter(other => other != self and other.fits(cue, game.march))
+    .filter(other => other != self and other.fit(cue, game.march).is_whole())
     .flat_map(other => other.notes(cue.bar, game.march))
   @notes(cue.bar, game.march).all(note => explained.has(note))
 }

@@ -42,11 +42,12 @@ fn count_sure_swaps(game: Game, turn: Int) -> Int {
     for shift in Set.of(game.wind.band().map(reader => reader.shift)) {
       finding = Tracing { page, shift }.finding(game, turn) else continue
       if not finding.doubts.is_empty() { continue }
-      for seat in finding.readers {
-        expect game.stands.pages[game.follow_page(seat, turn)] == page
+      for lead in finding.leads {
+        expect lead.holder == game.follow_page(lead.reader, turn)
+        expect lead.is_offered and game.stands.pages[lead.holder] == page
       }
 
-      sure += finding.readers.size
+      sure += finding.leads.size
     }
   }
 
@@ -103,7 +104,9 @@ test "a fit that's beyond doubt never gets a warning" {
     game.cue(seats, bar)
     for seat in seats.filter(seat => is_beyond_doubt(game, seat, seats, bar)) {
       traced = Tracing { page: game.stands.pages[seat], shift: game.instrument(seat).shift }
-      expect traced.finding(game, 0) == Finding { readers: [seat], doubts: [] }
+      finding = traced.finding(game, 0) else panic("a cue was just given")
+      expect finding.fit.is_whole() and finding.doubts.is_empty()
+      expect finding.leads == [Lead { reader: seat, holder: seat, is_offered: true }]
       tried += 1
     }
   }

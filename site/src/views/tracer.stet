@@ -1,16 +1,8 @@
 // The tracing paper's controls, and what the player may conclude from how well it fits.
 import icons { Icon }
-import ../rules/tracing { Doubt, Tracing, is_in_blend }
+import ../rules/tracing { Doubt, Finding, Lead, Tracing, suspects }
 import ../session
 import ../words
-
-// Where the page that this seat played in the cue on show is now.
-fn holder_now(seat: Int) -> Int {
-  session.game.follow_page(seat, session.shown_turn else return seat)
-}
-
-// Those on show who played from a page that's still astray.
-live suspects = session.compared.filter(seat => session.game.is_stray(holder_now(seat)))
 
 fn name(seat: Int) -> Text { session.game.instrument(seat).label }
 
@@ -38,10 +30,10 @@ pub view Tracer() {
     </header>
     if session.tracing is some(traced) {
       <Readers traced={traced}/>
-      if session.shown_cue is none {
-        <p class="muted">"Cue this bar to have something to match it with."</p>
+      if session.shown_turn is some(turn) and traced.finding(session.game, turn) is some(finding) {
+        <Verdict finding={finding} owner={traced.page}/>
       } else {
-        <Verdict traced={traced}/>
+        <p class="muted">"Cue this bar to have something to match it with."</p>
       }
     } else if session.game.is_finished() {
       <p class="muted">"Every page is home, so there's nothing left to trace."</p>
@@ -57,9 +49,12 @@ pub view Tracer() {
 view Readers(traced: Tracing) {
   live shifts = session.game.march.shift_range()
 
+  // With no cue on show, everyone is taken to read the page that they have now.
+  live turn = session.shown_turn else session.game.turns.size
+
   <p>"The {name(traced.page)} page, if it were read by:"</p>
   <div class="readers">
-    for seat in @suspects {
+    for seat in suspects(session.compared, session.game, @turn) {
       reader = session.game.instrument(seat)
       <button
         class="small {reader.name}"
@@ -84,27 +79,20 @@ view Readers(traced: Tracing) {
   </div>
 }
 
-view Verdict(traced: Tracing) {
-  live line = traced.notes(session.bar, session.game.march)
-  live fitting = @line.count(note => is_in_blend(note, session.heard))
-
-  <p class="verdict" role="status" class.fits={@fitting == @line.size}>
-    "{@fitting} of {@line.size} notes fit."
+view Verdict(finding: Finding, owner: Int) {
+  <p class="verdict" role="status" class.fits={finding.fit.is_whole()}>
+    "{finding.fit.count} of {finding.fit.out_of} notes fit."
   </p>
-  if session.shown_turn is some(turn) and traced.finding(session.game, turn) is some(finding) {
-    for i, doubt in finding.doubts key i { <p class="caution">{warning(doubt)}</p> }
-    for seat in finding.readers {
-      holder = holder_now(seat)
-      if holder != seat {
-        <p class="moved">"What the {name(seat)} played has since gone to the {name(holder)}."</p>
-      }
-      if traced.offers(seat, session.game, turn) {
-        <Offer holder={holder} owner={traced.page}/>
-      } else {
-        <p class="muted">
-          "{name(holder)}'s page has already been on the {name(traced.page)}'s stand."
-        </p>
-      }
+  for i, doubt in finding.doubts key i { <p class="caution">{warning(doubt)}</p> }
+  for lead in finding.leads key lead.reader {
+    Lead { reader, holder, is_offered } = lead
+    if holder != reader {
+      <p class="moved">"What the {name(reader)} played has since gone to the {name(holder)}."</p>
+    }
+    if is_offered {
+      <Offer holder={holder} owner={owner}/>
+    } else {
+      <p class="muted">"{name(holder)}'s page has already been on the {name(owner)}'s stand."</p>
     }
   }
 }
