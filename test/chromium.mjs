@@ -1,4 +1,5 @@
 // Drives the built site in Chromium, for what a page test can't reach: its samples and its pixels.
+// It knows nothing of the game, which is in page.mjs.
 import { spawn } from "node:child_process";
 import { once } from "node:events";
 import { existsSync, mkdtempSync, readFileSync, rmSync } from "node:fs";
@@ -68,37 +69,59 @@ function holdTimers() {
     realSetTimeout(ms > 0 && ms < 1000 ? () => released.then(callback) : callback, ms);
 }
 
+// This runs in the page.
+async function keepPixels(name, png) {
+  const bytes = Uint8Array.from(atob(png), character => character.charCodeAt(0));
+  const image = await createImageBitmap(new Blob([bytes]));
+  const canvas = new OffscreenCanvas(image.width, image.height);
+  const pen = canvas.getContext("2d", { willReadFrequently: true });
+  pen.drawImage(image, 0, 0);
+  (window.screenshots ??= {})[name] = pen;
+}
+
+const callOf = (inPage, values) => `(${inPage})(...${JSON.stringify(values)})`;
+
 class Tab {
+  #hasTouch = false;
+
   constructor(sessionId) {
     this.send = (method, params) => send(method, params, sessionId);
   }
 
+  addTouchScreen() {
+    this.#hasTouch = true;
+    return this.send("Emulation.setTouchEmulationEnabled", { enabled: true });
+  }
+
+  // A touch screen is a phone's, whose scroll bars take no room.
+  resize(width, height, deviceScaleFactor = 1) {
+    const screen = { width, height, deviceScaleFactor, mobile: this.#hasTouch };
+    return this.send("Emulation.setDeviceMetricsOverride", screen);
+  }
+
+  emulateMedia(settings) {
+    const features = Object.entries(settings).map(([name, value]) => ({ name, value }));
+    return this.send("Emulation.setEmulatedMedia", { features });
+  }
+
   // Has `setUp` run in each page before the page's own scripts do.
-  prepare(setUp) {
-    return this.send("Page.addScriptToEvaluateOnNewDocument", { source: `(${setUp})()` });
+  prepare(setUp, ...values) {
+    return this.send("Page.addScriptToEvaluateOnNewDocument", { source: callOf(setUp, values) });
   }
 
-  async visit(address) {
-    await this.send("Page.navigate", { url: `http://127.0.0.1:${server.address().port}${address}` });
-    await this.waitFor(".roll");
+  visit(address) {
+    return this.send("Page.navigate", { url: `http://127.0.0.1:${server.address().port}${address}` });
   }
 
-  // Goes to another page, and presses Back so long afterward. The browser has to have kept this one.
-  async leaveFor(ms) {
-    await this.run(() => (window.wasKept = true));
+  async back() {
     const { entries, currentIndex } = await this.send("Page.getNavigationHistory");
-    await this.send("Page.navigate", { url: `http://127.0.0.1:${server.address().port}/icon.svg` });
-    await this.waitFor("pre");
-    await sleep(ms);
-    await this.send("Page.navigateToHistoryEntry", { entryId: entries[currentIndex].id });
-    await this.waitFor(".roll");
-    if (!(await this.run(() => window.wasKept))) throw new Error("Back loaded the page afresh.");
+    await this.send("Page.navigateToHistoryEntry", { entryId: entries[currentIndex - 1].id });
   }
 
   // Calls a function in the page, where it has only its arguments.
   async run(inPage, ...values) {
     const { result, exceptionDetails } = await this.send("Runtime.evaluate", {
-      expression: `(${inPage})(...${JSON.stringify(values)})`,
+      expression: callOf(inPage, values),
       awaitPromise: true,
       returnByValue: true,
       userGesture: true, // Without one, the browser's sound never wakes.
@@ -115,28 +138,95 @@ class Tab {
     }
   }
 
-  async click(selector) {
-    await this.waitFor(`${selector}:not(:disabled)`);
-    await this.run(wanted => document.querySelector(wanted).click(), selector);
+  // These two go by the page's own clock.
+  waitASecond() {
+    return this.run(() => new Promise(resolve => setTimeout(resolve, 1000)));
   }
 
-  async press(key) {
-    for (const type of ["keyDown", "keyUp"]) await this.send("Input.dispatchKeyEvent", { type, key });
+  waitForFrames(count) {
+    return this.run(async left => {
+      while (left-- > 0) await new Promise(requestAnimationFrame);
+    }, count);
   }
 
-  // Pencils in the name at this place in a page's menu, and closes the menu.
-  async mark(instrument, place) {
-    await this.click(`.seat.${instrument} .slip`);
-    await this.click(`[role=menuitemcheckbox]:nth-of-type(${place})`);
-    await this.waitFor(`.seat.${instrument} .names`);
-    await this.send("Input.dispatchKeyEvent", { type: "keyDown", key: "Escape" });
-    await this.waitFor("body:not(:has([role=menu]))");
+  releaseTimers() {
+    return this.run(() => window.releaseTimers());
   }
 
-  async cue(instruments, bar) {
-    for (const instrument of instruments) await this.click(`.seat.${instrument} .musician`);
-    await this.click(`[role=tab]:nth-of-type(${bar})`);
-    await this.click("button.cue");
+  textsOf(selector) {
+    return this.run(all => [...document.querySelectorAll(all)].map(one => one.textContent), selector);
+  }
+
+  async count(selector) {
+    return (await this.textsOf(selector)).length;
+  }
+
+  // A box is a place in the window.
+  boxesOf(selector) {
+    const inPage = all => [...document.querySelectorAll(all)].map(one => one.getBoundingClientRect().toJSON());
+    return this.run(inPage, selector);
+  }
+
+  async boxOf(selector) {
+    return (await this.boxesOf(selector))[0];
+  }
+
+  scrolled() {
+    return this.run(() => scrollY);
+  }
+
+  scrollTo(top) {
+    return this.run(top => scrollTo({ top, behavior: "instant" }), top);
+  }
+
+  // Leaves a canvas's context in the page, as `screenshots[name]`, where its pixels are quick to read.
+  async screenshot(name, box) {
+    const clip = box && { ...box, scale: 1 };
+    const { data } = await this.send("Page.captureScreenshot", { clip, optimizeForSpeed: true });
+    await this.run(keepPixels, name, data);
+  }
+
+  // Takes controls, or lists of them, in turn. It neither scrolls nor moves the mouse.
+  async click(...selectors) {
+    for (const selector of selectors.flat()) {
+      await this.waitFor(`${selector}:not(:disabled)`);
+      await this.run(wanted => document.querySelector(wanted).click(), selector);
+    }
+  }
+
+  async press(...keys) {
+    for (const key of keys) {
+      for (const type of ["keyDown", "keyUp"]) await this.send("Input.dispatchKeyEvent", { type, key });
+    }
+  }
+
+  // A point that's just inside the first match.
+  async pointIn(selector) {
+    const { x, y } = await this.boxOf(selector);
+    return { x: x + 9, y: y + 9 };
+  }
+
+  moveMouse(point) {
+    return this.send("Input.dispatchMouseEvent", { type: "mouseMoved", ...point });
+  }
+
+  // Presses at the first point, and lets go at the last.
+  async slideMouse(points) {
+    const send = (type, point, buttons) =>
+      this.send("Input.dispatchMouseEvent", { type, ...point, button: "left", buttons, clickCount: 1 });
+    await send("mousePressed", points[0], 1);
+    for (const point of points.slice(1)) await send("mouseMoved", point, 1);
+    await send("mouseReleased", points.at(-1), 0);
+  }
+
+  // A finger that rests before it lifts doesn't fling the page.
+  async slideFinger([first, ...rest], pauseMs = 0) {
+    const send = (type, ...touchPoints) => this.send("Input.dispatchTouchEvent", { type, touchPoints });
+    await send("touchStart", first);
+    await sleep(pauseMs);
+    for (const point of rest) await send("touchMove", point);
+    await sleep(100);
+    await send("touchEnd");
   }
 }
 

@@ -3,6 +3,10 @@
 // its whole label, a press on that label reaches it, and the page doesn't scroll sideways.
 import assert from "node:assert/strict";
 import { testInTab } from "./chromium.mjs";
+import {
+  addressOf, button, choose, finishQuartet, gale, open, part, quartet, reader, slip, stand, swap,
+  withoutMotion,
+} from "./page.mjs";
 
 // This runs in the page. A label is a button's words and icons.
 function findFaults() {
@@ -53,54 +57,44 @@ const widths = [
   ...[620, 640, 641, 740, 793, 809, 861, 1020, 1021, 1141, 1157, 1400],
 ];
 
-const swap = (one, other) => [`.${one} .stand`, `.${other} .stand`];
-const musicians = (...names) => names.map(name => `.${name} .musician`);
-
 // Each stage carries on from the one before.
 const games = {
-  "breeze&march=4": {
+  [quartet]: {
     "before any move": [],
     "after a miss": swap("flute", "horn"),
-    "with a group chosen": musicians("flute", "cornet", "horn"),
-    "with a swap on offer": [...swap("flute", "horn"), "button.cue", ".part.horn", ".readers .cornet"],
-    "while the march plays": ["cornet", "horn", "tuba"].flatMap(other => swap("flute", other)),
-    "once it has stopped": ["button.march"],
+    "with a group chosen": choose("flute", "cornet", "horn"),
+    "with a swap on offer": [...swap("flute", "horn"), button.cue, part("horn"), reader("cornet")],
+    "while the march plays": finishQuartet,
+    "once it has stopped": [button.march],
   },
-  "squall&march=21": {
-    "with a page in hand": [".euphonium .stand"],
-    "in the help": ["[aria-label='How to play']", "dialog summary"],
-    "in the forecast": ["dialog .primary", "[aria-label='New march']"],
+  [addressOf("squall", 21)]: {
+    "with a page in hand": [stand("euphonium")],
+    "in the help": [button.help, button.listKeys],
+    "in the forecast": [button.closeHelp, button.newMarch],
   },
-  "gale&march=17": {
+  [gale]: {
     "with the whole band traced": [
-      ...musicians("piccolo", "flute", "clarinet", "cornet", "horn", "alto_sax", "tenor_sax"),
-      ...musicians("trombone", "euphonium", "tuba"),
-      ...["button.cue", ".part.euphonium", ".readers .flute", ".pencil"],
+      ...choose("piccolo", "flute", "clarinet", "cornet", "horn", "alto_sax", "tenor_sax"),
+      ...choose("trombone", "euphonium", "tuba"),
+      ...[button.cue, part("euphonium"), reader("flute"), button.pencilItIn],
     ],
     "after a peg and a miss, while the march plays": [
-      ...[".offer", ...swap("clarinet", "horn"), "button.march", ".tuba .stand"],
+      ...[button.offer, ...swap("clarinet", "horn"), button.march, stand("tuba")],
     ],
-    "in a pencil's menu": [".tuba .slip"],
+    "in a pencil's menu": [slip("tuba")],
   },
 };
 
 // A finger's buttons are larger, and a mouse's scroll bar takes some of the width.
-for (const mobile of [true, false]) {
-  for (const [game, stages] of Object.entries(games)) {
-    testInTab(`every label fits in ${game}, for a ${mobile ? "finger" : "mouse"}`, async tab => {
-      await tab.send("Emulation.setTouchEmulationEnabled", { enabled: mobile });
-      await tab.send("Emulation.setEmulatedMedia", {
-        features: [{ name: "prefers-reduced-motion", value: "reduce" }],
-      });
-      await tab.visit(`/?wind=${game}`);
-      await tab.click("[aria-label='Turn the sound off']");
-
+for (const hasTouch of [true, false]) {
+  for (const [address, stages] of Object.entries(games)) {
+    testInTab(`every label fits in ${address}, for a ${hasTouch ? "finger" : "mouse"}`, async tab => {
+      await open(tab, address, { hasTouch, media: withoutMotion, sound: "off" });
       const faults = {};
       for (const [stage, clicks] of Object.entries(stages)) {
-        for (const control of clicks) await tab.click(control);
+        await tab.click(clicks);
         for (const width of widths) {
-          const screen = { width, height: 800, deviceScaleFactor: 1, mobile };
-          await tab.send("Emulation.setDeviceMetricsOverride", screen);
+          await tab.resize(width, 800);
           for (const fault of await tab.run(findFaults)) (faults[`${stage}, ${fault}`] ??= []).push(width);
         }
       }

@@ -3,9 +3,10 @@
 // covered, cut off or the color of the paper.
 import assert from "node:assert/strict";
 import { testInTab } from "./chromium.mjs";
+import { bar, button, cue, mark, open, part, quartet, swap, withoutMotion } from "./page.mjs";
 
 // This runs in the page. It gives each match's place in the picture, with room for its stroke.
-function boxesOf(selector) {
+function boxesInPicture(selector) {
   const picture = document.querySelector(".roll").getBoundingClientRect();
   return [...document.querySelectorAll(selector)].map(element => {
     const { left, top, width, height, right, bottom } = element.getBoundingClientRect();
@@ -18,18 +19,10 @@ function boxesOf(selector) {
 }
 
 // This runs in the page. It gives the percentage of each box that plainly differs in two pictures.
-async function measureChanges(screenshots, boxes) {
-  const pens = [];
-  for (const png of screenshots) {
-    const bytes = Uint8Array.from(atob(png), character => character.charCodeAt(0));
-    const image = await createImageBitmap(new Blob([bytes]));
-    const canvas = new OffscreenCanvas(image.width, image.height);
-    pens.push(canvas.getContext("2d", { willReadFrequently: true }));
-    pens.at(-1).drawImage(image, 0, 0);
-  }
-
+function measureChanges(boxes) {
+  const { before, after } = window.screenshots;
   return boxes.map(box => {
-    const [one, other] = pens.map(pen => pen.getImageData(...box).data);
+    const [one, other] = [before, after].map(pen => pen.getImageData(...box).data);
     let changed = 0;
     for (let at = 0; at < one.length; at += 4) {
       if ([0, 1, 2].some(color => Math.abs(one[at + color] - other[at + color]) > 40)) changed++;
@@ -49,13 +42,13 @@ const putOutLights = () =>
 // Something shows if the picture looks different there once `undo` has taken it away.
 async function assertShows(tab, selector, count, undo) {
   await tab.run(() => document.querySelector(".roll").scrollIntoView({ block: "center" }));
-  const screenshot = async () => (await tab.send("Page.captureScreenshot")).data;
-  const boxes = await tab.run(boxesOf, selector);
+  const boxes = await tab.run(boxesInPicture, selector);
   assert.equal(boxes.length, count, `How many match ${selector}: ${boxes.length}`);
 
-  const before = await screenshot();
+  await tab.screenshot("before");
   await tab.run(undo, selector);
-  const changes = await tab.run(measureChanges, [before, await screenshot()], boxes);
+  await tab.screenshot("after");
+  const changes = await tab.run(measureChanges, boxes);
   assert.ok(Math.min(...changes) >= 20, `${undo.name} changed ${selector} by ${changes}%.`);
 }
 
@@ -63,24 +56,13 @@ for (const [width, scheme] of [
   [1280, "light"],
   [360, "dark"],
 ]) {
-  const open = async tab => {
-    const screen = { width, height: 800, deviceScaleFactor: 1, mobile: false };
-    await tab.send("Emulation.setDeviceMetricsOverride", screen);
-    await tab.send("Emulation.setEmulatedMedia", {
-      features: [
-        { name: "prefers-color-scheme", value: scheme },
-        { name: "prefers-reduced-motion", value: "reduce" },
-      ],
-    });
-    await tab.visit("/?wind=breeze&march=4");
-  };
+  const media = { "prefers-color-scheme": scheme, ...withoutMotion };
+  const settings = { screen: [width, 800], media };
 
   // Each part has two notes in the last bar.
   testInTab(`stray and pegged notes show and light up, at ${width} in the ${scheme}`, async tab => {
-    await open(tab);
-    await tab.click(".seat.flute .stand");
-    await tab.click(".seat.cornet .stand");
-    await tab.cue(["cornet", "horn", "tuba"], 8);
+    await open(tab, quartet, settings);
+    await tab.click(swap("flute", "cornet"), cue(["cornet", "horn", "tuba"], 8));
     await tab.waitFor(".roll:has(.heard .cornet) > :nth-child(3 of .heard.sounding)");
     await assertShows(tab, ".sounding .head", 3, putOutLights);
     await assertShows(tab, ".heard .head", 6, hide);
@@ -89,11 +71,10 @@ for (const [width, scheme] of [
 
   // Horn on the cornet's page is right, and Cornet on the tuba's matches nothing.
   testInTab(`faint and unheard notes show and light up, at ${width} in the ${scheme}`, async tab => {
-    await open(tab);
-    await tab.mark("cornet", 2);
-    await tab.mark("tuba", 2);
-    await tab.cue(["cornet", "horn", "tuba"], 8);
-    await tab.click(".hear-guess");
+    await open(tab, quartet, settings);
+    await mark(tab, "cornet", 2);
+    await mark(tab, "tuba", 2);
+    await tab.click(cue(["cornet", "horn", "tuba"], 8), button.hearGuess);
     await tab.waitFor(".unheard.sounding");
     await assertShows(tab, ".sounding :is(.head, .diamond)", 2, putOutLights);
     await assertShows(tab, ".unheard .diamond", 2, hide);
@@ -102,18 +83,15 @@ for (const [width, scheme] of [
   });
 
   testInTab(`the tracing lights up, at ${width} in the ${scheme}`, async tab => {
-    await open(tab);
-    await tab.click(".part.horn");
-    await tab.click("[role=tab]:nth-of-type(8)");
-    await tab.click(".hear-tracing");
+    await open(tab, quartet, settings);
+    await tab.click(part("horn"), bar(8), button.hearTracing);
     await tab.waitFor(".glow");
     await assertShows(tab, ".glow", 1, hide);
   });
 
   testInTab(`the score's notes show and light up, at ${width} in the ${scheme}`, async tab => {
-    await open(tab);
-    await tab.click("[role=tab]:nth-of-type(8)");
-    await tab.click("button:has(.key-scored)");
+    await open(tab, quartet, settings);
+    await tab.click(bar(8), button.hearScore);
     await tab.waitFor(".scored .sounding");
     await assertShows(tab, ".sounding .band", 4, putOutLights);
     await assertShows(tab, ".scored .band", 8, hide);

@@ -3,47 +3,23 @@
 import assert from "node:assert/strict";
 import { testInTab } from "./chromium.mjs";
 import {
-  between,
-  connectTape,
-  finishTape,
-  peak,
-  pictureStarts,
-  pictureStops,
-  strength,
-} from "./tape.mjs";
-
-const quartet = "/?wind=breeze&march=4";
-const gale = "/?wind=gale&march=17";
-const hearScore = "button:has(.key-scored)";
+  addressOf, bar, button, choose, every, gale, musician, open, part, pictureStarts, pictureStops,
+  quartet, reader, swap, turnSoundOn,
+} from "./page.mjs";
+import { between, finishTape, peak, rollTapeTo, strength } from "./tape.mjs";
 
 // This runs in the page. A place leaves out the roof's echo.
 function takeRoofOff() {
   ConvolverNode.prototype.connect = () => {};
 }
 
-async function openDry(tab, address) {
-  await tab.prepare(takeRoofOff);
-  await tab.prepare(connectTape);
-  await tab.visit(address);
-}
+const dry = { tape: {}, prepare: takeRoofOff };
 
 // Records the playing that the last of these clicks starts. A page has only one tape.
 async function record(tab, ...clicks) {
-  for (const control of clicks) await tab.click(control);
+  await tab.click(...clicks);
   await pictureStarts(tab);
   return finishTape(tab);
-}
-
-const bar = number => `[role=tab]:nth-of-type(${number})`;
-const musician = name => `.seat.${name} .musician`;
-const swap = (a, b) => [`.seat.${a} .stand`, `.seat.${b} .stand`];
-
-// Makes these moves with the sound off, so that they leave the tape blank.
-async function clickInSilence(tab, ...clicks) {
-  await tab.click("[aria-label='Turn the sound off']");
-  for (const control of clicks) await tab.click(control);
-  await tab.click("[aria-label='Turn the sound on']");
-  await pictureStops(tab);
 }
 
 const power = side => side.reduce((sum, sample) => sum + sample * sample, 0);
@@ -63,8 +39,8 @@ for (const [names, places] of [
   [["flute", "horn"], { 72: 10, 65: 63 }],
 ]) {
   testInTab(`the score is spread, with ${names.join(" and ") || "nobody"} chosen`, async tab => {
-    await openDry(tab, quartet);
-    const held = between(await record(tab, ...names.map(musician), bar(8), hearScore), 0, 1.4);
+    await open(tab, quartet, dry);
+    const held = between(await record(tab, choose(...names), bar(8), button.hearScore), 0, 1.4);
     for (const [pitch, place] of Object.entries(places)) assertPlace(held, place, Number(pitch));
   });
 }
@@ -74,57 +50,54 @@ for (const [width, height] of [
   [390, 664],
 ]) {
   testInTab(`a musician alone has their place in the band, at ${width} by ${height}`, async tab => {
-    const screen = { width, height, deviceScaleFactor: 1, mobile: false };
-    await tab.send("Emulation.setDeviceMetricsOverride", screen);
-    await openDry(tab, gale);
+    await open(tab, gale, { ...dry, screen: [width, height] });
     for (const [name, place] of Object.entries({ horn: 46, alto_sax: 54, piccolo: 10, flute: 19 })) {
-      assertPlace(await record(tab, musician(name), hearScore), place);
-      await tab.visit(gale);
+      assertPlace(await record(tab, musician(name), button.hearScore), place);
+      await open(tab, gale);
     }
   });
 }
 
 testInTab("a pegged musician keeps their place through the march", async tab => {
-  await tab.prepare(() => (window.tapeSettings = { seconds: 17 }));
-  await openDry(tab, quartet);
-  assertPlace(await record(tab, ...swap("flute", "cornet")), 37);
-  await tab.visit(quartet);
-  const march = await record(tab, "button.march");
+  await open(tab, quartet, { ...dry, tape: { seconds: 17 } });
+  assertPlace(await record(tab, swap("flute", "cornet")), 37);
+  await open(tab, quartet);
+  const march = await record(tab, button.march);
   const barSeconds = 16 * 0.13;
   for (let i = 0; i < 8; i++) assertPlace(between(march, i * barSeconds, (i + 1) * barSeconds), 37);
 });
 
 testInTab("a cue has its pegged players' places, and sounds the same ever after", async tab => {
-  await openDry(tab, gale);
-  await clickInSilence(tab, ...swap("tenor_sax", "trombone"), ...swap("tuba", "cornet"));
-  const cue = await record(tab, ...["cornet", "tenor_sax", "trombone"].map(musician), "button.cue");
+  await open(tab, gale, { ...dry, sound: "off" });
+  await tab.click(swap("tenor_sax", "trombone"), swap("tuba", "cornet"));
+  await turnSoundOn(tab);
+  const first = await record(tab, choose("cornet", "tenor_sax", "trombone"), button.cue);
 
   // These are the tenor sax's first note, the trombone's first, and the cornet's F5.
-  assertPlace(between(cue, 0, 0.72), 63, 60);
-  assertPlace(between(cue, 0.72, 1.44), 72, 56);
-  assertPlace(between(cue, 1.98, 2.16), 37, 77);
+  assertPlace(between(first, 0, 0.72), 63, 60);
+  assertPlace(between(first, 0.72, 1.44), 72, 56);
+  assertPlace(between(first, 1.98, 2.16), 37, 77);
 
-  for (const button of ["button:has(.key-heard)", ".hear-guess", "button.entry"]) {
-    await tab.visit(gale);
-    assert.ok(String(await record(tab, button)) === String(cue), `${button} sounds different.`);
+  for (const control of [button.hearCue, button.hearGuess, every.cueInNotebook]) {
+    await open(tab, gale);
+    assert.ok(String(await record(tab, control)) === String(first), `${control} sounds different.`);
   }
 });
 
 for (const [what, ...clicks] of [
-  ["the tracing", ".part.cornet", ".readers .tuba", ".hear-tracing"],
-  ["a cue of stray pages", ...["piccolo", "flute", "clarinet"].map(musician), "button.cue"],
+  ["the tracing", part("cornet"), reader("tuba"), button.hearTracing],
+  ["a cue of stray pages", choose("piccolo", "flute", "clarinet"), button.cue],
 ]) {
   testInTab(`${what} is the same in both ears`, async tab => {
-    await openDry(tab, gale);
+    await open(tab, gale, dry);
     const [left, right] = await record(tab, ...clicks);
     assert.ok(peak([left]) > 0.25 && left.every((sample, i) => sample === right[i]));
   });
 }
 
 testInTab("the largest band's chord is whole in each ear and in one speaker", async tab => {
-  await tab.prepare(connectTape);
-  await tab.visit(gale);
-  const tape = await record(tab, bar(8), hearScore);
+  await open(tab, gale, { tape: {} });
+  const tape = await record(tab, bar(8), button.hearScore);
   assert.ok(peak(tape) < 1, "It distorts.");
 
   const [left, right] = between(tape, 0, 1.4);
@@ -137,12 +110,11 @@ testInTab("the largest band's chord is whole in each ear and in one speaker", as
 });
 
 testInTab("turning the sound off silences both sides", async tab => {
-  await tab.prepare(connectTape);
-  await tab.visit(gale);
-  for (const control of [bar(8), hearScore]) await tab.click(control);
+  await open(tab, gale, { tape: {} });
+  await tab.click(bar(8), button.hearScore);
   await pictureStarts(tab);
-  await tab.run(() => window.rollTapeTo(0.5));
-  await tab.click("[aria-label='Turn the sound off']");
+  await rollTapeTo(tab, 0.5);
+  await tab.click(button.soundOff);
   await pictureStops(tab);
   for (const side of await finishTape(tab)) {
     assert.ok(peak(between([side], 0, 0.5)) > 0.25 && peak(between([side], 1.5, 5)) < 0.0001);
@@ -151,9 +123,7 @@ testInTab("turning the sound off silences both sides", async tab => {
 
 // One ear gets the most from an end seat that plays alone, and the echo adds to it.
 testInTab("the tuba doesn't distort at a headset's sample rate", async tab => {
-  await tab.prepare(() => (window.tapeSettings = { rate: 16_000 }));
-  await tab.prepare(connectTape);
-  await tab.visit("/?wind=gale&march=3");
-  const most = peak(await record(tab, musician("tuba"), bar(4), hearScore));
+  await open(tab, addressOf("gale", 3), { tape: { rate: 16_000 } });
+  const most = peak(await record(tab, musician("tuba"), bar(4), button.hearScore));
   assert.ok(0.25 < most && most < 1, `It peaks at ${most}.`);
 });

@@ -1,46 +1,18 @@
 #!/usr/bin/env node
 // Swipes and slips all over the built page's band, none of which may be taken for a swap.
 import assert from "node:assert/strict";
-import { setTimeout as sleep } from "node:timers/promises";
 import { testInTab } from "./chromium.mjs";
+import { gale, open, plate, slip, stand, swap, withoutMotion } from "./page.mjs";
 
-// This runs in the page, once it has been redrawn.
-async function look() {
-  for (let frame = 0; frame < 2; frame++) await new Promise(requestAnimationFrame);
-  const all = selector => [...document.querySelectorAll(selector)];
-  return {
-    turns: all(".entry").map(entry => entry.textContent),
-    pressed: all(".seat [aria-pressed=true], .seat [aria-expanded=true]").map(one => one.ariaLabel),
-  };
+// This runs in the page.
+function namePressed() {
+  const pressed = document.querySelectorAll(".seat [aria-pressed=true], .seat [aria-expanded=true]");
+  return [...pressed].map(one => one.ariaLabel);
 }
 
-const boxOf = selector => document.querySelector(selector).getBoundingClientRect().toJSON();
-
-async function openGale(tab, width, height, mobile) {
-  await tab.send("Emulation.setDeviceMetricsOverride", { width, height, deviceScaleFactor: 1, mobile });
-  await tab.send("Emulation.setTouchEmulationEnabled", { enabled: mobile });
-  await tab.send("Emulation.setEmulatedMedia", {
-    features: [{ name: "prefers-reduced-motion", value: "reduce" }],
-  });
-  await tab.visit("/?wind=gale&march=17");
-}
-
-async function slideMouse(tab, [first, ...rest]) {
-  const send = (type, point, buttons) =>
-    tab.send("Input.dispatchMouseEvent", { type, ...point, button: "left", buttons, clickCount: 1 });
-  await send("mousePressed", first, 1);
-  for (const point of rest) await send("mouseMoved", point, 1);
-  await send("mouseReleased", rest.at(-1), 0);
-}
-
-// A finger that rests before it lifts doesn't fling the page.
-async function slideFinger(tab, [first, ...rest], pauseMs = 0) {
-  const send = (type, ...touchPoints) => tab.send("Input.dispatchTouchEvent", { type, touchPoints });
-  await send("touchStart", first);
-  await sleep(pauseMs);
-  for (const point of rest) await send("touchMove", point);
-  await sleep(100);
-  await send("touchEnd");
+async function look(tab) {
+  await tab.waitForFrames(2);
+  return { turns: await tab.textsOf(".entry"), pressed: await tab.run(namePressed) };
 }
 
 const moved = ({ x, y }, [right, down], share = 1) => ({ x: x + right * share, y: y + down * share });
@@ -68,14 +40,16 @@ for (const [pointer, width, height, slips] of [
   ["finger", 390, 664, [[6], [12]]],
 ]) {
   testInTab(`a ${pointer} that slips off a page has clicked on it, at ${width}`, async tab => {
-    await openGale(tab, width, height, pointer === "finger");
-    const [slide, inset] = pointer === "finger" ? [slideFinger, 3] : [slideMouse, 1.5];
-    for (const [start, way] of waysOut(await tab.run(boxOf, ".trombone .stand"), inset)) {
-      for (const slip of slips) {
+    const hasTouch = pointer === "finger";
+    await open(tab, gale, { hasTouch, screen: [width, height], media: withoutMotion });
+    const slide = points => (hasTouch ? tab.slideFinger(points) : tab.slideMouse(points));
+    const inset = hasTouch ? 3 : 1.5;
+    for (const [start, way] of waysOut(await tab.boxOf(stand("trombone")), inset)) {
+      for (const path of slips) {
         // The first press picks the page up, and the second puts it down.
         for (const pressed of [[onTrombone], []]) {
-          await slide(tab, [start, ...slip.map(far => moved(start, way, far))]);
-          assert.deepEqual({ way, slip, ...(await tab.run(look)) }, { way, slip, turns: [], pressed });
+          await slide([start, ...path.map(far => moved(start, way, far))]);
+          assert.deepEqual({ way, path, ...(await look(tab)) }, { way, path, turns: [], pressed });
         }
       }
     }
@@ -83,30 +57,29 @@ for (const [pointer, width, height, slips] of [
 }
 
 testInTab("a mouse that's let go just over 16 pixels away has dragged the page", async tab => {
-  await openGale(tab, 1280, 800, false);
-  const { x, y } = await tab.run(boxOf, ".trombone .stand");
-  await slideMouse(tab, [5, -3, -12].map(right => ({ x: x + right, y: y + 20 })));
+  await open(tab, gale, { screen: [1280, 800], media: withoutMotion });
+  const { x, y } = await tab.boxOf(stand("trombone"));
+  await tab.slideMouse([5, -3, -12].map(right => ({ x: x + right, y: y + 20 })));
   const turns = ["Tenor sax and Trombone: both pegged"];
-  assert.deepEqual(await tab.run(look), { turns, pressed: [] });
+  assert.deepEqual(await look(tab), { turns, pressed: [] });
 });
 
-for (const inHand of [[], [".flute .stand"]]) {
+for (const inHand of [[], [stand("flute")]]) {
   testInTab(`a swipe from anywhere on the band only scrolls, with ${inHand.length} in hand`, async tab => {
-    await openGale(tab, 390, 664, true);
-    await tab.click("[aria-label='Turn the sound off']");
-    for (const control of [".tuba .stand", ".cornet .stand"]) await tab.click(control);
+    await open(tab, gale, { hasTouch: true, screen: [390, 664], media: withoutMotion, sound: "off" });
+    await tab.click(swap("tuba", "cornet"));
     await tab.press("Escape");
-    for (const control of inHand) await tab.click(control);
-    const before = await tab.run(look);
+    await tab.click(inHand);
+    const before = await look(tab);
 
-    const places = [".flute .stand", ".trombone .stand", ".cornet .stand", ".horn .plate", ".horn .slip"];
+    const places = [stand("flute"), stand("trombone"), stand("cornet"), plate("horn"), slip("horn")];
     for (const place of places) {
       for (const [way, pauseMs] of [[[0, -120]], [[0, -120], 600], [[0, 120]], [[-70, 0]]]) {
-        await tab.run(() => scrollTo(0, 40));
-        const { x, y, width, height } = await tab.run(boxOf, place);
+        await tab.scrollTo(40);
+        const { x, y, width, height } = await tab.boxOf(place);
         const start = { x: x + width / 2, y: y + height / 2 };
-        await slideFinger(tab, [0, 0.25, 0.5, 0.75, 1].map(share => moved(start, way, share)), pauseMs);
-        const seen = { ...(await tab.run(look)), scrolled: Math.sign((await tab.run(() => scrollY)) - 40) };
+        await tab.slideFinger([0, 0.25, 0.5, 0.75, 1].map(share => moved(start, way, share)), pauseMs);
+        const seen = { ...(await look(tab)), scrolled: Math.sign((await tab.scrolled()) - 40) };
         assert.deepEqual({ place, way, ...seen }, { place, way, ...before, scrolled: Math.sign(0 - way[1]) });
       }
     }

@@ -2,6 +2,9 @@
 // Checks that the built page has the whole picture in plain sight at each playing's first note.
 import assert from "node:assert/strict";
 import { testInTab } from "./chromium.mjs";
+import {
+  bar, button, every, finishQuartet, openReadyToCue, part, reader, stopMusic, swap,
+} from "./page.mjs";
 
 // This runs in the page. It waits for the frame that has the first note, and says where the
 // picture is then, and what else is drawn in the same place.
@@ -33,37 +36,26 @@ async function assertStartsInSight(tab, how) {
   return seen;
 }
 
-async function open(tab, width, height) {
-  const screen = { width, height, deviceScaleFactor: 1, mobile: false };
-  await tab.send("Emulation.setDeviceMetricsOverride", screen);
-  await tab.visit("/?wind=breeze&march=4");
-  for (const key of "234") await tab.press(key);
-}
-
-const scrollTo = (tab, top) => tab.run(top => scrollTo({ top, behavior: "instant" }), top);
-const scrolled = tab => tab.run(() => scrollY);
-
 const places = {
-  "the top": tab => scrollTo(tab, 0),
-  "the foot": tab => scrollTo(tab, 9999),
-  "the picture": tab =>
-    tab.run(() => scrollBy(0, document.querySelector(".roll").getBoundingClientRect().top - 2)),
+  "the top": tab => tab.scrollTo(0),
+  "the foot": tab => tab.scrollTo(9999),
+  "the picture": async tab => tab.scrollTo((await tab.scrolled()) + (await tab.boxOf(".roll")).top - 2),
 };
 
 // Every way to start a playing, in an order that finishes the march. The last click starts it.
 const starts = [
-  ["button.cue"],
-  ["button:has(.key-heard)"],
-  ["button:has(.key-scored)"],
-  ["button.entry"],
-  [".part.horn", ".readers .cornet", ".hear-tracing"],
-  [".pencil", ".hear-guess"],
-  [".hear-left"],
-  [".offer"],
-  ["button.march"],
-  [".seat.flute .stand", ".seat.cornet .stand"],
-  [".seat.flute .stand", ".seat.tuba .stand"],
-  ["button.march"],
+  [button.cue],
+  [button.hearCue],
+  [button.hearScore],
+  [every.cueInNotebook],
+  [part("horn"), reader("cornet"), button.hearTracing],
+  [button.pencilItIn, button.hearGuess],
+  [button.hearLeft],
+  [button.offer],
+  [button.march],
+  swap("flute", "cornet"),
+  swap("flute", "tuba"),
+  [button.march],
 ];
 
 // The first is the smallest that README.md promises.
@@ -81,23 +73,21 @@ for (const [width, height] of [
   ]) {
     const setting = `${width} by ${height}, from ${from}, sound ${sound}`;
     testInTab(`every playing scrolls just into sight at ${setting}`, async tab => {
-      await open(tab, width, height);
-      if (sound === "off") await tab.click("[aria-label='Turn the sound off']");
+      await openReadyToCue(tab, { screen: [width, height], sound });
 
       // Otherwise the browser scrolls too, to hold the view still when a line wraps above it.
       await tab.run(() => (document.body.style.overflowAnchor = "none"));
       for (const clicks of starts) {
-        for (const control of clicks.slice(0, -1)) await tab.click(control);
+        await tab.click(clicks.slice(0, -1));
         await places[from](tab);
-        const before = await scrolled(tab);
+        const before = await tab.scrolled();
         await tab.click(clicks.at(-1));
         const { above, below } = await assertStartsInSight(tab, clicks);
 
         // Either the page hasn't moved, or a pixel less would have cut the picture off.
-        const moved = (await scrolled(tab)) - before;
+        const moved = (await tab.scrolled()) - before;
         assert.ok(moved === 0 || (moved > 0 ? below : above) <= 1, `${clicks} scrolled too far.`);
-        await tab.press("Escape");
-        await tab.waitFor(".roll:not(:has(.playhead))");
+        await stopMusic(tab);
       }
     });
   }
@@ -105,10 +95,9 @@ for (const [width, height] of [
 
 for (const sound of ["on", "off"]) {
   testInTab(`a cue that cuts itself off comes back into sight, sound ${sound}`, async tab => {
-    await open(tab, 844, 340);
-    if (sound === "off") await tab.click("[aria-label='Turn the sound off']");
+    await openReadyToCue(tab, { screen: [844, 340], sound });
     for (const key of "cchss") {
-      await scrollTo(tab, 0);
+      await tab.scrollTo(0);
       await tab.press(key);
       await assertStartsInSight(tab, key);
     }
@@ -116,26 +105,22 @@ for (const sound of ["on", "off"]) {
 }
 
 testInTab("the march leaves the focus alone, and lets the player scroll away", async tab => {
-  await open(tab, 844, 340);
-  await tab.click(".seat.flute .stand");
-  await tab.click(".seat.cornet .stand");
-  await tab.waitFor("button.march:enabled");
-  await tab.run(() => document.querySelector("button.march").focus());
-  await tab.click("button.march");
+  await openReadyToCue(tab, { screen: [844, 340] });
+  await tab.click(swap("flute", "cornet"));
+  await tab.waitFor(`${button.march}:enabled`);
+  await tab.run(wanted => document.querySelector(wanted).focus(), button.march);
+  await tab.click(button.march);
   await assertStartsInSight(tab, "The march");
-  await scrollTo(tab, 0);
-  await tab.run(() => window.releaseTimers());
-  await tab.waitFor("[role=tab]:nth-of-type(n + 3)[aria-selected=true]");
-  assert.equal(await scrolled(tab), 0);
-  assert.ok(await tab.run(() => document.activeElement.matches("button.march")));
+  await tab.scrollTo(0);
+  await tab.releaseTimers();
+  await tab.waitFor(`${bar("n + 3")}[aria-selected=true]`);
+  assert.equal(await tab.scrolled(), 0);
+  assert.ok(await tab.run(wanted => document.activeElement.matches(wanted), button.march));
 });
 
 testInTab("the last swap hands the focus on to the next march's button", async tab => {
-  await open(tab, 844, 340);
-  for (const other of ["cornet", "horn", "tuba"]) {
-    await tab.click(".seat.flute .stand");
-    await tab.click(`.seat.${other} .stand`);
-  }
+  await openReadyToCue(tab, { screen: [844, 340] });
+  await tab.click(finishQuartet);
   await tab.waitFor(".finale");
   await assertStartsInSight(tab, "The march");
   assert.equal(await tab.run(() => document.activeElement.textContent), "Next: a gust");
@@ -158,21 +143,18 @@ for (const [width, height] of [
   [844, 340],
 ]) {
   testInTab(`no message covers the picture at ${width} by ${height}`, async tab => {
-    await tab.prepare(fillStorage);
-    await open(tab, width, height);
-    await tab.click("[aria-label='Copy a link to this march']");
+    await openReadyToCue(tab, { screen: [width, height], prepare: fillStorage });
+    await tab.click(button.copyLink);
     await tab.waitFor(".toast");
-    await tab.click("button.cue");
+    await tab.click(button.cue);
     await assertStartsInSight(tab, "The cue");
     assert.match(await tab.run(() => document.body.innerText), /couldn.t be saved/);
   });
 }
 
 testInTab("a cue that has waited in vain for the sound starts in sight", async tab => {
-  await tab.prepare(keepSoundAsleep);
-  await open(tab, 320, 240);
-  await tab.click("button.cue");
+  await openReadyToCue(tab, { screen: [320, 240], prepare: keepSoundAsleep });
+  await tab.click(button.cue);
   await assertStartsInSight(tab, "The cue");
-  const foot = await tab.run(() => document.querySelector(".no-sound").getBoundingClientRect().bottom);
-  assert.ok(foot <= 240, "The notice is out of sight.");
+  assert.ok((await tab.boxOf(".no-sound")).bottom <= 240, "The notice is out of sight.");
 });

@@ -2,51 +2,36 @@
 // Checks that the built page plays on, and says why it's silent, if its sound is stuck or refused.
 import assert from "node:assert/strict";
 import { testInTab } from "./chromium.mjs";
-import {
-  between,
-  connectTape,
-  delays,
-  finishTape,
-  peak,
-  pictureStarts,
-  pitchesIn,
-  waitASecond,
-} from "./tape.mjs";
+import { bar, button, choose, cue, open, pictureStarts, quartet, stand } from "./page.mjs";
+import { between, delays, finishTape, peak, pitchesIn, releaseSound, rollTapeTo } from "./tape.mjs";
 
 // This runs in the page. It presses a button, and says whether notes are lit so long afterward.
-async function isLitAfter(ms, button) {
-  document.querySelector(button).click();
+async function isLitAfter(ms, control) {
+  document.querySelector(control).click();
   await new Promise(requestAnimationFrame);
   await new Promise(resolve => setTimeout(resolve, ms));
   return document.querySelector(".sounding") !== null;
 }
 
-const hearScore = "button:has(.key-scored)";
+const { hearScore } = button;
 const hasNotice = tab => tab.run(() => document.body.innerText.includes("sound isn't working"));
-
-async function openWithTape(tab) {
-  await tab.prepare(connectTape);
-  await tab.visit("/?wind=breeze&march=4");
-  await tab.click("[role=tab]:nth-of-type(8)");
-}
 
 for (const [delay, hold] of delays) {
   testInTab(`sound that's stuck ${delay} is waited for once, and heard afterward`, async tab => {
-    await tab.prepare(hold);
-    await openWithTape(tab);
+    await open(tab, quartet, { tape: {}, prepare: hold });
+    await tab.click(bar(8));
     assert.ok(!(await hasNotice(tab)));
     assert.ok(await tab.run(isLitAfter, 5000, hearScore), "It waited for over five seconds.");
-    for (const name of ["flute", "cornet", "horn"]) await tab.click(`.seat.${name} .musician`);
-    await tab.click(".seat.flute .stand");
-    for (const button of [hearScore, "button.cue", ".cornet .stand", "button.march", hearScore]) {
-      assert.ok(await tab.run(isLitAfter, 0, button), `${button} waited again.`);
+    await tab.click(choose("flute", "cornet", "horn"), stand("flute"));
+    for (const control of [hearScore, button.cue, stand("cornet"), button.march, hearScore]) {
+      assert.ok(await tab.run(isLitAfter, 0, control), `${control} waited again.`);
       assert.ok(await hasNotice(tab));
     }
 
-    await tab.run(() => window.releaseSound());
+    await releaseSound(tab);
     await tab.waitFor("main:not(:has(.no-sound))");
-    await waitASecond(tab);
-    await tab.run(() => window.rollTapeTo(1));
+    await tab.waitASecond();
+    await rollTapeTo(tab, 1);
     await tab.click(hearScore);
     await pictureStarts(tab);
     assert.ok(!(await hasNotice(tab)));
@@ -56,8 +41,8 @@ for (const [delay, hold] of delays) {
   });
 
   testInTab(`pressing again doesn't prolong the wait for sound stuck ${delay}`, async tab => {
-    await tab.prepare(hold);
-    await openWithTape(tab);
+    await open(tab, quartet, { tape: {}, prepare: hold });
+    await tab.click(bar(8));
     await tab.run(isLitAfter, 2500, hearScore);
     assert.ok(await tab.run(isLitAfter, 2500, hearScore), "The wait began again.");
   });
@@ -86,11 +71,11 @@ for (const call of [
   "Worker",
 ]) {
   testInTab(`the picture plays though the browser refuses ${call}`, async tab => {
-    await tab.visit("/?wind=breeze&march=4");
+    await open(tab, quartet);
     await tab.run(refuse, call);
-    await tab.cue(["flute", "cornet", "horn"], 8);
+    await tab.click(cue(["flute", "cornet", "horn"], 8));
     await tab.waitFor(".playhead, [role=alert] button");
-    assert.equal(await tab.run(() => document.querySelectorAll(".heard.sounding").length), 3);
+    assert.equal(await tab.count(".heard.sounding"), 3);
     assert.ok(await hasNotice(tab));
   });
 }
@@ -102,7 +87,8 @@ function refuseWakingAfter(ms) {
 }
 
 testInTab("a refusal that's slow to come is waited for once", async tab => {
-  await openWithTape(tab);
+  await open(tab, quartet, { tape: {} });
+  await tab.click(bar(8));
   await tab.run(refuseWakingAfter, 3000);
   await tab.click(hearScore);
   await pictureStarts(tab);

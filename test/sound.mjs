@@ -3,32 +3,26 @@
 import assert from "node:assert/strict";
 import { testInTab } from "./chromium.mjs";
 import {
-  between,
-  connectTape,
-  delays,
-  finishTape,
-  peak,
-  pictureStarts,
-  pictureStops,
-  pitchesIn,
-  strength,
-  waitASecond,
+  bar, button, cue, firstStepShows, mark, menu, open, pictureStarts, pictureStops, quartet, slip,
+  turnSoundOn,
+} from "./page.mjs";
+import {
+  between, delays, finishTape, peak, pitchesIn, releaseSound, rollTapeTo, strength,
 } from "./tape.mjs";
 
 const stepSeconds = 0.18;
 
 // In the last bar of this march, the flute and the horn sound G4 and the cornet B♭4. The score has
 // C5 for the flute and F4 for the others.
-async function cueLastBar(tab) {
-  await tab.prepare(connectTape);
-  await tab.visit("/?wind=breeze&march=4");
-  await tab.cue(["flute", "cornet", "horn"], 8);
+async function cueLastBar(tab, hold) {
+  await open(tab, quartet, { tape: {}, prepare: hold });
+  await tab.click(cue(["flute", "cornet", "horn"], 8));
 }
 
 async function hearHalfASecond(tab) {
   await cueLastBar(tab);
   await pictureStarts(tab);
-  await tab.run(() => window.rollTapeTo(0.5));
+  await rollTapeTo(tab, 0.5);
 }
 
 // The roof's echo has died away within a second.
@@ -38,8 +32,8 @@ function assertStopsAtHalfASecond(tape) {
 }
 
 async function assertSilentOnceReleased(tab) {
-  await tab.run(() => window.releaseSound());
-  await waitASecond(tab);
+  await releaseSound(tab);
+  await tab.waitASecond();
   assert.equal(peak(await finishTape(tab)), 0);
 }
 
@@ -65,13 +59,13 @@ testInTab("a cue comes out in tune, in time and undistorted", async tab => {
   assert.ok(peak(tape) < 1, "It distorts.");
 });
 
-for (const [action, button] of [
-  ["turning to another bar", "[role=tab]:first-of-type"],
-  ["turning the sound off", "[aria-label='Turn the sound off']"],
+for (const [action, control] of [
+  ["turning to another bar", bar(1)],
+  ["turning the sound off", button.soundOff],
 ]) {
   testInTab(`${action} silences the music`, async tab => {
     await hearHalfASecond(tab);
-    await tab.click(button);
+    await tab.click(control);
     await pictureStops(tab);
     assertStopsAtHalfASecond(await finishTape(tab));
   });
@@ -79,7 +73,7 @@ for (const [action, button] of [
 
 testInTab("a new playing takes the place of the one before", async tab => {
   await hearHalfASecond(tab);
-  await tab.click("button:has(.key-scored)");
+  await tab.click(button.hearScore);
   await tab.waitFor(".scored .sounding");
   const tape = await finishTape(tab);
   assert.deepEqual(pitchesIn(between(tape, 0, 0.5)), [67, 70]);
@@ -87,65 +81,60 @@ testInTab("a new playing takes the place of the one before", async tab => {
 });
 
 testInTab("a guess is heard alone, and a mark that changes it silences it", async tab => {
-  await tab.prepare(connectTape);
-  await tab.visit("/?wind=breeze&march=4");
-  await tab.click("[aria-label='Turn the sound off']");
-  await tab.mark("flute", 1);
-  await tab.mark("cornet", 2);
-  await tab.cue(["flute", "cornet", "tuba"], 8);
-  await tab.click("[aria-label='Turn the sound on']");
-  await pictureStops(tab);
-  await tab.click(".hear-guess");
+  await open(tab, quartet, { tape: {}, sound: "off" });
+  await mark(tab, "flute", 1);
+  await mark(tab, "cornet", 2);
+  await tab.click(cue(["flute", "cornet", "tuba"], 8));
+  await turnSoundOn(tab);
+  await tab.click(button.hearGuess);
   await pictureStarts(tab);
-  await tab.run(() => window.rollTapeTo(0.5));
-  await tab.mark("tuba", 1);
+  await rollTapeTo(tab, 0.5);
+  await mark(tab, "tuba", 1);
   await pictureStops(tab);
   assertStopsAtHalfASecond(await finishTape(tab));
 });
 
 for (const [delay, hold] of delays) {
   testInTab(`the picture waits while the sound is ${delay}`, async tab => {
-    await tab.prepare(hold);
-    await cueLastBar(tab);
-    await waitASecond(tab);
-    assert.equal(await tab.run(() => document.querySelectorAll(".playhead").length), 0);
-    await tab.run(() => window.releaseSound());
-    await tab.waitFor(".playhead[x='0.00%']");
+    await cueLastBar(tab, hold);
+    await tab.waitASecond();
+    assert.equal(await tab.count(".playhead"), 0);
+    await releaseSound(tab);
+    await firstStepShows(tab);
     assert.deepEqual(pitchesIn(between(await finishTape(tab), 0, 0.5)), [67, 70]);
   });
 
   testInTab(`a sound that's stopped while it's ${delay} never starts`, async tab => {
-    await tab.prepare(hold);
-    await cueLastBar(tab);
+    await cueLastBar(tab, hold);
     await tab.waitFor(".heard");
-    await tab.click("[role=tab]:first-of-type");
+    await tab.click(bar(1));
     await tab.waitFor(".roll:not(:has(.heard))");
     await assertSilentOnceReleased(tab);
   });
 
-  for (const dialog of ["How to play", "New march"]) {
+  for (const [dialog, control] of [
+    ["How to play", button.help],
+    ["New march", button.newMarch],
+  ]) {
     testInTab(`a sound that's ${delay} doesn't start behind ${dialog}`, async tab => {
-      await tab.prepare(hold);
-      await cueLastBar(tab);
-      await tab.click(`button[aria-label='${dialog}']`);
+      await cueLastBar(tab, hold);
+      await tab.click(control);
       await tab.waitFor("dialog[open]");
       await assertSilentOnceReleased(tab);
-      assert.equal(await tab.run(() => document.querySelectorAll(".playhead").length), 0);
+      assert.equal(await tab.count(".playhead"), 0);
     });
   }
 
   testInTab(`a sound that's ${delay} doesn't start behind the pencil's menu`, async tab => {
-    await tab.prepare(hold);
-    await cueLastBar(tab);
-    await tab.click(".seat.flute .slip");
-    await tab.waitFor("[role=menu]");
+    await cueLastBar(tab, hold);
+    await tab.click(slip("flute"));
+    await tab.waitFor(menu);
     await assertSilentOnceReleased(tab);
-    assert.equal(await tab.run(() => document.querySelectorAll(".playhead").length), 0);
+    assert.equal(await tab.count(".playhead"), 0);
   });
 
   testInTab(`the picture goes on without a sound that spends too long ${delay}`, async tab => {
-    await tab.prepare(hold);
-    await cueLastBar(tab);
+    await cueLastBar(tab, hold);
     await pictureStarts(tab);
     await assertSilentOnceReleased(tab);
   });
@@ -154,7 +143,7 @@ for (const [delay, hold] of delays) {
 // The tape stands still while the picture plays on, as a phone's sound does during a call.
 testInTab("music that's held up doesn't come back after the picture has ended", async tab => {
   await hearHalfASecond(tab);
-  await tab.run(() => window.releaseTimers());
+  await tab.releaseTimers();
   await pictureStops(tab);
   assertStopsAtHalfASecond(await finishTape(tab));
 });

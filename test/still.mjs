@@ -3,12 +3,14 @@
 // contents get shorter. Unlike sight.mjs, this leaves the browser's scroll anchoring on.
 import assert from "node:assert/strict";
 import { testInTab } from "./chromium.mjs";
+import {
+  addressOf, button, firstStepShows, openReadyToCue, part, reader, stopMusic,
+} from "./page.mjs";
 
-// This runs in the page, once the browser has had time to scroll and to tell the page so.
-async function measure() {
-  for (let frame = 0; frame < 3; frame++) await new Promise(requestAnimationFrame);
-  const { top, bottom } = document.querySelector(".roll").getBoundingClientRect();
+// This runs in the page.
+function measureNow() {
   const box = selector => document.querySelector(selector).getBoundingClientRect();
+  const { top, bottom } = box(".roll");
   return {
     scrolled: scrollY,
     top,
@@ -18,33 +20,25 @@ async function measure() {
   };
 }
 
-function resize(tab, width, height) {
-  const screen = { width, height, deviceScaleFactor: 1, mobile: false };
-  return tab.send("Emulation.setDeviceMetricsOverride", screen);
-}
-
-async function open(tab, width, height, sound = "off") {
-  await resize(tab, width, height);
-  await tab.visit("/?wind=breeze&march=4");
-  if (sound === "off") await tab.click("[aria-label='Turn the sound off']");
-  for (const key of "234") await tab.press(key);
+// The browser needs time to scroll, and to tell the page so.
+async function measure(tab) {
+  await tab.waitForFrames(3);
+  return tab.run(measureNow);
 }
 
 async function assertStaysStill(tab, start) {
-  const before = await tab.run(measure);
+  const before = await measure(tab);
   assert.ok(before.isInSight && before.scrolled > 0, "The test begins in the wrong place.");
   await start();
-  await tab.waitFor(".playhead[x='0.00%']");
-  const after = await tab.run(measure);
+  await firstStepShows(tab);
+  const after = await measure(tab);
   assert.deepEqual([after.scrolled, after.top], [before.scrolled, before.top]);
   return after;
 }
 
-const scrollTo = (tab, top) => tab.run(top => scrollTo(0, top), top);
-
 // The advice above the picture loses a line, and so does the notebook below it.
 async function giveFirstCueAtFoot(tab) {
-  await scrollTo(tab, 9999);
+  await tab.scrollTo(9999);
   return assertStaysStill(tab, () => tab.press("c"));
 }
 
@@ -56,11 +50,10 @@ for (const [width, height] of [
 ]) {
   for (const sound of ["off", "on"]) {
     testInTab(`the first cue is still at ${width} by ${height}, sound ${sound}`, async tab => {
-      await open(tab, width, height, sound);
+      await openReadyToCue(tab, { screen: [width, height], sound });
       const playing = await giveFirstCueAtFoot(tab);
-      await tab.press("Escape");
-      await tab.waitFor(".roll:not(:has(.playhead))");
-      assert.deepEqual(await tab.run(measure), playing);
+      await stopMusic(tab);
+      assert.deepEqual(await measure(tab), playing);
     });
   }
 }
@@ -71,52 +64,46 @@ for (const [width, height] of [
   [820, 900],
 ]) {
   testInTab(`a swap by the mouse is still at ${width} by ${height}`, async tab => {
-    await open(tab, width, height);
-    for (const control of ["button.cue", ".part.horn", ".readers .cornet"]) await tab.click(control);
+    await openReadyToCue(tab, { screen: [width, height], sound: "off" });
+    await tab.click(button.cue, part("horn"), reader("cornet"));
     await tab.press("Escape");
     await tab.run(() => (document.querySelector("details").open = true));
-    const boxOf = selector => document.querySelector(selector).getBoundingClientRect().toJSON();
-    await tab.run(top => scrollBy(0, top - 20), (await tab.run(boxOf, ".roll")).top);
-    const { x, y } = await tab.run(boxOf, ".offer");
-    await assertStaysStill(tab, async () => {
-      for (const type of ["mousePressed", "mouseReleased"]) {
-        const press = { type, x: x + 9, y: y + 9, button: "left", clickCount: 1 };
-        await tab.send("Input.dispatchMouseEvent", press);
-      }
-    });
+    await tab.scrollTo((await tab.scrolled()) + (await tab.boxOf(".roll")).top - 20);
+    const point = await tab.pointIn(button.offer);
+    await assertStaysStill(tab, () => tab.slideMouse([point]));
   });
 }
 
 testInTab("the room at the foot goes as the player scrolls up, and the rest at the top", async tab => {
-  await open(tab, 390, 664);
+  await openReadyToCue(tab, { screen: [390, 664], sound: "off" });
   const held = await giveFirstCueAtFoot(tab);
   assert.ok(held.blankAbove > 0 && held.blankBelow > 5);
 
-  await scrollTo(tab, held.scrolled - 5);
+  await tab.scrollTo(held.scrolled - 5);
   const higher = { scrolled: held.scrolled - 5, top: held.top + 5, blankBelow: held.blankBelow - 5 };
-  assert.deepEqual(await tab.run(measure), { ...held, ...higher });
+  assert.deepEqual(await measure(tab), { ...held, ...higher });
 
-  await scrollTo(tab, 0);
-  const { blankAbove, blankBelow } = await tab.run(measure);
+  await tab.scrollTo(0);
+  const { blankAbove, blankBelow } = await measure(tab);
   assert.deepEqual([blankAbove, blankBelow], [0, 0]);
 });
 
 // This runs in the page, as Forward does.
-function openAnotherMarch() {
-  history.pushState(null, "", "/?wind=breeze&march=5");
+function goForwardTo(address) {
+  history.pushState(null, "", address);
   dispatchEvent(new PopStateEvent("popstate"));
 }
 
 for (const [change, make] of [
-  ["turning the phone", tab => resize(tab, 664, 390)],
-  ["another march", tab => tab.run(openAnotherMarch)],
+  ["turning the phone", tab => tab.resize(664, 390)],
+  ["another march", tab => tab.run(goForwardTo, addressOf("breeze", 5))],
 ]) {
   testInTab(`${change} leaves no blank room`, async tab => {
-    await open(tab, 390, 664);
+    await openReadyToCue(tab, { screen: [390, 664], sound: "off" });
     await giveFirstCueAtFoot(tab);
     await make(tab);
     await tab.waitFor("main:not(:has(.prop))");
-    const { blankAbove, blankBelow } = await tab.run(measure);
+    const { blankAbove, blankBelow } = await measure(tab);
     assert.deepEqual([blankAbove, blankBelow], [0, 0]);
   });
 }

@@ -3,8 +3,7 @@ const sampleRate = 48_000;
 
 // This runs in the page, and gives it a tape in place of a loudspeaker. The tape only moves when
 // it's told to, and like a phone's sound, not until the page has resumed it.
-export function connectTape() {
-  const { rate = 48_000, seconds = 5 } = window.tapeSettings ?? {};
+export function connectTape({ rate = 48_000, seconds = 5 }) {
   const context = new OfflineAudioContext(2, seconds * rate, rate);
   const resume = context.resume.bind(context);
   let isAwake = false;
@@ -62,9 +61,8 @@ export const delays = [
   ["waking", holdWaking],
 ];
 
-export const pictureStarts = tab => tab.waitFor(".playhead");
-export const pictureStops = tab => tab.waitFor(".roll:not(:has(.playhead))");
-export const waitASecond = tab => tab.run(() => new Promise(resolve => setTimeout(resolve, 1000)));
+export const releaseSound = tab => tab.run(() => window.releaseSound());
+export const rollTapeTo = (tab, seconds) => tab.run(end => window.rollTapeTo(end), seconds);
 
 // A tape is the left ear's samples and the right's.
 export async function finishTape(tab) {
