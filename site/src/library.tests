@@ -1,7 +1,7 @@
 import test_tabs { BrowserTab, css, open_blank_tab, open_tab, role }
 import ./helpers {
-  QuietSpeaker, choose, cue_bar, finish_quartet, marks_shown, open_quartet, swap_pages,
-  toggle_marks,
+  QuietSpeaker, choose, cue_bar, finish_quartet, marks_shown, open_quartet, quartet_address,
+  swap_pages, toggle_marks,
 }
 import ./sound/speaker { Speaker }
 
@@ -90,7 +90,7 @@ type Step = cue | peg | reload
 test "tabs that take turns at a march both show what one tab alone would" {
   set_time_limit(120s)
   tabs = [open_quartet(), open_quartet()]
-  alone = open_tab("/?wind=breeze&march=4", browser: "another")
+  alone = open_tab(quartet_address, browser: "another")
   var to_peg: List<Text> = ["Cornet", "Horn", "Tuba"]
   for turn, step in [Step.all[each(0..3)], Step.all[each(0..3)], Step.peg] {
     for tab in [tabs[turn % 2], alone] {
@@ -165,7 +165,7 @@ test "a save from the first version opens as it was left" {
     "Bar 1: Trombone, Euphonium and Tuba",
   ]
 
-  tab.visit("/?wind=breeze&march=4")
+  tab.visit(quartet_address)
   expect tab.texts(css(".result"))
     == ["It took 1 cue and 0 misses, for 1 point against a par of 2."]
 }
@@ -191,14 +191,14 @@ test "whatever is wrong with one entry, the others open as they were left" {
   tab.store(:local, "diary", first_diary.replace(`"points":1},`, `"points":1},` + damaged + ","))
   tab.visit("/")
   expect tab.address() == "/?wind=squall&march=21" and tab.count(css(".entry")) == 3
-  tab.visit("/?wind=breeze&march=4")
+  tab.visit(quartet_address)
   expect tab.count(css(".entry")) == 4
 }
 
 fn open_with_save(text: Str?) -> BrowserTab {
   tab = open_blank_tab()
   tab.store(:local, "diary", text)
-  tab.visit("/?wind=breeze&march=4")
+  tab.visit(quartet_address)
   tab
 }
 
@@ -310,7 +310,7 @@ test "a new march is the only one that's never been opened, every time" {
   tab = open_blank_tab()
   for _ in 0..3 {
     tab.store(:local, "diary", all_but_500("breeze"), is_heard: false)
-    tab.visit("/?wind=breeze&march=4")
+    tab.visit(quartet_address)
     tab.click("New march")
     tab.click(css(".wind", showing: "Breeze"))
     expect tab.address() == "/?wind=breeze&march=500"

@@ -111,16 +111,16 @@ fn loudness_in_turn(voices: [Instrument?], band: [Instrument]) -> List<F64> {
   })
 }
 
-// These powers were measured when the band came from one spot.
 const all_voices: List<Instrument?> = Instrument.all.map(voice => some(voice)) + [none]
 
+// Each voice's power in the middle, when they play in turn and when it plays alone.
 const powers_in_turn = [
   153.0, 153.0, 305.9, 744.6, 341.4, 222.9, 222.9, 744.8, 341.5, 1060.1, 629.7,
 ]
 
 const powers_alone = [383.0, 383.0, 766.1, 753.3, 855.0, 558.2, 558.2, 753.3, 855.0, 1594.5, 1548.7]
 
-test "the parts are as loud as they were before they were spread, wherever they sit" {
+test "each voice is as loud as if it sat in the middle, wherever it sits" {
   band: List<Instrument> = if each(true, false) {
     Instrument.all
   } else {

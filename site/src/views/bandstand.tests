@@ -1,5 +1,5 @@
 import test_tabs { BrowserTab, css }
-import ../helpers { QuietSpeaker, open_gale, open_on_phone, open_quartet }
+import ../helpers { QuietSpeaker, gale_address, open_gale, open_on_phone, open_quartet }
 import ../sound/speaker { Speaker }
 
 with test_tabs, Speaker = QuietSpeaker {}
@@ -143,7 +143,7 @@ fn page_in_hand(tab: BrowserTab) -> Text? {
 
 test "a swipe up from a page scrolls and swaps nothing, and two taps still swap" {
   set_time_limit(120s)
-  tab = open_on_phone("/?wind=gale&march=17", 390, 664)
+  tab = open_on_phone(gale_address, 390, 664)
   tab.finger_down("Page on Trombone's stand", 16.0, 16.0)
   tab.finger_move("Page on Trombone's stand", 16.0, 16.0 - 120.0)
   tab.finger_up()
@@ -156,7 +156,7 @@ test "a swipe up from a page scrolls and swaps nothing, and two taps still swap"
 
 test "a tap that slips off a page's edge picks that page up" {
   set_time_limit(120s)
-  tab = open_on_phone("/?wind=gale&march=17", 390, 664)
+  tab = open_on_phone(gale_address, 390, 664)
   tab.finger_down("Page on Flute's stand", 5.0, 16.0)
   tab.finger_move("Page on Flute's stand", -1.0, 16.0)
   tab.finger_up()

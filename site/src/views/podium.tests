@@ -1,7 +1,7 @@
 import test_tabs { BrowserTab, css, wait }
 import ../helpers {
-  QuietSpeaker, choose, cue_bar, finish_quartet, open_on_phone, open_quartet, swap_pages,
-  toggle_marks,
+  QuietSpeaker, choose, cue_bar, finish_quartet, open_on_phone, open_quartet, quartet_address,
+  start_playing, swap_pages, toggle_marks,
 }
 import ../sound/speaker { Speaker }
 
@@ -37,16 +37,7 @@ test "whatever is playing, the button names the chosen bar, and only that is pai
   tab.click("Bar 3")
   swap_pages(tab, "Flute", "Cornet")
   piece = playback.Piece.all[each(0..playback.Piece.all.size)]
-  match piece {
-    :cue => tab.click("Cue bar 3")
-    :score => tab.click("Hear the score")
-    :tracing => for button in ["Trace the Horn part", "Hear the tracing"] { tab.click(button) }
-    :guess => for button in ["Cue bar 3", "Hear my guess"] { tab.click(button) }
-    :left => for button in ["Cue bar 3", "Hear what's left"] { tab.click(button) }
-    :taste => {}
-    :march => tab.click("Play the march 1 of 4")
-  }
-
+  start_playing(tab, piece)
   for _ in 0..piece.bars {
     wait(2s)
     expect tab.count(css(".playhead")) == 1 and tab.texts(css("button.cue")) == ["Cue bar 3"]
@@ -83,7 +74,7 @@ fn expect_labels_fit(tab: BrowserTab) {
 
 test "on a phone, after a miss, tapping the end of Clear clears the group for nothing" {
   set_time_limit(120s)
-  tab = open_on_phone("/?wind=breeze&march=4", 390, 664)
+  tab = open_on_phone(quartet_address, 390, 664)
   swap_pages(tab, "Flute", "Horn")
   choose(tab, ["Flute", "Cornet", "Horn"])
   expect tab.texts(css(".podium button")) == ["Swap back", "Play the march", "Clear", "Cue bar 1"]
@@ -94,14 +85,14 @@ test "on a phone, after a miss, tapping the end of Clear clears the group for no
 
 test "on the narrowest phone, the cue button can be read before any move" {
   set_time_limit(120s)
-  tab = open_on_phone("/?wind=breeze&march=4", 320, 568)
+  tab = open_on_phone(quartet_address, 320, 568)
   expect tab.is_visible("Choose 3 more")
   expect_labels_fit(tab)
 }
 
 test "on a phone on its side, tapping the end of Stop the march stops it and opens no other" {
   set_time_limit(120s)
-  tab = open_on_phone("/?wind=breeze&march=4", 640, 360)
+  tab = open_on_phone(quartet_address, 640, 360)
   finish_quartet(tab)
   expect tab.texts(css(".finale button")) == ["Stop the march", "Next: a gust"]
   expect_labels_fit(tab)

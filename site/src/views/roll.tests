@@ -1,7 +1,7 @@
 import test_tabs { BrowserTab, css, open_tab }
 import ../helpers {
-  QuietSpeaker, choose, cue_bar, finish_quartet, guess_at_gale, named, open_quartet, swap_pages,
-  toggle_marks,
+  QuietSpeaker, choose, cue_bar, cue_last_bar, finish_quartet, guess_at_gale, named, open_gale,
+  open_quartet, swap_pages, toggle_marks,
 }
 import ../rules/game { Game, MarchNumber }
 import ../rules/march { Bar }
@@ -32,8 +32,7 @@ test "a cue waits for three musicians" {
 // In the last bar, the flute's page has 72, the cornet's 67, the horn's 72 and the tuba's 74.
 test "the picture has each stray page in its reader's key, over the score" {
   tab = open_quartet()
-  choose(tab, ["Cornet", "Horn", "Tuba"])
-  cue_bar(tab, 8)
+  cue_last_bar(tab)
   expect tab.texts(css(".caption")) == ["Bar 8: Cornet, Horn and Tuba"]
   expect tab.name_of(css(".roll"))
     == "Heard: E♭3 on beat 1, G4 on beat 1, B♭4 on beat 1, "
@@ -68,8 +67,7 @@ test "the highest and lowest notes that a band could sound are inside the pictur
 
 test "a bar that hasn't been cued shows only the score, and a cued one remembers" {
   tab = open_quartet()
-  choose(tab, ["Cornet", "Horn", "Tuba"])
-  cue_bar(tab, 8)
+  cue_last_bar(tab)
   tab.click("Bar 2")
   expect tab.count(css(".heard")) == 0
   tab.click("Bar 8")
@@ -84,8 +82,7 @@ test "a pegged part is colored in every bar and in the blend, where a unison is 
   expect tab.count(css(".thumbnail:has(.pegged-part.cornet):has(.pegged-part.horn)")) == 8
   expect tab.count(css(".thumbnail:has(.pegged-part.flute, .pegged-part.tuba)")) == 0
 
-  choose(tab, ["Cornet", "Horn", "Tuba"])
-  cue_bar(tab, 8)
+  cue_last_bar(tab)
   expect tab.count(css(".heard .cornet")) == 2 and tab.count(css(".heard .tuba")) == 0
   expect tab.texts(css(".heard text")) == ["×2", "×2", "×2", "×2"]
 }
@@ -109,8 +106,7 @@ test "the tracing starts on its part, and follows a drag until that's let go" {
 
 test "a note's name, which a mouse finds by hovering, can be read by keyboard" {
   tab = open_quartet()
-  choose(tab, ["Cornet", "Horn", "Tuba"])
-  cue_bar(tab, 8)
+  cue_last_bar(tab)
   tab.press_in(css("summary"), "enter")
   expect tab.has_text(css("details[open]"), "E♭3 on beat 1")
 }
@@ -142,7 +138,7 @@ fn expect_starts_in_sight(tab: BrowserTab, screen_height: Int) {
 test "a cue starts in sight on a small screen, from the podium and from the notebook" {
   set_time_limit(120s)
   (width, height) = each((390, 664), (844, 340), (1366, 650))
-  tab = open_tab("/?wind=gale&march=17")
+  tab = open_gale()
   tab.resize(width, height)
   choose(tab, ["Flute", "Cornet", "Tuba"])
   tab.click("Cue bar 1")
@@ -156,7 +152,7 @@ test "a cue starts in sight on a small screen, from the podium and from the note
 
 test "a cue scrolls nothing if the picture is in sight" {
   set_time_limit(120s)
-  tab = open_tab("/?wind=gale&march=17")
+  tab = open_gale()
   tab.resize(1440, 900)
   choose(tab, ["Flute", "Cornet", "Tuba"])
   boxes = tab.bounding_boxes(css("h1, .roll"))
@@ -220,8 +216,7 @@ test "a newly pegged page's bar isn't faint, though a cue's pegged notes are" {
   tab = open_quartet()
   swap_pages(tab, "Flute", "Cornet")
   expect tab.count(css(".heard")) == 5 and tab.count(css(".accounted, .reckoning span")) == 0
-  choose(tab, ["Cornet", "Horn", "Tuba"])
-  cue_bar(tab, 8)
+  cue_last_bar(tab)
   expect tab.count(css(".accounted")) == 2 and tab.count(css(".accounted .cornet")) == 2
 }
 

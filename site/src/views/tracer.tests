@@ -1,6 +1,7 @@
-import test_tabs { BrowserTab, css, open_blank_tab, open_tab }
+import test_tabs { BrowserTab, css, open_tab }
 import ../helpers {
-  QuietSpeaker, choose, cue_bar, marks_shown, open_gale, open_quartet, swap_pages, toggle_marks,
+  QuietSpeaker, choose, cue_bar, cue_last_bar, cue_three_in_gale, gale_address, marks_shown,
+  open_gale, open_on_phone, open_quartet, swap_pages, toggle_marks,
 }
 import ../sound/speaker { Speaker }
 
@@ -94,9 +95,7 @@ test "a fit that's pieced together from other pages' notes comes with a warning"
 }
 
 test "a clear fit in a gale comes with no warning" {
-  tab = open_tab("/?wind=gale&march=17")
-  choose(tab, ["Flute", "Cornet", "Tuba"])
-  cue_bar(tab, 1)
+  tab = cue_three_in_gale()
   tab.click("Trace the Cornet part")
   tab.click("Read by Tuba")
   expect tab.texts(css(".verdict, .caution, .offer"))
@@ -141,8 +140,7 @@ test "a name that's ruled out gets neither a swap nor a pencil, even if its trac
 
 test "a page that's on the traced part's stand now gets no swap, no pencil and no line" {
   tab = open_quartet()
-  choose(tab, ["Cornet", "Horn", "Tuba"])
-  cue_bar(tab, 8)
+  cue_last_bar(tab)
   swap_pages(tab, "Flute", "Cornet")
   tab.press("escape")
   for button in ["Trace the Flute part", "Read by Cornet"] { tab.click(button) }
@@ -193,12 +191,10 @@ test "a swap that has missed isn't offered again, and the rest of the verdict st
   expect tab.is_visible("Piccolo's page, pegged")
 }
 
-// The keys choose case 3's three, the nine who have the longest caption, or the whole band.
+// The keys choose Flute, Cornet and Tuba, the nine who have the longest caption, or the whole band.
 test "on a phone, the picture and the tracing's controls are on screen together" {
   set_time_limit(120s)
-  tab = open_blank_tab()
-  if each(true, false) { tab.add_touch_screen() }
-  tab.visit("/?wind=gale&march=17")
+  tab = if each(true, false) { open_on_phone(gale_address, 390, 664) } else { open_gale() }
   tab.resize(390, 664)
   keys = each("240", "123467890", "1234567890")
   for key in keys.chars { tab.press("{key}") }
