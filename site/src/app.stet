@@ -2,8 +2,8 @@
 import widgets/toasts
 import widgets/tooltips
 import ./keys
+import ./library
 import ./playback
-import ./session
 import ./sound/speaker { Speaker, WebAudio }
 import ./views/bandstand { Bandstand }
 import ./views/desk { Desk }
@@ -26,7 +26,7 @@ view Page() {
       <Header/>
       <SaveNotices/>
       // Each march gets a new bandstand, so that all its pages blow in.
-      <Bandstand key="{session.game.wind.name} {session.game.number}"/>
+      <Bandstand key="{library.game.wind.name} {library.game.number}"/>
       <Podium/>
     </Stage>
     <div class="workspace">

@@ -1,6 +1,7 @@
 // The keyboard's shortcuts.
 import widgets/shortcuts { Command }
 import ./hand
+import ./library
 import ./playback
 import ./session
 
@@ -25,9 +26,9 @@ pub const commands: List<Command<Shortcut>> = [
 ]
 
 // The number keys run along the band, so the tenth musician is 0.
-live musician_commands = session.game.seats().map(seat => Command {
+live musician_commands = library.game.seats().map(seat => Command {
   id: Shortcut.musician(seat),
-  label: session.game.instrument(seat).label,
+  label: library.game.instrument(seat).label,
   keys: "{(seat + 1) % 10}",
 })
 

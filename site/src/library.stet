@@ -24,34 +24,35 @@ live reported = storage.slot<Text?>("reported", none, area: :session, shows_noti
 // The game that this tab saved last, and the text that it wrote, which needn't be checked again.
 var last_save: (Wind, MarchNumber, Text?)? = none
 
-// The open game and its marks, which keep in step with the address, the save and any other tabs.
-// `on.open` runs when another game, or another tab's version of this one, has taken its place.
-pub helper open_game(on.open) {
-  pub var game = requested_game()
-  pub var pencil = saved_pencil()
+// The open game, and its marks.
+pub var game = requested_game()
+pub var pencil = saved_pencil()
 
-  pub fn cue_or_recall(seats: [Int], bar: Bar) -> Int { @game.cue_or_recall(seats, bar) }
+pub fn cue_or_recall(seats: [Int], bar: Bar) -> Int { @game.cue_or_recall(seats, bar) }
 
-  pub fn swap(a: Int, b: Int) { @game.swap(a, b) }
+pub fn swap(a: Int, b: Int) { @game.swap(a, b) }
 
-  pub fn set_mark(seat: Int, name: Int, is_marked: Bool) {
-    // A tab that was frozen hasn't heard what the others have saved.
-    @saved.read_again()
-    arrived = saved_pencil()
-    if arrived.replaces(@pencil) { @pencil = arrived }
-    @pencil.set(@game, seat, name, is_marked)
-    save(@game, @pencil)
-  }
+pub fn set_mark(seat: Int, name: Int, is_marked: Bool) {
+  // A tab that was frozen hasn't heard what the others have saved.
+  @saved.read_again()
+  arrived = saved_pencil()
+  if arrived.replaces(@pencil) { @pencil = arrived }
+  @pencil.set(@game, seat, name, is_marked)
+  save()
+}
 
-  fn saved_pencil() -> Pencil { @diary.pencil(@game.wind, @game.number) }
+fn saved_pencil() -> Pencil { @diary.pencil(@game.wind, @game.number) }
 
+// Keeps those in step with the address, the save and any other tabs. `on.open` runs when another
+// game, or another tab's version of this one, has taken the open game's place.
+pub helper keep_in_step(on.open) {
   task follow_address {
     restart on router.url
 
     @game = requested_game()
     @pencil = saved_pencil()
     on.open()
-    save(@game, @pencil)
+    save()
     router.replace(address_of(@game.wind, @game.number))
   }
 
@@ -63,7 +64,7 @@ pub helper open_game(on.open) {
     resumed = @diary.resume(@game.wind, @game.number)
     if resumed.turns == @game.turns { return }
     if @game.carries_on_from(resumed) {
-      save(@game, @pencil)
+      save()
     } else {
       @game = resumed
       on.open()
@@ -74,34 +75,38 @@ pub helper open_game(on.open) {
     restart on @diary
 
     arrived = saved_pencil()
-    if arrived.replaces(@pencil) { @pencil = arrived } else { save(@game, @pencil) }
+    if arrived.replaces(@pencil) { @pencil = arrived } else { save() }
   }
 
   // Damage doesn't always change the diary that's read.
-  live other_tabs = storage.watch(save_key, on.outside_change: report_loss(@game))
+  live other_tabs = storage.watch(save_key, on.outside_change: report_loss())
 }
 
 fn saved_text() -> Text? { Storage.get(:local, save_key) }
 
-fn report_loss(game: Game) {
+fn report_loss() {
   text = saved_text() else return
-  if @reported.value == text or @last_save == some((game.wind, game.number, some(text))) { return }
-  @loss = loss_in(text, game.wind, game.number) else return
+  if @reported.value == text or @last_save == some((@game.wind, @game.number, some(text))) {
+    return
+  }
+
+  @loss = loss_in(text, @game.wind, @game.number) else return
   @reported.set(text)
 }
 
 pub fn dismiss_loss() { @loss = none }
 
-fn save(game: Game, pencil: Pencil) {
+fn save() {
   // Saving wipes out any sign of damage.
-  report_loss(game)
+  report_loss()
+  (open_game, open_pencil) = (@game, @pencil)
   @saved.change(it => {
-    it.write(game)
-    it.write_pencil(game.wind, game.number, pencil)
+    it.write(open_game)
+    it.write_pencil(open_game.wind, open_game.number, open_pencil)
   })
 
   if @has_save_failed or not wipe_out_damage() { return }
-  @last_save = (game.wind, game.number, saved_text())
+  @last_save = (@game.wind, @game.number, saved_text())
   if @reported.value is not none { @reported.set(none) }
 }
 

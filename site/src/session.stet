@@ -9,9 +9,7 @@ import ./rules/guess { guessed, unmatched }
 import ./rules/march { Bar }
 import ./rules/tracing { Tracing }
 
-live kept = library.open_game(on.open: start_over())
-pub live game = @kept.game
-pub live pencil = @kept.pencil
+live in_step = library.keep_in_step(on.open: start_over())
 
 // The seats that the next cue is for, in order.
 pub var group: List<Int> = []
@@ -35,21 +33,21 @@ pub live bar: Bar = if playback.piece == :march {
 
 // The turn whose cue is on show.
 pub live shown_turn: Int? = if @is_performing { none } else { @chosen_turn }
-pub live shown_cue: Cue? = if @shown_turn is some(turn) { @game.cue_at(turn) } else { none }
+pub live shown_cue: Cue? = if @shown_turn is some(turn) { library.game.cue_at(turn) } else { none }
 
 // The seats whose parts are on show, to compare with what's heard.
 pub live compared: List<Int> = if @is_performing {
-  @game.stands.pegged_seats()
+  library.game.stands.pegged_seats()
 } else if @shown_cue is some(cue) {
   cue.seats
 } else if @group.is_empty() {
-  @game.seats()
+  library.game.seats()
 } else {
   @group
 }
 
 pub live heard: List<Tone> = if @is_performing {
-  blend.scored(@compared, @bar, @game.march)
+  blend.scored(@compared, @bar, library.game.march)
 } else {
   @shown_cue?.tones else []
 }
@@ -57,7 +55,7 @@ pub live heard: List<Tone> = if @is_performing {
 // The cue on show as the marks have it, the heard notes that this leaves, and its own that weren't
 // heard.
 pub live guess: List<Tone> = if @shown_turn is some(turn) {
-  guessed(turn, @game, @pencil)
+  guessed(turn, library.game, library.pencil)
 } else {
   []
 }
@@ -65,7 +63,7 @@ pub live guess: List<Tone> = if @shown_turn is some(turn) {
 pub live left: List<Tone> = unmatched(@shown_cue?.tones else [], @guess)
 pub live unheard: List<Tone> = unmatched(@guess, @heard)
 
-pub live traced_tones: List<Tone> = @tracing?.tones(@bar, @game.march) else []
+pub live traced_tones: List<Tone> = @tracing?.tones(@bar, library.game.march) else []
 
 // The picture follows the tracing and the marks, and nothing may play on unseen.
 task stop_if_outdated {
@@ -79,7 +77,7 @@ task stop_if_outdated {
   playback.stop()
 }
 
-pub live can_cue = @game.is_group(@group) and not @game.is_finished()
+pub live can_cue = library.game.is_group(@group) and not library.game.is_finished()
 
 // A game that's under way opens at its latest cue.
 fn start_over() {
@@ -88,7 +86,11 @@ fn start_over() {
   @tracing = none
   hand.put_down()
   choose_bar(
-    if @game.turns.last_where(turn => turn is :cue(_)) is some(:cue(cue)) { cue.bar } else { 0 }
+    if library.game.turns.last_where(turn => turn is :cue(_)) is some(:cue(cue)) {
+      cue.bar
+    } else {
+      0
+    }
   )
 }
 
@@ -96,20 +98,20 @@ fn start_over() {
 pub fn choose_bar(chosen: Bar) {
   playback.stop()
   @chosen_bar = chosen
-  @chosen_turn = @game.turns.find_last_where(turn => turn is :cue(cue) and cue.bar == chosen)
+  @chosen_turn = library.game.turns.find_last_where(turn => turn is :cue(cue) and cue.bar == chosen)
 }
 
 // Voices are placed by the whole band's order, whoever is playing.
-fn play(piece: Piece, tones: List<Tone>) { playback.play(piece, tones, @game.wind.band()) }
+fn play(piece: Piece, tones: List<Tone>) { playback.play(piece, tones, library.game.wind.band()) }
 
 pub fn give_cue() {
   if not @can_cue { return }
-  turn = @kept.cue_or_recall(@group, @chosen_bar)
+  turn = library.cue_or_recall(@group, @chosen_bar)
   recall_cue(turn)
 }
 
 pub fn recall_cue(turn: Int) {
-  cue = @game.cue_at(turn) else return
+  cue = library.game.cue_at(turn) else return
   @chosen_bar = cue.bar
   @chosen_turn = turn
   play(:cue, cue.tones)
@@ -122,7 +124,7 @@ pub fn replay_cue() {
 pub fn play_score() {
   // Stopping a performance changes what's on show, so it has to come first.
   playback.stop()
-  play(:score, blend.scored(@compared, @bar, @game.march))
+  play(:score, blend.scored(@compared, @bar, library.game.march))
 }
 
 pub fn play_tracing() {
@@ -140,7 +142,7 @@ pub fn play_left() {
 }
 
 pub fn play_march() {
-  play(:march, blend.restored_march(@game.march, @game.stands))
+  play(:march, blend.restored_march(library.game.march, library.game.stands))
 }
 
 pub fn toggle_musician(seat: Int) {
@@ -157,25 +159,23 @@ fn set_group(seats: List<Int>) {
 
 pub fn swap(a: Int, b: Int) {
   hand.put_down()
-  @kept.swap(a, b) catch :not_two_stray_pages { return }
-  if @tracing is some(traced) and not @game.is_stray(traced.page) { @tracing = none }
-  if @game.is_finished() {
+  library.swap(a, b) catch :not_two_stray_pages { return }
+  if @tracing is some(traced) and not library.game.is_stray(traced.page) { @tracing = none }
+  if library.game.is_finished() {
     @group = []
     @chosen_turn = none
     play_march()
-  } else if not @game.is_stray(a) or not @game.is_stray(b) {
-    play(:taste, blend.scored(@game.stands.pegged_seats(), @chosen_bar, @game.march))
+  } else if not library.game.is_stray(a) or not library.game.is_stray(b) {
+    play(:taste, blend.scored(library.game.stands.pegged_seats(), @chosen_bar, library.game.march))
   }
 }
 
-pub fn set_mark(seat: Int, name: Int, is_marked: Bool) { @kept.set_mark(seat, name, is_marked) }
-
 pub fn toggle_tracing(page: Int) {
   if @is_performing { playback.stop() }
-  @tracing = if @tracing?.page == page { none } else { Tracing.of(page, @game.march) }
+  @tracing = if @tracing?.page == page { none } else { Tracing.of(page, library.game.march) }
 }
 
 pub fn slide_tracing(shift: Int) {
-  march = @game.march
+  march = library.game.march
   if edit @tracing is some(traced) { traced.slide_to(shift, march) }
 }

@@ -1,5 +1,6 @@
 // The listener's desk: a tab for each bar of the march, and the picture of the chosen one.
 import widgets/tabs
+import ../library
 import ../playback
 import ../rules/blend { Tone }
 import ../rules/march { Bar }
@@ -46,8 +47,8 @@ pub view Desk() {
 view Thumbnail(bar: Bar) {
   <span class="bar-name"><span class="word">"Bar "</span>"{bar + 1}"</span>
   <svg class="thumbnail" aria-hidden="true">
-    for seat, part in session.game.march.parts key seat {
-      <g class={part.instrument.name} class.pegged-part={session.game.stands.is_pegged(seat)}>
+    for seat, part in library.game.march.parts key seat {
+      <g class={part.instrument.name} class.pegged-part={library.game.stands.is_pegged(seat)}>
         for i, note in part.as_scored(bar) key i { <Tail note={note} scale={thumbnail_scale}/> }
       </g>
     }
@@ -70,10 +71,10 @@ view Reckoning() {
 view Legend() {
   <div class="legend">
     <p class="caption">
-      "Bar {session.bar + 1}: {words.players(session.game, session.compared)}"
+      "Bar {session.bar + 1}: {words.players(library.game, session.compared)}"
       if session.shown_cue is some(cue)
           and session.shown_turn is some(turn)
-          and session.game.has_moved_since(turn, cue.seats) {
+          and library.game.has_moved_since(turn, cue.seats) {
         <em>", before pages moved"</em>
       }
     </p>
@@ -117,7 +118,7 @@ view NoteNames() {
     <Named label="The tracing" tones={session.traced_tones}/>
     <Named
       label="The score"
-      tones={blend.scored(session.compared, session.bar, session.game.march)}
+      tones={blend.scored(session.compared, session.bar, library.game.march)}
     />
   </details>
 }

@@ -1,9 +1,9 @@
 // What takes the podium's place once every page is back.
+import ../library
 import ../rules/game { stars }
-import ../session
 
 pub view Finale(children: view()) {
-  live game = session.game
+  live game = library.game
   live cues = @game.cue_count().with_noun("cue", "cues")
   live misses = @game.miss_count().with_noun("miss", "misses")
   live points = @game.points().with_noun("point", "points")

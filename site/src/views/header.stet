@@ -3,9 +3,9 @@ import browser
 import icons { Icon }
 import router
 import widgets/toasts
+import ../library
 import ../playback
 import ../rules/notes
-import ../session
 import ./forecast { Forecast }
 import ./help { Help }
 
@@ -22,7 +22,7 @@ action copy_link() {
 pub view Header() {
   var is_choosing_wind = false
   var is_helping = false
-  live game = session.game
+  live game = library.game
 
   // A playing that's still waiting for its sound mustn't start behind a dialog.
   task make_way_for_dialog {

@@ -1,18 +1,18 @@
 // The slip of paper under a stray page, which shows its pencil marks and opens a menu of names.
 import icons { Icon }
 import widgets/menus
+import ../library
 import ../playback
 import ../rules/pencil { offered }
-import ../session
 import ../words
 
 pub view Marks(seat: Int) {
-  live names = session.pencil.names_on(session.game, seat)
-  live holder = session.game.instrument(seat).label
+  live names = library.pencil.names_on(library.game, seat)
+  live holder = library.game.instrument(seat).label
 
   <menus.Menu
     class="plain slip"
-    aria-label="Pencil on {@holder}'s page, {words.marks(session.game, @names)}"
+    aria-label="Pencil on {@holder}'s page, {words.marks(library.game, @names)}"
     popup_label="Whose {@holder}'s page may be"
   >
     view label() { <Writing names={@names}/> }
@@ -27,7 +27,7 @@ view Writing(names: [Int]) {
   } else {
     <span class="writing">
       <span class="count">{names.size.with_noun("name", "names")}</span>
-      <span class="names">{names.map(name => session.game.instrument(name).label).join(", ")}</span>
+      <span class="names">{names.map(name => library.game.instrument(name).label).join(", ")}</span>
     </span>
   }
 }
@@ -36,12 +36,12 @@ view Choices(seat: Int, names: [Int]) {
   // A playing that's still waiting for its sound mustn't start behind the menu.
   task make_way_for_menu { playback.stop_unless_started() }
 
-  for name in offered(session.game, seat) {
+  for name in offered(library.game, seat) {
     <menus.CheckboxItem
       checked={names.has(name)}
-      on.click={session.set_mark(seat, name, not names.has(name))}
+      on.click={library.set_mark(seat, name, not names.has(name))}
     >
-      {session.game.instrument(name).label}
+      {library.game.instrument(name).label}
     </menus.CheckboxItem>
   }
 }

@@ -1,5 +1,6 @@
 // The tally, and every turn so far, with the latest first.
 import icons { Icon }
+import ../library
 import ../rules/game { Cue, Swap, points_per_miss }
 import ../session
 import ../words
@@ -9,19 +10,19 @@ pub view Notebook() {
     <header>
       <h2>"Notebook"</h2>
       <p class="tally">
-        <b>{session.game.points().with_noun("point", "points")}</b>" · par {session.game.wind.par}"
+        <b>{library.game.points().with_noun("point", "points")}</b>" · par {library.game.wind.par}"
       </p>
     </header>
-    if session.game.turns.is_empty() {
+    if library.game.turns.is_empty() {
       <p class="muted">
         "A cue costs 1 point, however many play. A swap that helps nobody costs "
         "{points_per_miss}. Stay within par for three stars."
       </p>
     } else {
       <ol reversed>
-        for at in reverse 0..session.game.turns.size {
+        for at in reverse 0..library.game.turns.size {
           <li>
-            match session.game.turns[at] {
+            match library.game.turns[at] {
               :cue(cue) => <CueEntry at={at} cue={cue}/>
               :swap(swap) => <SwapEntry swap={swap}/>
             }
@@ -39,7 +40,7 @@ view CueEntry(at: Int, cue: Cue) {
     on.click={session.recall_cue(at)}
   >
     <Icon name={icons.play}/>
-    <span>"Bar {cue.bar + 1}: {words.players(session.game, cue.seats)}"</span>
+    <span>"Bar {cue.bar + 1}: {words.players(library.game, cue.seats)}"</span>
   </button>
 }
 
@@ -47,9 +48,9 @@ view SwapEntry(swap: Swap) {
   <p class="entry">
     <Icon name={icons.arrow_left_right}/>
     <span>
-      "{words.players(session.game, [swap.a, swap.b])}: "
+      "{words.players(library.game, [swap.a, swap.b])}: "
       match swap.outcome {
-        :pegged([seat]) => <b class="success">"{session.game.instrument(seat).label} pegged"</b>
+        :pegged([seat]) => <b class="success">"{library.game.instrument(seat).label} pegged"</b>
         :pegged(_) => <b class="success">"both pegged"</b>
         :missed => <b class="danger">"a miss"</b>
         :reversed => "swapped back"

@@ -11,7 +11,7 @@ import ./finale { Finale }
 
 live advice: (Text, Text) = if hand.lifted is some(seat) {
   (
-    "You've picked up the page on the {session.game.instrument(seat).label}'s stand.",
+    "You've picked up the page on the {library.game.instrument(seat).label}'s stand.",
     "Choose another page to swap it with, or the same one to put it down.",
   )
 } else {
@@ -19,8 +19,8 @@ live advice: (Text, Text) = if hand.lifted is some(seat) {
 }
 
 fn after_last_turn() -> (Text, Text) {
-  stray_count = session.game.size() - session.game.stands.pegged_seats().size
-  match session.game.turns.last() {
+  stray_count = library.game.size() - library.game.stands.pegged_seats().size
+  match library.game.turns.last() {
     none => (
       "The wind has put every page on the wrong stand!",
       "Each instrument shifts what it reads by the semitones on its label. "
@@ -32,7 +32,7 @@ fn after_last_turn() -> (Text, Text) {
     )
     some(:swap(swap)) => match swap.outcome {
       :pegged(seats) => (
-        "Pegged! {words.players(session.game, seats)} can play again.",
+        "Pegged! {words.players(library.game, seats)} can play again.",
         "{stray_count} pages are still astray.",
       )
       :missed => (
@@ -46,7 +46,7 @@ fn after_last_turn() -> (Text, Text) {
 }
 
 pub view Podium() {
-  if session.game.is_finished() {
+  if library.game.is_finished() {
     <Finale><MarchButton/><NextButton/></Finale>
   } else {
     <Rehearsal/>
@@ -54,7 +54,7 @@ pub view Podium() {
 }
 
 view NextButton() {
-  live wind = session.game.wind.stronger()
+  live wind = library.game.wind.stronger()
 
   // `autofocus` would scroll the page as the march starts, even with the picture in sight.
   <button
@@ -67,7 +67,7 @@ view NextButton() {
 }
 
 view MarchButton() {
-  live pegged_count = session.game.stands.pegged_seats().size
+  live pegged_count = library.game.stands.pegged_seats().size
   live is_playing = playback.piece == :march
 
   <button
@@ -77,7 +77,7 @@ view MarchButton() {
   >
     <Icon name={if @is_playing { icons.square } else { icons.play }}/>
     if @is_playing { "Stop the march " } else { "Play the march " }
-    <small>"{@pegged_count} of {session.game.size()}"</small>
+    <small>"{@pegged_count} of {library.game.size()}"</small>
   </button>
 }
 
@@ -88,7 +88,7 @@ view Rehearsal() {
     <p role="status">
       <strong class="news">{@advice.0}</strong>" "<span class="advice">{@advice.1}</span>
     </p>
-    if session.game.last_miss() is some(miss) {
+    if library.game.last_miss() is some(miss) {
       <button on.click={session.swap(miss.a, miss.b)}>
         <Icon name={icons.undo_2}/>"Swap back"
       </button>

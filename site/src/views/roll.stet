@@ -1,4 +1,5 @@
 // The picture of one bar, with what was heard laid over what the score asks for.
+import ../library
 import ../playback
 import ../rules/blend { Tone }
 import ../rules/guess { is_matched }
@@ -10,7 +11,7 @@ import ../words
 import ./plot { Contour, Head, Scale, Tail }
 
 // The scale stays the same for a whole game, so that one cue can be compared with another.
-live scale = Scale.for_march(session.game.march)
+live scale = Scale.for_march(library.game.march)
 
 // Only a playing's first note does this, so the player is free to scroll away afterward.
 task come_into_sight {
@@ -91,12 +92,12 @@ view Grid() {
 
 // The pitch at which each seat's name is written.
 live name_rows = @scale.spread(session.compared.filter_map(seat => {
-  last = try session.game.march.parts[seat].as_scored(session.bar).last()
+  last = try library.game.march.parts[seat].as_scored(session.bar).last()
   (seat, last.pitch)
 }))
 
 view ScoredPart(seat: Int) {
-  live part = session.game.march.parts[seat]
+  live part = library.game.march.parts[seat]
   live line = @part.as_scored(session.bar)
 
   <g class="scored {@part.instrument.name}">
@@ -122,9 +123,9 @@ view ScoredPart(seat: Int) {
 }
 
 view TracedPart(traced: Tracing) {
-  live line = traced.notes(session.bar, session.game.march)
+  live line = traced.notes(session.bar, library.game.march)
 
-  <g class="traced {session.game.instrument(traced.page).name}">
+  <g class="traced {library.game.instrument(traced.page).name}">
     for i, note in @line key i {
       if playback.piece == :tracing and playback.is_sounding(note) {
         <g class="sounding"><Tail class="glow" note={note} scale={@scale}/></g>

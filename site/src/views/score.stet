@@ -1,5 +1,6 @@
 // Every part's shape in the chosen bar. Picking one puts it on the tracing paper.
 import icons { Icon }
+import ../library
 import ../session
 import ./plot { Contour, Scale }
 
@@ -10,15 +11,15 @@ pub view Score() {
   <section class="panel score">
     <h2>"The score, bar {session.bar + 1}"</h2>
     <div class="parts">
-      for page in session.game.seats() { <PartCard page={page}/> }
+      for page in library.game.seats() { <PartCard page={page}/> }
     </div>
   </section>
 }
 
 view PartCard(page: Int) {
-  live part = session.game.march.parts[page]
+  live part = library.game.march.parts[page]
   live line = @part.as_scored(session.bar)
-  live is_pegged = session.game.stands.is_pegged(page)
+  live is_pegged = library.game.stands.is_pegged(page)
 
   <button
     class="plain part {@part.instrument.name}"

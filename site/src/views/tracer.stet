@@ -1,12 +1,13 @@
 // The tracing paper's controls, and what the player may conclude from how well it fits.
 import icons { Icon }
+import ../library
 import ../rules/tracing { Doubt, Finding, Lead, Tracing, suspects }
 import ../session
 import ../words
 
-fn name(seat: Int) -> Text { session.game.instrument(seat).label }
+fn name(seat: Int) -> Text { library.game.instrument(seat).label }
 
-fn names(seats: [Int]) -> Text { words.players(session.game, seats) }
+fn names(seats: [Int]) -> Text { words.players(library.game, seats) }
 
 fn warning(doubt: Doubt) -> Text {
   match doubt {
@@ -30,12 +31,12 @@ pub view Tracer() {
     </header>
     if session.tracing is some(traced) {
       <Readers traced={traced}/>
-      if session.shown_turn is some(turn) and traced.finding(session.game, turn) is some(finding) {
+      if session.shown_turn is some(turn) and traced.finding(library.game, turn) is some(finding) {
         <Verdict finding={finding} owner={traced.page}/>
       } else {
         <p class="muted">"Cue this bar to have something to match it with."</p>
       }
-    } else if session.game.is_finished() {
+    } else if library.game.is_finished() {
       <p class="muted">"Every page is home, so there's nothing left to trace."</p>
     } else {
       <p class="muted">
@@ -47,15 +48,15 @@ pub view Tracer() {
 }
 
 view Readers(traced: Tracing) {
-  live shifts = session.game.march.shift_range()
+  live shifts = library.game.march.shift_range()
 
   // With no cue on show, everyone is taken to read the page that they have now.
-  live turn = session.shown_turn else session.game.turns.size
+  live turn = session.shown_turn else library.game.turns.size
 
   <p>"The {name(traced.page)} page, if it were read by:"</p>
   <div class="readers">
-    for seat in suspects(session.compared, session.game, @turn) {
-      reader = session.game.instrument(seat)
+    for seat in suspects(session.compared, library.game, @turn) {
+      reader = library.game.instrument(seat)
       <button
         class="small {reader.name}"
         aria-label="Read by {reader.label}"
@@ -98,7 +99,7 @@ view Verdict(finding: Finding, owner: Int) {
 }
 
 view Offer(holder: Int, owner: Int) {
-  live is_marked = session.pencil.has(session.game, holder, owner)
+  live is_marked = library.pencil.has(library.game, holder, owner)
 
   <div class="choices">
     <button class="small offer" on.click={session.swap(holder, owner)}>
@@ -107,7 +108,7 @@ view Offer(holder: Int, owner: Int) {
     <button
       class="small pencil"
       aria-description="{name(owner)} on {name(holder)}'s page"
-      on.click={session.set_mark(holder, owner, true)}
+      on.click={library.set_mark(holder, owner, true)}
     >
       <Icon name={if @is_marked { icons.check } else { icons.pencil }}/>"Pencil it in"
     </button>
