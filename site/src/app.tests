@@ -3,6 +3,20 @@ import ./helpers { QuietSpeaker, choose, cue_bar, open_quartet }
 
 with test_tabs, Speaker = QuietSpeaker {}
 
+test "the first game in README.md goes as it says" {
+  tab = open_quartet()
+  choose(tab, ["Cornet", "Horn", "Tuba"])
+  cue_bar(tab, 2)
+  expect tab.is_visible("The score, bar 2")
+  tab.click(css(".part", text: "Horn"))
+  expect tab.texts(css(".verdict")) == ["0 of 4 notes fit."]
+  tab.click(css(".readers button", text: "Cornet −2"))
+  expect tab.texts(css(".verdict")) == ["4 of 4 notes fit."]
+  tab.click("Swap Cornet and Horn")
+  expect tab.texts(css(".podium p, .tally"))
+    == ["Pegged! Horn can play again. 3 pages are still astray.", "1 point · par 2"]
+}
+
 test "the keys choose musicians, give a cue, and put a page down" {
   tab = open_tab("/?wind=gale&march=1")
   for key in ["1", "0", "c"] { tab.press(key) }
